@@ -1,0 +1,45 @@
+// Chooses the base and the width that make a page smallest.
+import ./bits { Width }
+
+// An outlier is stored as a 2-byte slot and an 8-byte value.
+pub const outlier_bytes = 10
+
+// A page packs each value as its difference from `base`, in `width` bits. A value whose difference
+// is negative, or needs more bits, is an outlier.
+pub data Layout { base: Int, width: Width }
+
+pub fn Layout.covers(self, value: Int) -> Bool { 0 <= i128(value) - @base <= bits.largest(@width) }
+
+// Every slot has a field, even if its reading is an exception, so that no correction moves another.
+pub fn field_bytes(slots: Size, width: Width) -> Int { (slots * width + 7) / 8 }
+
+// Returns the layout in which the fields and the outliers take the fewest bytes, and the narrowest
+// if several do. `values` leaves out the missing readings, which cost the same in any layout.
+pub fn smallest(values: [Int], slots: Size) -> Layout {
+  sorted = values.sorted()
+  var best = Layout { base: 0, width: 0 }, best_bytes = outlier_bytes * sorted.size
+  for width in 0..=bits.max_width {
+    if field_bytes(slots, width) >= best_bytes { break }
+    (layout, covered) = fullest(sorted, width)
+    bytes = field_bytes(slots, width) + outlier_bytes * (sorted.size - covered)
+    if bytes < best_bytes { (best, best_bytes) = (layout, bytes) }
+  }
+
+  best
+}
+
+// Returns the layout of this width that covers the most values, and how many it covers. A window
+// slides over the values, and grows whenever a layout can cover one more than any did before.
+fn fullest(sorted: [Int], width: Width) -> (Layout, Size) {
+  var best = Layout { base: 0, width }
+  var covered: Size = 0
+  for last, value in sorted {
+    candidate = Layout { base: sorted[last - covered], width }
+    if candidate.covers(value) {
+      best = candidate
+      covered += 1
+    }
+  }
+
+  (best, covered)
+}
