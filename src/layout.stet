@@ -10,6 +10,12 @@ pub data Layout { base: Int, width: Width }
 
 pub fn Layout.covers(self, value: Int) -> Bool { 0 <= i128(value) - @base <= bits.largest(@width) }
 
+// A difference can need all 64 bits with no sign. So it's taken modulo 2^64, as is the sum in
+// `value`, which undoes it exactly.
+pub fn Layout.field(self, value: Int) -> u64 { u64.wrap(value -% @base) }
+
+pub fn Layout.value(self, field: u64) -> Int { @base +% Int.wrap(field) }
+
 // Every slot has a field, even if its reading is an exception, so that no correction moves another.
 pub fn field_bytes(slots: Size, width: Width) -> Int { (slots * width + 7) / 8 }
 

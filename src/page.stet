@@ -1,0 +1,89 @@
+// A page holds consecutive readings as a base, packed differences and exceptions. An exception is
+// either an outlier, which is kept whole, or a gap, which is a run of missing readings.
+import ./bits
+import ./layout { Layout }
+import ./reading { Reading }
+
+pub const page_bytes = 512
+const header_bytes = 17
+const gap_bytes = 4
+
+// Equal readings take no room at all, so this is what limits the work of repacking one page.
+pub const max_slots = 4096
+
+pub data Gap { first: Size, count: Size }
+
+// The field of a slot that has an exception is 0, and means nothing.
+pub type Page {
+  pub readonly layout: Layout,
+  fields: List<u64>,
+  pub readonly outliers: Map<Int, Int>,  // from slot to value
+  is_missing: List<Bool>,
+}
+
+// Packs the readings in their smallest layout, which may still be too large to fit.
+pub fn pack(readings: [Reading]) -> Page {
+  require 1 <= readings.size <= max_slots
+
+  smallest = layout.smallest(readings.filter_map(each => each.value()), readings.size)
+  var page = Page {
+    layout: smallest,
+    fields: bits.zeros(readings.size, smallest.width),
+    outliers: Map(),
+    is_missing: List.filled(readings.size, true),
+  }
+
+  for slot, each in readings { page.set(slot, each) }
+  page
+}
+
+pub fn Page.slots(self) -> Size { @is_missing.size }
+
+pub fn Page.get(self, slot: Size) -> Reading {
+  require slot < @slots()
+
+  if @is_missing[slot] { return :missing }
+  if @outliers.get(slot) is some(value) { return :measured(value) }
+  :measured(@layout.value(bits.get(@fields, @layout.width, slot)))
+}
+
+pub fn Page.readings(self) -> List<Reading> { List.filled_by(@slots(), slot => @get(slot)) }
+
+// Changes one reading and keeps the layout, after which the page may no longer fit.
+pub fn Page.set(edit self, slot: Size, new: Reading) {
+  require slot < @slots()
+
+  @is_missing[slot] = new is :missing
+  _ = @outliers.swap_remove(slot)
+  var field = u64(0)
+  if new is :measured(value) {
+    if @layout.covers(value) { field = @layout.field(value) } else { @outliers[slot] = value }
+  }
+
+  bits.put(edit @fields, @layout.width, slot, field)
+}
+
+pub fn Page.is_exception(self, slot: Size) -> Bool { @is_missing[slot] or @outliers.has(slot) }
+
+pub fn Page.gaps(self) -> List<Gap> {
+  var gaps = List<Gap>()
+  for slot, is_missing in @is_missing {
+    if not is_missing { continue }
+    if edit gaps.last() is some(gap) and gap.first + gap.count == slot {
+      gap.count += 1
+    } else {
+      gaps.push(Gap { first: slot, count: 1 })
+    }
+  }
+
+  gaps
+}
+
+pub fn Page.used_bytes(self) -> Int {
+  header_bytes
+    + layout.field_bytes(@slots(), @layout.width)
+    + layout.outlier_bytes * @outliers.size
+    + gap_bytes * @gaps().size
+}
+
+pub fn Page.fits(self) -> Bool { @used_bytes() <= page_bytes }

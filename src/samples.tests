@@ -1,0 +1,24 @@
+// Readings for the tests of several modules.
+import ./reading { Reading }
+
+// A healthy wall, whose readings take 3 bits.
+pub fn wall(count: Size) -> List<Reading> { List.filled_by(count, i => :measured(2100 + i % 8)) }
+
+// Readings from the whole range, which take 64 bits.
+pub fn noise(count: Size) -> List<Reading> {
+  List.filled_by(count, i => :measured((i + 1) *% 0x61c8_8646_80b5_83eb))
+}
+
+// Generated lists are short, so a tube is generated as stretches, which can fill several pages.
+pub type Stretch = healthy(u8) | flat(Int, u8) | noisy(u8) | gap(u8) | patchy(u8) | single(Int)
+
+pub fn expand(stretches: [Stretch]) -> List<Reading> {
+  stretches.flat_map(stretch => match stretch {
+    :healthy(count) => wall(4 * Int(count))
+    :flat(value, count) => List.filled(count, Reading.measured(value))
+    :noisy(count) => noise(count)
+    :gap(count) => List.filled(count, Reading.missing)
+    :patchy(count) => [Reading.missing, Reading.measured(0)].repeat(count)
+    :single(value) => List.filled(1, Reading.measured(value))
+  })
+}
