@@ -1,8 +1,12 @@
 // A page holds consecutive readings as a base, packed differences and exceptions. An exception is
 // either an outlier, which is kept whole, or a gap, which is a run of missing readings.
+import crc
+import cursor
 import ./bits
 import ./layout { Layout }
 import ./reading { Reading }
+
+part page_image
 
 pub const page_bytes = 512
 const header_bytes = 17
@@ -26,15 +30,18 @@ pub fn pack(readings: [Reading]) -> Page {
   require 1 <= readings.size <= max_slots
 
   smallest = layout.smallest(readings.filter_map(each => each.value()), readings.size)
-  var page = Page {
-    layout: smallest,
-    fields: bits.zeros(readings.size, smallest.width),
-    outliers: Map(),
-    is_missing: List.filled(readings.size, true),
-  }
-
+  var page = blank(smallest, readings.size)
   for slot, each in readings { page.set(slot, each) }
   page
+}
+
+fn blank(chosen: Layout, slots: Size) -> Page {
+  Page {
+    layout: chosen,
+    fields: bits.zeros(slots, chosen.width),
+    outliers: Map(),
+    is_missing: List.filled(slots, true),
+  }
 }
 
 pub fn Page.slots(self) -> Size { @is_missing.size }

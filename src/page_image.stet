@@ -1,0 +1,83 @@
+// A page as it's stored, in 512 bytes. Numbers are little-endian.
+//
+//   4 bytes  CRC-32C of the page's number in the file (8 bytes), and then of all that follows
+//   2        how many readings it has
+//   8        the base
+//   1        the width
+//   1        how many outliers it has
+//   1        how many gaps it has
+//   …        a field for each reading, padded to a whole byte
+//   10 each  the outliers, as a slot (2) and a value (8)
+//   4 each   the gaps, as a first slot (2) and a count (2)
+//   …        zeros
+part of page
+
+const checksum_bytes = 4
+
+pub type Image = List<u8> where it.size == page_bytes
+
+pub fn Page.encode(self, number: Size) -> Image {
+  require @fits()
+
+  gaps = @gaps()
+  var body = List<u8>()
+  body.put_le16(u16(@slots()))
+  body.put_le_i64(@layout.base)
+  body.extend([u8(@layout.width), u8(@outliers.size), u8(gaps.size)])
+
+  fields_end = body.size + layout.field_bytes(@slots(), @layout.width)
+  for word in @fields { body.put_le64(word) }
+  body.truncate(fields_end)
+
+  for slot, value in @outliers {
+    body.put_le16(u16(slot))
+    body.put_le_i64(value)
+  }
+
+  for gap in gaps {
+    body.put_le16(u16(gap.first))
+    body.put_le16(u16(gap.count))
+  }
+
+  body.grow_to(page_bytes - checksum_bytes, 0)
+  concat([checksum(number, body).le_bytes(), body])
+}
+
+// Returns none if the image is damaged, or belongs elsewhere in the file.
+pub fn decode(image: Image, number: Size) -> Page? {
+  body = image[checksum_bytes..]
+  if image.load_le32(0) != checksum(number, body) { return none }
+  decode_body(body) catch cursor.Error(_) { none }
+}
+
+fn checksum(number: Size, body: [u8]) -> u32 {
+  crc.crc32c(crc.crc32c(0, u64(number).le_bytes()), body)
+}
+
+fn decode_body(body: [u8]) -> Page? {
+  var input = cursor.new(body)
+  slots = Int(input.le16())
+  if not (1 <= slots <= max_slots) { return none }
+  base = Int.wrap(input.le64())
+  width = try bits.Width.of(input.u8())
+  (outlier_count, gap_count) = (input.u8(), input.u8())
+  packed = input.bytes(layout.field_bytes(slots, width))
+  fields = List.filled_by((packed.size + 7) / 8, word => packed[8 * word..].load_le64_padded())
+
+  var outliers = Map<Int, Int>()
+  for _ in 0..outlier_count {
+    slot = Int(input.le16())
+    if slot >= slots { return none }
+    outliers[slot] = Int.wrap(input.le64())
+  }
+
+  var is_missing = List.filled(slots, false)
+  for _ in 0..gap_count {
+    first = Int(input.le16())
+    end = first + input.le16()
+    if end > slots { return none }
+    is_missing[first..end].fill(true)
+  }
+
+  Page { layout: Layout { base, width }, fields, outliers, is_missing }
+}
