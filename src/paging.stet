@@ -1,0 +1,90 @@
+// Decides where pages begin and end: how loaded readings are cut into pages, and what a correction
+// does to the page that it falls in.
+import ./page { Page, max_slots, pack, page_bytes }
+import ./reading { Reading }
+
+// A load leaves room for four more outliers, so that a page's first corrections don't split it.
+const load_bytes = page_bytes - 40
+
+// A load fills a page in steps of this many readings. One step always fits, even at 64 bits each.
+const load_step = 32
+
+// Returns a page that's filled from the start of the readings. It may not hold them all.
+pub fn first_page(readings: [Reading]) -> Page {
+  require readings.size > 0
+
+  // More readings never pack smaller, so a binary search finds the most that fit.
+  later_steps = (min(readings.size, max_slots) - 1) / load_step
+  extra_steps = later_steps.partition_point(step => {
+    pack(readings.first_items((step + 2) * load_step)).used_bytes() <= load_bytes
+  })
+
+  pack(readings.first_items((extra_steps + 1) * load_step))
+}
+
+pub fn paginate(readings: [Reading]) -> List<Page> {
+  var pages = List<Page>(), done = 0
+  while done < readings.size {
+    next = first_page(readings[done..])
+    done += next.slots()
+    pages.push(next)
+  }
+
+  pages
+}
+
+// Returns one page with the readings of both, or none if a load wouldn't fill a page that far.
+pub fn join(first: Page, second: Page) -> Page? {
+  if first.slots() + second.slots() > max_slots { return none }
+  joined = pack(first.readings() + second.readings())
+  if joined.used_bytes() <= load_bytes { joined } else { none }
+}
+
+pub table Action    | description: Str {
+  overwrote_bits    | "overwrote bits"
+  added_exception   | "added an exception"
+  changed_exception | "changed an exception"
+  removed_exception | "removed an exception"
+  repacked          | "repacked the page"
+  split             | "split the page"
+}
+
+// `pages` take the corrected page's place. There are two after a split, and otherwise one.
+pub data Correction { action: Action, pages: List<Page> }
+
+// Corrects a reading in the cheapest way that fits: in the page's own layout, in its smallest, or
+// in two pages.
+pub fn correct(original: Page, slot: Size, new: Reading) -> Correction {
+  require slot < original.slots()
+
+  var edited = original
+  edited.set(slot, new)
+  if edited.fits() {
+    action = in_place_action(original.is_exception(slot), edited.is_exception(slot))
+    return Correction { action, pages: [edited] }
+  }
+
+  readings = edited.readings()
+  repacked = pack(readings)
+  if repacked.fits() { return Correction { action: :repacked, pages: [repacked] } }
+
+  middle = split_point(readings)
+  Correction { action: :split, pages: [pack(readings[..middle]), pack(readings[middle..])] }
+}
+
+table in_place_action(was_exception: Bool, is_exception: Bool) -> Action {
+  false | false => :overwrote_bits
+  false | true  => :added_exception
+  true  | true  => :changed_exception
+  true  | false => :removed_exception
+}
+
+// Returns the slot at which the two halves take about as many bytes as each other. Halving the
+// count wouldn't do, because a half that had all of the exceptions might still not fit.
+fn split_point(readings: [Reading]) -> Size {
+  require 2 <= readings.size <= max_slots
+
+  1 + (readings.size - 2).partition_point(last => {
+    pack(readings[..last + 1]).used_bytes() < pack(readings[last + 1..]).used_bytes()
+  })
+}
