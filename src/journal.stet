@@ -1,0 +1,111 @@
+// A store's three files, and the only way that they change.
+//
+//   pages    the pages' images, end to end, which are overwritten in place
+//   catalog  which pages hold each tube
+//   journal  a change that's committed, but may not have reached the other two yet
+//
+// Saving the journal, which is atomic, commits a change. The journal holds whole images, so
+// applying it mends a torn page, and applying it twice does no harm. The caller has to hold the
+// store's lock.
+import bytes { Bytes }
+import crc
+import io
+import ./catalog { Catalog }
+import ./page { Image, page_bytes }
+
+// New images by page number, and the new catalog if that changes too.
+pub data Change { images: Map<Size, Image> = Map(), catalog: Catalog? = none }
+
+Change is Bytes { is_saved = true }
+
+pub type Damaged = in_journal | in_catalog | no_catalog | in_page(Size)
+
+pub Damaged is Shown {
+  fn text(self) -> Text {
+    match self {
+      :in_journal => "the store's journal is damaged"
+      :in_catalog => "the store's catalog is damaged"
+      :no_catalog => "the store's catalog is missing"
+      :in_page(number) => "page {number} of the store is damaged"
+    }
+  }
+}
+
+// The disk failed after the change was committed.
+pub data Unfinished { cause: io.Error }
+
+pub Unfinished is Shown {
+  fn text(self) -> Text {
+    "the change is made, but for now it's only in the journal: {@cause}"
+  }
+}
+
+pub fn commit(folder: Path, change: Change) {
+  save_journal(folder, change)
+  apply(folder, change) catch cause { fail Unfinished { cause } }
+}
+
+// Finishes the change that an earlier run committed, if there is one.
+pub fn recover(folder: Path) {
+  change = read_journal(folder) else return
+
+  // That run may have been killed before its journal was durable.
+  save_journal(folder, change)
+  apply(folder, change)
+}
+
+fn save_journal(folder: Path, change: Change) {
+  io.save("{folder}/journal", seal(bytes.encode(change)))
+}
+
+fn apply(folder: Path, change: Change) {
+  pages = io.open_to_write("{folder}/pages")
+  for number, image in change.images { pages.write_at(number * page_bytes, image) }
+  pages.sync()
+  if change.catalog is some(new) { io.save("{folder}/catalog", seal(bytes.encode(new))) }
+  io.remove("{folder}/journal")
+}
+
+// The store as of its last commit. It reads through the journal and doesn't apply it, so a store
+// can be read after a kill even if its disk is full.
+pub type View { pub readonly catalog: Catalog, journaled: Map<Size, Image>, pages: io.File? }
+
+// The catalog is empty if nothing has been committed in this folder.
+pub fn view(folder: Path) -> View {
+  change = read_journal(folder) else Change {}
+  pages: io.File? = io.open("{folder}/pages") catch io.Error { reason: :missing, .. } { none }
+  latest = change.catalog else read_catalog(folder)
+
+  // If this passed for an empty store, the next load would overwrite its pages.
+  if latest is none and pages is not none { fail Damaged.no_catalog }
+  View { catalog: latest else Catalog {}, journaled: change.images, pages }
+}
+
+pub fn View.image(self, number: Size) -> Image {
+  if @journaled.get(number) is some(image) { return image }
+  some(pages) = @pages else fail Damaged.in_page(number)
+  pages.read_exact(number * page_bytes, page_bytes) else fail Damaged.in_page(number)
+}
+
+fn read_journal(folder: Path) -> Change? {
+  sealed = io.read("{folder}/journal") catch io.Error { reason: :missing, .. } { return none }
+  body = unseal(sealed) else fail Damaged.in_journal
+  bytes.try_decode<Change>(body) else fail Damaged.in_journal
+}
+
+fn read_catalog(folder: Path) -> Catalog? {
+  sealed = io.read("{folder}/catalog") catch io.Error { reason: :missing, .. } { return none }
+  body = unseal(sealed) else fail Damaged.in_catalog
+  bytes.try_decode<Catalog>(body) else fail Damaged.in_catalog
+}
+
+// The number is the version of the pages' format.
+const signature = "thickness 1\n"
+
+fn seal(body: [u8]) -> List<u8> { concat([signature, crc.crc32c(0, body).le_bytes(), body]) }
+
+fn unseal(sealed: [u8]) -> [u8]? {
+  rest = try sealed.strip_prefix(signature)
+  checksum = try rest.le32(0)
+  if checksum == crc.crc32c(0, rest[4..]) { rest[4..] } else { none }
+}
