@@ -17,3 +17,17 @@ pub fn Reading.value(self) -> Int? {
     :missing => none
   }
 }
+
+// Returns none for a number that couldn't be stored exactly, such as 2.5 or 2^63.
+pub fn parse(text: Str) -> Reading? {
+  if text == "missing" { :missing } else { :measured(try text.to_int()) }
+}
+
+expect parse("0") == :measured(0) and parse("missing") == :missing
+
+expect parse(each("", " ", "-", "2.5", "1e3", "9223372036854775808", "-9223372036854775809"))
+  is none
+
+test "a reading is read back from its text" (reading: Reading) {
+  expect parse("{reading}") == reading
+}

@@ -1,0 +1,122 @@
+// Reads a survey, which is CSV with a row for each reading, and packs it into pages as it goes.
+import csv
+import ./catalog { TubeName }
+import ./page { Page }
+import ./paging
+import ./reading { Reading }
+import ./store { Run }
+
+pub const header = "tube,position,reading"
+
+pub type Problem =
+  | not_csv(csv.ErrorKind)
+  | wrong_header
+  | bad_tube
+  | bad_position
+  | bad_reading
+  | out_of_order(expected: Int)
+  | no_readings
+
+pub data Invalid { line: Int, problem: Problem }
+
+pub Invalid is Shown {
+  fn text(self) -> Text {
+    reason = match @problem {
+      :not_csv(kind) => "{kind.message()}"
+      :wrong_header => "the header has to be {header}"
+      :bad_tube => "a tube's name can't be empty, begin or end with a space, or have a comma, a quote or a control character"
+      :bad_position => "a position has to be a whole number, counted from 0"
+      :bad_reading => "a reading has to be a 64-bit whole number, or the word missing"
+      :out_of_order(expected) => "this tube's next position is {expected}"
+      :no_readings => return "the input has no readings"
+    }
+
+    "line {@line}: {reason}"
+  }
+}
+
+pub type Reader {
+  rows: csv.LineReader,
+  batch_lines: Int,
+  has_header: Bool = false,
+  tubes: Map<Text, Partial> = Map(),
+} where batch_lines > 0
+
+// Readings are packed after every `batch_lines` lines, so a large survey is never in memory
+// unpacked.
+pub fn Reader.new(batch_lines: Int = 1_000_000) -> Reader {
+  Reader { rows: csv.line_reader(','), batch_lines }
+}
+
+pub fn Reader.add_line(edit self, line: [u8]) {
+  @accept(@rows.add_line(line))
+
+  // No cell may have a line break, so a quote that's still open is a mistake.
+  if @rows.is_mid_row() { @accept(@rows.end()) }
+  if @rows.line % @batch_lines == 0 { @pack() }
+}
+
+pub fn Reader.into_runs(take self) -> Map<TubeName, Run> {
+  if @tubes.is_empty() { fail Invalid { line: @rows.line, problem: :no_readings } }
+  @pack()
+  var runs = Map<TubeName, Run>()
+  for tube, partial in take @tubes {
+    runs[tube] = Run { first: partial.first, pages: partial.pages }
+  }
+
+  runs
+}
+
+fn Reader.pack(edit self) {
+  for _, edit partial in @tubes { partial.pack() }
+}
+
+fn Reader.accept(edit self, parsed: csv.LineResult) {
+  match parsed {
+    :need_input => {}
+    :invalid(kind) => fail Invalid { line: @rows.error_line(), problem: :not_csv(kind) }
+    :row => @add_row() catch problem { fail Invalid { line: @rows.line, problem } }
+  }
+}
+
+fn Reader.add_row(edit self) {
+  if not @has_header {
+    if not @rows.row.join(",").equals_no_case_ascii(header) { fail Problem.wrong_header }
+    @has_header = true
+    return
+  }
+
+  [tube, position_cell, reading_cell] = @rows.row else fail Problem.not_csv(:wrong_cell_count)
+  number = position_cell.parse_digits(10) else fail Problem.bad_position
+  position = Size.of(number) else fail Problem.bad_position
+  new = if reading_cell.is_empty() {
+    :missing
+  } else {
+    reading.parse(reading_cell) else fail Problem.bad_reading
+  }
+
+  if edit @tubes.get(tube) is some(partial) {
+    partial.add(position, new)
+  } else {
+    name = TubeName.of(tube) else fail Problem.bad_tube
+    @tubes[name] = Partial { first: position, next: position + 1, unpacked: [new] }
+  }
+}
+
+// One tube's readings so far, from position `first`.
+type Partial { first: Size, next: Int, pages: List<Page> = [], unpacked: List<Reading> }
+
+fn Partial.add(edit self, position: Size, new: Reading) {
+  // A row that was dropped or repeated would otherwise shift the rest of the tube.
+  if position != @next { fail Problem.out_of_order(@next) }
+  @next += 1
+  @unpacked.push(new)
+}
+
+// The last page may have room left, so it's packed again with the new readings.
+fn Partial.pack(edit self) {
+  if @unpacked.is_empty() { return }
+  var readings = @pages.pop()?.readings() else []
+  readings.append(replace(edit @unpacked, []))
+  @pages.append(paging.paginate(readings))
+}
