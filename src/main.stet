@@ -4,6 +4,7 @@ import io
 import system
 import ./catalog { TubeName }
 import ./journal
+import ./reading { Reading }
 import ./report
 import ./store
 import ./survey
@@ -11,6 +12,8 @@ import ./survey
 // Keeps wall thickness readings tightly packed, in the folder STORE.
 type Command =
   | load(store: cli.File, file: cli.FileOrDash?)  // add readings from CSV: tube,position,reading
+  // change one reading
+  | correct(store: cli.File, tube: TubeName, position: Size, reading: Reading)
   | profile(store: cli.File, tube: TubeName, Positions)  // print a tube's readings as CSV
 
 data Positions {
@@ -23,6 +26,10 @@ Command is cli.Cli
 fn run(command: Command) {
   match command {
     :load(folder, file) => load(folder.path(), file?.path())
+    :correct(folder, tube, position, new) => {
+      corrected = store.correct(folder.path(), tube, position, new)
+      Console.print("{tube} at {position}: {report.corrected(corrected, new)}")
+    }
     :profile(folder, tube, range) => {
       pages = store.fetch(folder.path(), tube, range.from, range.to)
       report.print_profile(tube, pages, range.from, range.to)

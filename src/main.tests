@@ -62,3 +62,28 @@ test "each failure has its message and exit code" with scenarios {
     expect run_command("profile s A") == failure(3, "page 0 of the store is damaged")
   })
 }
+
+test "a correction says what it did" with scenarios {
+  with_store(() => {
+    expect output_of("correct s A 0 2111") == "A at 0: 2110 -> 2111, overwrote bits (page 0)\n"
+    expect output_of("correct s A 1 0") == "A at 1: missing -> 0, removed an exception (page 0)\n"
+    expect output_of("correct s A 2 missing")
+      == "A at 2: 0 -> missing, added an exception (page 0)\n"
+    expect output_of("correct s A 3 -7") == "A at 3: 2112 -> -7, added an exception (page 0)\n"
+    expect output_of("profile s A") == "{survey.header}\nA,0,2111\nA,1,0\nA,2,missing\nA,3,-7\n"
+  })
+}
+
+test "a correction that's refused changes nothing" with scenarios {
+  with_store(() => {
+    before = read_file_bytes("s/pages")
+    expect run_command("correct s A 4 1") == failure(1, "tube A has positions 0 to 3, and no 4")
+    expect run_command("correct s C 0 1") == failure(1, "there's no tube C")
+    expect run_command("correct t A 0 1") == failure(1, "there's no store in that folder")
+    for bad in ["2.5", "''", "9223372036854775808"] {
+      expect run_command("correct s A 0 {bad}").exit_code == 2
+    }
+
+    expect read_file_bytes("s/pages") == before
+  })
+}

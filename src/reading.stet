@@ -18,16 +18,20 @@ pub fn Reading.value(self) -> Int? {
   }
 }
 
-// Returns none for a number that couldn't be stored exactly, such as 2.5 or 2^63.
-pub fn parse(text: Str) -> Reading? {
-  if text == "missing" { :missing } else { :measured(try text.to_int()) }
+pub Reading is FromText {
+  misfit = "has to be a 64-bit whole number, or the word missing"
+
+  // Returns none for a number that couldn't be stored exactly, such as 2.5 or 2^63.
+  fn read(text: Str) -> Reading? {
+    if text == "missing" { :missing } else { :measured(try text.to_int()) }
+  }
 }
 
-expect parse("0") == :measured(0) and parse("missing") == :missing
+expect Reading.read("0") == :measured(0) and Reading.read("missing") == :missing
 
-expect parse(each("", " ", "-", "2.5", "1e3", "9223372036854775808", "-9223372036854775809"))
+expect Reading.read(each("", " ", "-", "2.5", "1e3", "9223372036854775808", "-9223372036854775809"))
   is none
 
 test "a reading is read back from its text" (reading: Reading) {
-  expect parse("{reading}") == reading
+  expect Reading.read("{reading}") == reading
 }

@@ -39,6 +39,26 @@ pub fn load(folder: Path, take runs: Map<TubeName, Run>) {
   journal.commit(folder, draft.into_change())
 }
 
+// `numbers` are those of the pages that were written.
+pub data Corrected { was: Reading, action: paging.Action, numbers: List<Size> }
+
+pub fn correct(folder: Path, tube: TubeName, position: Size, new: Reading) -> Corrected {
+  _lock = lock(folder, shared: false)
+  journal.recover(folder)
+  view = existing_view(folder)
+  spans = spans_of(view, tube)
+  index = locate(spans, tube, position)
+  original = read_page(view, spans[index].extent)
+  slot = position - spans[index].first
+  correction = paging.correct(original, slot, new)
+
+  var draft = Draft.new(view)
+  draft.replace_page(tube, index, correction.pages)
+  change = draft.into_change()
+  journal.commit(folder, change)
+  Corrected { was: original.get(slot), action: correction.action, numbers: change.images.keys() }
+}
+
 pub fn tubes(folder: Path) -> Catalog {
   _lock = lock(folder, shared: true)
   existing_view(folder).catalog

@@ -1,5 +1,5 @@
 import system { FakeDisk }
-import ./samples { wall }
+import ./samples { Stretch, wall }
 
 with Fs, Disk, FileInfo, FileControl = FakeDisk.new()
 
@@ -67,4 +67,58 @@ test "a pages file that's cut short, gone or from before a load is damage" {
   }
 
   expect fetch("s", "A") fails Damaged.in_page(0)
+}
+
+test "a correction that fits changes only its own bits and its page's checksum" {
+  load_one("A", 0, wall(3000))
+  (pages, saved_catalog) = (io.read("s/pages"), io.read("s/catalog"))
+  expect correct("s", "A", 1184 + 8, :measured(2105)).action == :overwrote_bits
+
+  var expected = pages
+  expected[512 + 17 + 3] |= 5
+  now = io.read("s/pages")
+  expect now[..512] == expected[..512] and now[516..] == expected[516..]
+  expect io.read("s/catalog") == saved_catalog
+}
+
+test "a split puts its new page at the end of the file, and in the middle of the tube" {
+  var model = wall(3000)
+  load_one("A", 0, model)
+  load_one("B", 0, wall(5))
+  for position in 1200..1205 {
+    expect correct("s", "A", position, :measured(900)).action == :added_exception
+  }
+
+  expect correct("s", "A", 1205, :measured(900))
+    == Corrected { was: model[1205], action: :split, numbers: [1, 4] }
+  model[1200..1206].fill(:measured(900))
+  expect fetch("s", "A").map(stored => stored.span.extent.number) == [0, 1, 4, 2]
+  expect profile("A") == model and profile("B") == wall(5)
+}
+
+type Tube = a | b
+type Step = append(Tube, Stretch) | rescan(Tube, u16, Stretch)
+
+test "a store acts like a list for each tube" (steps: [Step; 6]) {
+  var model = Map<TubeName, List<Reading>>()
+  for step in steps {
+    match step {
+      :append(tube, stretch) => {
+        edit readings = model.get_or_insert(tube.name, [])
+        more = samples.expand([stretch]) + wall(1)
+        load_one(tube.name, readings.size, more)
+        readings.append(more)
+      }
+      :rescan(tube, start, stretch) => {
+        edit readings = model.get(tube.name) else continue
+        for offset, new in samples.expand([stretch]).first_items(12) {
+          position = (Int(start) + offset) % readings.size
+          expect correct("s", tube.name, position, new).was == readings[position]
+          readings[position] = new
+        }
+      }
+    }
+
+    for tube, readings in model { expect profile(tube) == readings }
+  }
 }

@@ -92,7 +92,7 @@ fn Reader.add_row(edit self) {
   new = if reading_cell.is_empty() {
     :missing
   } else {
-    reading.parse(reading_cell) else fail Problem.bad_reading
+    Reading.read(reading_cell) else fail Problem.bad_reading
   }
 
   if edit @tubes.get(tube) is some(partial) {
