@@ -15,6 +15,8 @@ type Command =
   // change one reading
   | correct(store: cli.File, tube: TubeName, position: Size, reading: Reading)
   | profile(store: cli.File, tube: TubeName, Positions)  // print a tube's readings as CSV
+  | pages(store: cli.File, tube: TubeName?)              // show how each page is packed
+  | tubes(store: cli.File)                               // list the tubes
 
 data Positions {
   from: Size = 0,  // the first position to print
@@ -34,6 +36,10 @@ fn run(command: Command) {
       pages = store.fetch(folder.path(), tube, range.from, range.to)
       report.print_profile(tube, pages, range.from, range.to)
     }
+    :pages(folder, some(tube)) =>
+      report.print_packing(Map.of_pairs([(tube, store.fetch(folder.path(), tube))]))
+    :pages(folder, none) => report.print_packing(store.fetch_all(folder.path()))
+    :tubes(folder) => report.print_tubes(store.tubes(folder.path()))
   }
 }
 

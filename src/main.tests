@@ -87,3 +87,21 @@ test "a correction that's refused changes nothing" with scenarios {
     expect read_file_bytes("s/pages") == before
   })
 }
+
+test "the tubes are listed, and each page's packing is shown" with scenarios {
+  with_store(() => {
+    expect output_of("tubes s").lines()
+      == ["tube  readings  pages", "A     4         1", "B     2         1"]
+    expect output_of("pages s") == """
+      tube  positions  page  base                  width  outliers  gaps  missing  bytes
+      A     0-3        0     0                     12     0         1     1        27/512
+      B     0-1        1     -9223372036854775808  0      1         0     0        27/512
+
+      """
+    expect output_of("pages s A") == """
+      tube  positions  page  base  width  outliers  gaps  missing  bytes
+      A     0-3        0     0     12     0         1     1        27/512
+
+      """
+  })
+}

@@ -1,5 +1,7 @@
 // What the commands print.
-import ./catalog { TubeName }
+import unicode
+import ./catalog { Catalog, TubeName }
+import ./page { page_bytes }
 import ./reading { Reading }
 import ./store { Corrected, Run, Stored }
 import ./survey
@@ -25,3 +27,41 @@ pub fn print_profile(tube: TubeName, pages: [Stored], first: Size, last: Size?) 
     }
   }
 }
+
+pub fn print_packing(tubes: Map<TubeName, List<Stored>>) {
+  var rows: List<List<Text>> = [
+    ["tube", "positions", "page", "base", "width", "outliers", "gaps", "missing", "bytes"],
+  ]
+  for tube, pages in tubes {
+    for stored in pages { rows.push(packing_row(tube, stored)) }
+  }
+
+  print_table(rows)
+}
+
+fn packing_row(tube: TubeName, stored: Stored) -> List<Text> {
+  Stored { span, page } = stored
+  gaps = page.gaps()
+  [
+    tube,
+    "{span.first}-{span.end() - 1}",
+    "{span.extent.number}",
+    "{page.layout.base}",
+    "{page.layout.width}",
+    "{page.outliers.size}",
+    "{gaps.size}",
+    "{gaps.sum(gap => gap.count)}",
+    "{page.used_bytes()}/{page_bytes}",
+  ]
+}
+
+pub fn print_tubes(listed: Catalog) {
+  var rows: List<List<Text>> = [["tube", "readings", "pages"]]
+  for tube, extents in listed.tubes {
+    rows.push([tube, "{catalog.reading_count(extents)}", "{extents.size}"])
+  }
+
+  print_table(rows)
+}
+
+fn print_table(rows: [List<Text>]) { Console.print(unicode.format_table(rows, []).trim_end()) }

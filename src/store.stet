@@ -76,7 +76,15 @@ pub fn fetch(folder: Path, tube: TubeName, first: Size = 0, last: Size? = none) 
   spans = spans_of(view, tube)
   start = locate(spans, tube, first)
   end = if last is some(position) { locate(spans, tube, position) + 1 } else { spans.size }
-  spans[start..end].map(span => Stored { span, page: read_page(view, span.extent) })
+  read_spans(view, spans[start..end])
+}
+
+pub fn fetch_all(folder: Path) -> Map<TubeName, List<Stored>> {
+  _lock = lock(folder, shared: true)
+  view = existing_view(folder)
+  var found = Map<TubeName, List<Stored>>()
+  for tube, extents in view.catalog.tubes { found[tube] = read_spans(view, catalog.spans(extents)) }
+  found
 }
 
 fn lock(folder: Path, shared: Bool) -> io.Lock {
@@ -99,6 +107,10 @@ fn spans_of(view: View, tube: TubeName) -> List<Span> {
 fn locate(spans: [Span], tube: TubeName, position: Size) -> Size {
   spans.find_where(span => span.first <= position < span.end())
     else fail Refusal.no_position(tube, position, spans.sum(span => Int(span.extent.slots)))
+}
+
+fn read_spans(view: View, spans: [Span]) -> List<Stored> {
+  spans.map(span => Stored { span, page: read_page(view, span.extent) })
 }
 
 fn read_page(view: View, extent: Extent) -> Page {
