@@ -13,8 +13,11 @@ import io
 import ./catalog { Catalog }
 import ./page { Image, page_bytes }
 
-// New images by page number, and the new catalog if that changes too.
-pub data Change { images: Map<Size, Image> = Map(), catalog: Catalog? = none }
+pub data Change {
+  pages_before: Size = 0,  // Every page from this number on is new, and is among the images.
+  images: Map<Size, Image> = Map(),  // by page number
+  catalog: Catalog? = none,  // none if it doesn't change
+}
 
 Change is Bytes { is_saved = true }
 
@@ -60,6 +63,12 @@ fn save_journal(folder: Path, change: Change) {
 
 fn apply(folder: Path, change: Change) {
   pages = io.open_to_write("{folder}/pages")
+
+  // If a sync failed after the file grew, the disk may lose that space even if it's written again.
+  // So give back whatever an earlier try added.
+  size_before = change.pages_before * page_bytes
+  if pages.size() > size_before { pages.resize(size_before) }
+
   for number, image in change.images { pages.write_at(number * page_bytes, image) }
   pages.sync()
   if change.catalog is some(new) { io.save("{folder}/catalog", seal(bytes.encode(new))) }

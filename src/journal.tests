@@ -7,6 +7,7 @@ with Fs, Disk, FileInfo, FileControl = FakeDisk.new()
 fn rewrite(count: u8) -> Change {
   extents = List.filled_by(count, number => Extent { number, slots: 1 })
   Change {
+    pages_before: if count > 2 { 2 } else { 0 },
     images: Map.of(extents, extent => (extent.number, Image(List.filled(page_bytes, count)))),
     catalog: Catalog { tubes: Map.of_pairs([(TubeName("T1"), extents)]) },
   }

@@ -1,5 +1,8 @@
 // These tests run the real main on a simulated machine.
-import server/scenarios { CommandResult, read_file_bytes, run_command, write_file }
+import server/scenarios {
+  CommandResult, check_all_or_nothing, check_concurrent, read_file_bytes, run_command, write_file,
+}
+import ./samples
 
 const sample = """
   tube,position,reading
@@ -103,5 +106,90 @@ test "the tubes are listed, and each page's packing is shown" with scenarios {
       A     0-3        0     0     12     0         1     1        27/512
 
       """
+  })
+}
+
+// Adds a tube, F, whose one page is full of outliers, so that there's no room for one at
+// position 49.
+fn add_full_tube(count: Size) {
+  outliers = samples.noise(49)
+  var text = "{survey.header}\n"
+  for position in 0..count {
+    text.add(
+      "F,{position},{if position < 45 { outliers[position] } else { Reading.measured(2100) }}\n"
+    )
+  }
+
+  _ = output_of("load s", text)
+  for position in 45..49 { _ = output_of("correct s F {position} 2101") }
+}
+
+const state: List<Text> = ["pages s", "profile s A", "profile s B", "profile s F"]
+const more = "tube,position,reading\nA,4,2109\nF,0,missing\n"
+
+test "whatever fails, a correction in place is all or nothing" with scenarios {
+  with_store(() => check_all_or_nothing("correct s A 0 2111", reads: state))
+}
+
+// A short tube's page has room for a bit for each reading, and a longer one's doesn't.
+const repacking_count = 80
+const splitting_count = 400
+
+test "a full page is repacked if that makes room, and otherwise split" with scenarios {
+  (count, action) = each(
+    (repacking_count, "repacked the page (page 2)"),
+    (splitting_count, "split the page (page 2 and page 3)"),
+  )
+  with_store(() => {
+    add_full_tube(count)
+    expect output_of("correct s F 49 900") == "F at 49: 2100 -> 900, {action}\n"
+  })
+}
+
+test "whatever fails, a repack is all or nothing" with scenarios {
+  with_store(() => {
+    add_full_tube(repacking_count)
+    check_all_or_nothing("correct s F 49 900", reads: state)
+  })
+}
+
+test "whatever fails, a split is all or nothing" with scenarios {
+  with_store(() => {
+    add_full_tube(splitting_count)
+    check_all_or_nothing("correct s F 49 900", reads: state)
+  })
+}
+
+test "whatever fails, a load is all or nothing" with scenarios {
+  with_store(() => check_all_or_nothing("load s", input: more, reads: state))
+}
+
+test "whatever fails, a store's first load is all or nothing" with scenarios {
+  with_store(() => check_all_or_nothing("load t sample.csv", reads: ["pages t", "profile t A"]))
+}
+
+table Concurrent   | arguments: Str {
+  load             | "load s more.csv"
+  correct          | "correct s A 0 2111"
+  correct_neighbor | "correct s A 1 900"
+  profile          | "profile s A"
+  pages            | "pages s"
+}
+
+test "two commands at once act as if one ran after the other" (
+  first: Concurrent,
+  second: Concurrent,
+) with scenarios {
+  with_store(() => {
+    write_file("more.csv", more)
+    check_concurrent(first.arguments, second.arguments, reads: state)
+  })
+}
+
+test "a new page whose sync failed is saved by the next run" with scenarios {
+  with_store(() => {
+    add_full_tube(splitting_count)
+    faults = "error(Disk.sync_yielding, 4, failed(other)), late_power_loss(after_failed_sync, 1)"
+    check_all_or_nothing("correct s F 49 900", reads: state, replay: faults)
   })
 }

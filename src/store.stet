@@ -171,6 +171,7 @@ fn Draft.write(edit self, number: Size, contents: Page) -> Extent {
 
 fn Draft.into_change(take self) -> Change {
   Change {
+    pages_before: @before.catalog.page_count(),
     images: take @images,
     catalog: if @catalog == @before.catalog { none } else { @catalog },
   }
