@@ -1,12 +1,16 @@
 // Unsigned fields of one width, packed end to end into 64-bit words, lowest bit first. A field may
 // straddle two words.
 
+part proofs/bits
+
 pub const max_width = 64
 
 pub type Width = Int where 0 <= it <= max_width
 
 // Returns the largest number that a field of this width holds.
 pub fn largest(width: Width) -> u64 {
+  claim result == (1 << width) - 1
+
   if width == 64 { u64.max_value() } else { (u64(1) << width) - 1 }
 }
 
@@ -15,24 +19,99 @@ pub fn zeros(count: Size, width: Width) -> List<u64> {
   List.filled((count * width + 63) / 64, u64(0))
 }
 
+spec fn bit_at(words: [u64], at: Int) -> Bool {
+  0 <= at < 64 * words.size and has_bit(words[at / 64], at % 64)
+}
+
 pub fn get(words: [u64], width: Width, index: Size) -> u64 {
   require index * width + width <= 64 * words.size
+  claim every k in 0..64 {
+    has_bit(result, k) == (k < width and bit_at(words, index * width + k))
+  }
 
-  if width == 0 { return 0 }
-  (word, shift) = (index * width / 64, index * width % 64)
-  var field = words[word] >> shift
-  if shift + width > 64 { field |= words[word + 1] <<% (64 - shift) }
-  field & largest(width)
+  read_bits(words, index * width, width)
 }
 
 pub fn put(edit words: [u64], width: Width, index: Size, field: u64) {
   require index * width + width <= 64 * words.size, field <= largest(width)
+  claim get(words, width, index) == field
+  claim every other: Size {
+    if other != index and other * width + width <= 64 * words.size {
+      get(words, width, other) == get(old words, width, other)
+    }
+  }
+
+  write_bits(edit words, index * width, width, field)
+  proof same_bits(get(words, width, index), field)
+  prove every other: Size {
+    if other != index and other * width + width <= 64 * words.size {
+      get(words, width, other) == get(old words, width, other)
+    }
+  } by {
+    fields_are_apart(index, other, width)
+    same_bits(get(words, width, other), get(old words, width, other))
+  }
+}
+
+fn read_bits(words: [u64], first: Int, width: Width) -> u64 {
+  require 0 <= first, first + width <= 64 * words.size
+  claim every k in 0..64 {
+    has_bit(result, k) == (k < width and bit_at(words, first + k))
+  }
+
+  if width == 0 { return 0 }
+  (word, shift) = (first / 64, first % 64)
+  high = if shift + width > 64 { words[word + 1] } else { 0 }
+  extract(words[word], high, shift, width)
+}
+
+fn write_bits(edit words: [u64], first: Int, width: Width, field: u64) {
+  require 0 <= first, first + width <= 64 * words.size, field <= largest(width)
+  claim every at in 0..64 * words.size {
+    bit_at(words, at)
+      == if first <= at < first + width {
+        has_bit(field, at - first)
+      } else {
+        bit_at(old words, at)
+      }
+  }
 
   if width == 0 { return }
-  (word, shift) = (index * width / 64, index * width % 64)
-  mask = largest(width)
-  words[word] = (words[word] & ~(mask <<% shift)) | (field <<% shift)
+  (word, shift) = (first / 64, first % 64)
+  words[word] = with_low_part(words[word], shift, width, field)
   if shift + width > 64 {
-    words[word + 1] = (words[word + 1] & ~(mask >> (64 - shift))) | (field >> (64 - shift))
+    words[word + 1] = with_high_part(words[word + 1], shift, width, field)
   }
+}
+
+// Where a field begins in its first word.
+type Shift = Int where 0 <= it < 64
+
+fn extract(low: u64, high: u64, shift: Shift, width: Width) -> u64 {
+  claim every k in 0..64 {
+    has_bit(result, k) == (k < width and (has_bit(low, shift + k) or has_bit(high, shift + k - 64)))
+  } by bits
+
+  joined = if shift == 0 { low } else { (low >> shift) | (high <<% (64 - shift)) }
+  joined & largest(width)
+}
+
+fn with_low_part(word: u64, shift: Shift, width: Width, field: u64) -> u64 {
+  require field <= largest(width)
+  claim every k in 0..64 {
+    has_bit(result, k)
+      == if shift <= k < shift + width { has_bit(field, k - shift) } else { has_bit(word, k) }
+  } by bits
+
+  (word & ~(largest(width) <<% shift)) | (field <<% shift)
+}
+
+fn with_high_part(word: u64, shift: Shift, width: Width, field: u64) -> u64 {
+  require shift + width > 64, field <= largest(width)
+  claim every k in 0..64 {
+    has_bit(result, k)
+      == if k < shift + width - 64 { has_bit(field, k + 64 - shift) } else { has_bit(word, k) }
+  } by bits
+
+  (word & ~(largest(width) >> (64 - shift))) | (field >> (64 - shift))
 }
