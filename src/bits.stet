@@ -16,6 +16,8 @@ pub fn largest(width: Width) -> u64 {
 
 // Returns room for `count` fields, which are all 0.
 pub fn zeros(count: Size, width: Width) -> List<u64> {
+  claim count * width <= 64 * result.size
+
   List.filled((count * width + 63) / 64, u64(0))
 }
 

@@ -24,18 +24,46 @@ pub type Page {
   pub readonly outliers: Map<Int, Int>,  // from slot to value
   is_missing: List<Bool>,
 }
+  claim 1 <= @is_missing.size <= max_slots
+  claim @is_missing.size * @layout.width <= 64 * @fields.size
 
 // Packs the readings in their smallest layout, which may still be too large to fit.
 pub fn pack(readings: [Reading]) -> Page {
   require 1 <= readings.size <= max_slots
+  claim result.slots() == readings.size
+  claim every slot, each in readings { result.get(slot) == each }
+  claim every other: Layout {
+    result.layout_bytes() <= other.bytes(readings.filter_map(each => each.value()), readings.size)
+  }
 
   smallest = layout.smallest(readings.filter_map(each => each.value()), readings.size)
   var page = blank(smallest, readings.size)
-  for slot, each in readings { page.set(slot, each) }
+  for slot, each in readings {
+    invariant page.slots() == readings.size and page.layout == smallest
+    invariant every done in 0..slot { page.get(done) == readings[done] }
+
+    invariant every later in slot..readings.size { not page.outliers.has(later) }
+    invariant page.outliers.size == readings[..slot].count(done => is_outlier(smallest, done))
+
+    page.set(slot, each)
+  }
+
+  proof outliers_are_the_uncovered(smallest, readings)
   page
 }
 
+spec fn is_outlier(chosen: Layout, each: Reading) -> Bool {
+  each is :measured(value) and not (chosen.base <= value < chosen.base + (1 << chosen.width))
+}
+
+proof fn outliers_are_the_uncovered(chosen: Layout, readings: [Reading]) {
+  spec values = readings.filter_map(each => each.value())
+  claim readings.count(each => is_outlier(chosen, each)) == values.size - chosen.covered(values)
+}
+
 fn blank(chosen: Layout, slots: Size) -> Page {
+  require 1 <= slots <= max_slots
+
   Page {
     layout: chosen,
     fields: bits.zeros(slots, chosen.width),
@@ -54,11 +82,18 @@ pub fn Page.get(self, slot: Size) -> Reading {
   :measured(@layout.value(bits.get(@fields, @layout.width, slot)))
 }
 
-pub fn Page.readings(self) -> List<Reading> { List.filled_by(@slots(), slot => @get(slot)) }
+pub fn Page.readings(self) -> List<Reading> {
+  claim result.size == @slots() and every slot, each in result { each == @get(slot) }
+
+  List.filled_by(@slots(), slot => @get(slot))
+}
 
 // Changes one reading and keeps the layout, after which the page may no longer fit.
 pub fn Page.set(edit self, slot: Size, new: Reading) {
   require slot < @slots()
+  claim @slots() == (old self).slots() and @layout == old @layout
+  claim @get(slot) == new
+  claim every other in 0..@slots() { other == slot or @get(other) == (old self).get(other) }
 
   @is_missing[slot] = new is :missing
   _ = @outliers.swap_remove(slot)
@@ -86,11 +121,11 @@ pub fn Page.gaps(self) -> List<Gap> {
   gaps
 }
 
-pub fn Page.used_bytes(self) -> Int {
-  header_bytes
-    + layout.field_bytes(@slots(), @layout.width)
-    + layout.outlier_bytes * @outliers.size
-    + gap_bytes * @gaps().size
+// The part of the page's size that depends on its layout.
+pub fn Page.layout_bytes(self) -> Int {
+  layout.field_bytes(@slots(), @layout.width) + layout.outlier_bytes * @outliers.size
 }
+
+pub fn Page.used_bytes(self) -> Int { header_bytes + @layout_bytes() + gap_bytes * @gaps().size }
 
 pub fn Page.fits(self) -> Bool { @used_bytes() <= page_bytes }

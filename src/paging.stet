@@ -12,6 +12,7 @@ const load_step = 32
 // Returns a page that's filled from the start of the readings. It may not hold them all.
 pub fn first_page(readings: [Reading]) -> Page {
   require readings.size > 0
+  claim result.slots() <= readings.size and result.readings() == readings[..result.slots()]
 
   // More readings never pack smaller, so a binary search finds the most that fit.
   later_steps = (min(readings.size, max_slots) - 1) / load_step
@@ -23,8 +24,13 @@ pub fn first_page(readings: [Reading]) -> Page {
 }
 
 pub fn paginate(readings: [Reading]) -> List<Page> {
+  claim result.flat_map(each => each.readings()) == readings
+
   var pages = List<Page>(), done = 0
   while done < readings.size {
+    invariant 0 <= done <= readings.size
+      and pages.flat_map(each => each.readings()) == readings[..done]
+
     next = first_page(readings[done..])
     done += next.slots()
     pages.push(next)
@@ -35,6 +41,8 @@ pub fn paginate(readings: [Reading]) -> List<Page> {
 
 // Returns one page with the readings of both, or none if a load wouldn't fill a page that far.
 pub fn join(first: Page, second: Page) -> Page? {
+  claim if result is some(both) { both.readings() == first.readings() + second.readings() }
+
   if first.slots() + second.slots() > max_slots { return none }
   joined = pack(first.readings() + second.readings())
   if joined.used_bytes() <= load_bytes { joined } else { none }
@@ -56,6 +64,8 @@ pub data Correction { action: Action, pages: List<Page> }
 // in two pages.
 pub fn correct(original: Page, slot: Size, new: Reading) -> Correction {
   require slot < original.slots()
+  claim result.pages.flat_map(each => each.readings())
+    == original.readings().with_item_at(slot, new)
 
   var edited = original
   edited.set(slot, new)
