@@ -44,12 +44,24 @@ pub Unfinished is Shown {
 }
 
 pub fn commit(folder: Path, change: Change) {
+  claim before apply(_, applied) {
+    any save_journal(_, saved) returned _ { identical(saved, applied) }
+  }
+
+  claim never uses files except [save_journal, apply]
+
   save_journal(folder, change)
   apply(folder, change) catch cause { fail Unfinished { cause } }
 }
 
 // Finishes the change that an earlier run committed, if there is one.
 pub fn recover(folder: Path) {
+  claim before apply(_, applied) {
+    any save_journal(_, saved) returned _ { identical(saved, applied) }
+  }
+
+  claim never uses files except [files.read, save_journal, apply]
+
   change = read_journal(folder) else return
 
   // That run may have been killed before its journal was durable.
@@ -58,10 +70,16 @@ pub fn recover(folder: Path) {
 }
 
 fn save_journal(folder: Path, change: Change) {
+  claim if succeeds { io.save(durable: true) returned _ }
+
   io.save("{folder}/journal", seal(bytes.encode(change)))
 }
 
 fn apply(folder: Path, change: Change) {
+  // The journal stays until every page that was written has been synced.
+  claim before io.remove(_, _) { io.File.sync returned _ }
+  claim before io.File.write_at(_, _, _) { io.File.sync never called }
+
   pages = io.open_to_write("{folder}/pages")
 
   // If a sync failed after the file grew, the disk may lose that space even if it's written again.

@@ -25,6 +25,15 @@ data Positions {
 
 Command is cli.Cli
 
+// No command changes a file except through the journal.
+claim never uses files except [
+  files.read,
+  io.lock,
+  io.make_folders,
+  journal.commit,
+  journal.recover,
+]
+
 fn run(command: Command) {
   match command {
     :load(folder, file) => load(folder.path(), file?.path())
