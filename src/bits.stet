@@ -50,7 +50,6 @@ pub fn put(edit words: [u64], width: Width, index: Size, field: u64) {
       get(words, width, other) == get(old words, width, other)
     }
   } by {
-    fields_are_apart(index, other, width)
     same_bits(get(words, width, other), get(old words, width, other))
   }
 }

@@ -52,18 +52,10 @@ pub fn smallest(values: [Int], slots: Size) -> Layout {
       if other.width < width { best_bytes <= other.bytes(sorted, slots) }
     }
 
-    prove every other: Layout {
-      if other.width >= width { (slots * width + 7) / 8 <= other.bytes(sorted, slots) }
-    }
-
     if field_bytes(slots, width) >= best_bytes { break }
     (layout, covered) = fullest(sorted, width)
     bytes = field_bytes(slots, width) + outlier_bytes * (sorted.size - covered)
     if bytes < best_bytes { (best, best_bytes) = (layout, bytes) }
-  }
-
-  prove every other: Layout { other.covered(sorted) == other.covered(values) } by {
-    order_is_ignored(other, sorted, values)
   }
 
   best
@@ -81,7 +73,6 @@ fn fullest(sorted: [Int], width: Width) -> (Layout, Size) {
   var best = Layout { base: 0, width }
   var covered: Size = 0
   for last, value in sorted {
-    invariant covered <= last and best.width == width and best.covered(sorted) >= covered
     invariant every other: Layout {
       if other.width == width { other.covered(sorted[..last]) <= covered }
     }

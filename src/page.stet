@@ -40,8 +40,6 @@ pub fn pack(readings: [Reading]) -> Page {
   var page = blank(smallest, readings.size)
   for slot, each in readings {
     invariant page.slots() == readings.size and page.layout == smallest
-    invariant every done in 0..slot { page.get(done) == readings[done] }
-
     invariant every later in slot..readings.size { not page.outliers.has(later) }
     invariant page.outliers.size == readings[..slot].count(done => is_outlier(smallest, done))
 

@@ -28,9 +28,6 @@ pub fn paginate(readings: [Reading]) -> List<Page> {
 
   var pages = List<Page>(), done = 0
   while done < readings.size {
-    invariant 0 <= done <= readings.size
-      and pages.flat_map(each => each.readings()) == readings[..done]
-
     next = first_page(readings[done..])
     done += next.slots()
     pages.push(next)

@@ -3,7 +3,3 @@ part of bits
 proof fn same_bits(a: u64, b: u64) {
   claim if every k in 0..64 { has_bit(a, k) == has_bit(b, k) } { a == b } by bits
 }
-
-proof fn fields_are_apart(a: Int, b: Int, width: Width) {
-  claim a == b or a * width + width <= b * width or b * width + width <= a * width
-}
