@@ -6,22 +6,29 @@ import ./reading { Reading }
 // A load leaves room for four more outliers, so that a page's first corrections don't split it.
 const load_bytes = page_bytes - 40
 
-// A load fills a page in steps of this many readings. One step always fits, even at 64 bits each.
-const load_step = 32
+// This many readings always fit, even at 64 bits each.
+const fewest_slots = 32
 
 // Returns a page that's filled from the start of the readings. It may not hold them all.
 pub fn first_page(readings: [Reading]) -> Page {
   require readings.size > 0
   claim result.slots() <= readings.size and result.readings() == readings[..result.slots()]
 
-  // More readings never pack smaller, so a binary search finds the most that fit.
-  later_steps = (min(readings.size, max_slots) - 1) / load_step
-  extra_steps = later_steps.partition_point(step => {
-    pack(readings.first_items((step + 2) * load_step)).used_bytes() <= load_bytes
-  })
+  // More readings never pack smaller. So double the count while it fits, and then search between
+  // that and the next, to within a 32nd. No trial is more than twice as long as the page.
+  offered = readings.first_items(max_slots)
+  var count = fewest_slots
+  while count < offered.size and has_spare_room(pack(offered.first_items(2 * count))) { count *= 2 }
+  if count >= offered.size { return pack(offered) }
 
-  pack(readings.first_items((extra_steps + 1) * load_step))
+  step = count / 32
+  steps = 31.partition_point(
+    tried => has_spare_room(pack(offered.first_items(count + (tried + 1) * step)))
+  )
+  pack(offered.first_items(count + steps * step))
 }
+
+fn has_spare_room(loaded: Page) -> Bool { loaded.used_bytes() <= load_bytes }
 
 pub fn paginate(readings: [Reading]) -> List<Page> {
   claim result.flat_map(each => each.readings()) == readings
@@ -42,7 +49,7 @@ pub fn join(first: Page, second: Page) -> Page? {
 
   if first.slots() + second.slots() > max_slots { return none }
   joined = pack(first.readings() + second.readings())
-  if joined.used_bytes() <= load_bytes { joined } else { none }
+  if has_spare_room(joined) { joined } else { none }
 }
 
 pub table Action    | description: Str {

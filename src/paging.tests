@@ -4,7 +4,7 @@ fn flat(count: Size) -> List<Reading> { List.filled(count, Reading.measured(2100
 
 test "a load fills each page as far as its own width allows" {
   expect paginate(wall(3000)).map(each => each.slots()) == [1184, 1184, 632]
-  expect paginate(noise(70)).map(each => each.slots()) == [32, 38]
+  expect paginate(noise(70)).map(each => each.slots()) == [56, 14]
   expect paginate(flat(4097)).map(each => each.slots()) == [4096, 1]
   expect paginate([]).is_empty()
 }
