@@ -32,9 +32,7 @@ pub fn pack(readings: [Reading]) -> Page {
   require 1 <= readings.size <= max_slots
   claim result.slots() == readings.size
   claim every slot, each in readings { result.get(slot) == each }
-  claim every other: Layout {
-    result.layout_bytes() <= other.bytes(readings.filter_map(each => each.value()), readings.size)
-  }
+  claim is_smallest(result, readings)
 
   smallest = layout.smallest(readings.filter_map(each => each.value()), readings.size)
   var page = blank(smallest, readings.size)
@@ -48,6 +46,12 @@ pub fn pack(readings: [Reading]) -> Page {
 
   proof outliers_are_the_uncovered(smallest, readings)
   page
+}
+
+// No base and width would hold these readings in fewer bytes than the page does.
+pub spec fn is_smallest(page: Page, readings: [Reading]) -> Bool {
+  values = readings.filter_map(each => each.value())
+  every other: Layout { page.layout_bytes() <= other.bytes(values, readings.size) }
 }
 
 spec fn is_outlier(chosen: Layout, each: Reading) -> Bool {

@@ -1,6 +1,6 @@
 // Decides where pages begin and end: how loaded readings are cut into pages, and what a correction
 // does to the page that it falls in.
-import ./page { Page, max_slots, pack, page_bytes }
+import ./page { Page, is_smallest, max_slots, pack, page_bytes }
 import ./reading { Reading }
 
 // A load leaves room for four more outliers, so that a page's first corrections don't split it.
@@ -10,7 +10,7 @@ const load_bytes = page_bytes - 40
 const fewest_slots = 32
 
 // Returns a page that's filled from the start of the readings. It may not hold them all.
-pub fn first_page(readings: [Reading]) -> Page {
+fn first_page(readings: [Reading]) -> Page {
   require readings.size > 0
   claim result.slots() <= readings.size and result.readings() == readings[..result.slots()]
 
@@ -70,6 +70,9 @@ pub fn correct(original: Page, slot: Size, new: Reading) -> Correction {
   require slot < original.slots()
   claim result.pages.flat_map(each => each.readings())
     == original.readings().with_item_at(slot, new)
+  claim if result.action is :repacked | :split {
+    every each in result.pages { is_smallest(each, each.readings()) }
+  }
 
   var edited = original
   edited.set(slot, new)
