@@ -15,3 +15,20 @@
 5. After a kill or a power cut, my load or correction is all there or not there at all, and nothing
    else has changed. If the command said that it succeeded, it's there.
 6. A damaged file is reported. It's never shown to me as readings.
+
+## Other rules
+- In a survey, an empty cell is a missing reading too. A position that's skipped or repeated is
+  refused, so a lost row can't shift a tube. Rows of different tubes may be mixed.
+- A load with any mistake, or with no readings, stores nothing.
+- A load never overwrites a reading, so the same survey is refused the second time.
+- A correction can't lengthen a tube, and a profile's range can't go past its end.
+- A tube's name is case-sensitive. It can't be empty, begin or end with a space, or have a comma, a
+  double quote or a control character.
+- A page holds at most 4,096 readings. A load leaves room in each for four more outliers.
+- Of two layouts that are equally small, the narrower is chosen.
+- A correction that fits keeps the page's layout, even if another has become smaller. Corrections
+  never merge pages, and nothing removes a tube.
+- A damaged page stops only the commands that need it, and they print no readings.
+- A command waits while another is changing the store.
+- A store's files belong together, so copy or restore the whole folder, with any journal in it. One
+  file that's put back from an older copy isn't always noticed.
