@@ -50,6 +50,7 @@ pub fn put(edit words: [u64], width: Width, index: Size, field: u64) {
       get(words, width, other) == get(old words, width, other)
     }
   } by {
+    // No bit of another field was written, so it has the same value.
     same_bits(get(words, width, other), get(old words, width, other))
   }
 }
