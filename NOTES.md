@@ -32,3 +32,4 @@
 - A command waits while another is changing the store.
 - A store's files belong together, so copy or restore the whole folder, with any journal in it. One
   file that's put back from an older copy isn't always noticed.
+- If the catalog doesn't list every page, every command reports that and changes nothing.

@@ -21,7 +21,7 @@ pub data Change {
 
 Change is Bytes { is_saved = true }
 
-pub type Damaged = in_journal | in_catalog | no_catalog | in_page(Size)
+pub type Damaged = in_journal | in_catalog | no_catalog | unlisted_pages | in_page(Size)
 
 pub Damaged is Shown {
   fn text(self) -> Text {
@@ -29,6 +29,7 @@ pub Damaged is Shown {
       :in_journal => "the store's journal is damaged"
       :in_catalog => "the store's catalog is damaged"
       :no_catalog => "the store's catalog is missing"
+      :unlisted_pages => "the store has pages that its catalog doesn't list"
       :in_page(number) => "page {number} of the store is damaged"
     }
   }
@@ -105,7 +106,14 @@ pub fn view(folder: Path) -> View {
 
   // If this passed for an empty store, the next load would overwrite its pages.
   if latest is none and pages is not none { fail Damaged.no_catalog }
-  View { catalog: latest else Catalog {}, journaled: change.images, pages }
+  catalog = latest else Catalog {}
+
+  // A catalog from an older copy of the store would have the next change cut off the later pages.
+  if pages is some(file) and file.size() > catalog.page_count() * page_bytes {
+    fail Damaged.unlisted_pages
+  }
+
+  View { catalog, journaled: change.images, pages }
 }
 
 pub fn View.image(self, number: Size) -> Image {

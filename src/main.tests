@@ -193,3 +193,30 @@ test "a new page whose sync failed is saved by the next run" with scenarios {
     check_all_or_nothing("correct s F 49 900", reads: state, replay: faults)
   })
 }
+
+// A survey of one tube, with positions from `first` up to `end`.
+fn wall_survey(tube: Str, first: Size, end: Size) -> Text {
+  rows = List.filled_by(end - first, i => "{tube},{first + i},{2100 + i % 8}\n")
+  "{survey.header}\n{rows.join("")}"
+}
+
+fn bytes_of(path: Str) -> List<u8> { read_file_bytes(path) else panic("{path} is missing") }
+
+test "a catalog from before a load is reported, and the load's readings are kept" with scenarios {
+  scenarios.run(main, autostart: false, () => {
+    _ = output_of("load s", wall_survey("A", 0, 3000))
+    older = bytes_of("s/catalog")
+    _ = output_of("load s", wall_survey("B", 0, 3000))
+    (newer, pages) = (bytes_of("s/catalog"), bytes_of("s/pages"))
+
+    write_file("s/catalog", older)
+    for command in ["correct s A 0 2101", "load s", "tubes s", "pages s", "profile s A"] {
+      expect run_command(command, input: wall_survey("C", 0, 1))
+        == failure(3, "the store has pages that its catalog doesn't list")
+      expect bytes_of("s/pages") == pages and read_file_bytes("s/journal") is none
+    }
+
+    write_file("s/catalog", newer)
+    expect output_of("profile s B") == wall_survey("B", 0, 3000)
+  })
+}
