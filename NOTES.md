@@ -32,4 +32,5 @@
 - A command waits while another is changing the store.
 - A store's files belong together, so copy or restore the whole folder, with any journal in it. One
   file that's put back from an older copy isn't always noticed.
-- If the catalog doesn't list every page, every command reports that and changes nothing.
+- If the catalog doesn't list every page, or a journal is from before a later load or split, every
+  command reports that and changes nothing.

@@ -32,6 +32,12 @@ pub fn Catalog.page_count(self) -> Size {
   count
 }
 
+pub fn Catalog.reading_count(self) -> Size {
+  var count: Size = 0
+  for _, extents in @tubes { count += reading_count(extents) }
+  count
+}
+
 pub fn reading_count(extents: [Extent]) -> Size { extents.sum(extent => Int(extent.slots)) }
 
 pub fn spans(extents: [Extent]) -> List<Span> {

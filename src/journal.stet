@@ -17,11 +17,18 @@ pub data Change {
   pages_before: Size = 0,  // Every page from this number on is new, and is among the images.
   images: Map<Size, Image> = Map(),  // by page number
   catalog: Catalog? = none,  // none if it doesn't change
+  readings_before: Size? = none,  // in all the tubes, or none if an earlier version wrote this
 }
 
 Change is Bytes { is_saved = true }
 
-pub type Damaged = in_journal | in_catalog | no_catalog | unlisted_pages | in_page(Size)
+pub type Damaged =
+  | in_journal
+  | in_catalog
+  | no_catalog
+  | unlisted_pages
+  | old_journal
+  | in_page(Size)
 
 pub Damaged is Shown {
   fn text(self) -> Text {
@@ -30,6 +37,7 @@ pub Damaged is Shown {
       :in_catalog => "the store's catalog is damaged"
       :no_catalog => "the store's catalog is missing"
       :unlisted_pages => "the store has pages that its catalog doesn't list"
+      :old_journal => "the store's journal is older than its catalog"
       :in_page(number) => "page {number} of the store is damaged"
     }
   }
@@ -64,6 +72,7 @@ pub fn recover(folder: Path) {
   claim never uses files except [files.read, save_journal, apply]
 
   change = read_journal(folder) else return
+  _ = view_through(folder, change)  // This fails if the files don't belong together.
 
   // That run may have been killed before its journal was durable.
   save_journal(folder, change)
@@ -99,10 +108,15 @@ fn apply(folder: Path, change: Change) {
 pub type View { pub readonly catalog: Catalog, journaled: Map<Size, Image>, pages: io.File? }
 
 // The catalog is empty if nothing has been committed in this folder.
-pub fn view(folder: Path) -> View {
-  change = read_journal(folder) else Change {}
+pub fn view(folder: Path) -> View { view_through(folder, read_journal(folder)) }
+
+fn view_through(folder: Path, pending: Change?) -> View {
   pages: io.File? = io.open("{folder}/pages") catch io.Error { reason: :missing, .. } { none }
-  latest = change.catalog else read_catalog(folder)
+  latest = if pending is some(change) {
+    catalog_after(folder, change)
+  } else {
+    read_catalog(folder)
+  }
 
   // If this passed for an empty store, the next load would overwrite its pages.
   if latest is none and pages is not none { fail Damaged.no_catalog }
@@ -113,7 +127,26 @@ pub fn view(folder: Path) -> View {
     fail Damaged.unlisted_pages
   }
 
-  View { catalog, journaled: change.images, pages }
+  View { catalog, journaled: pending?.images else Map(), pages }
+}
+
+fn catalog_after(folder: Path, change: Change) -> Catalog? {
+  // A catalog that the change replaces needn't be readable.
+  saved = read_catalog(folder) catch Damaged(damage) {
+    if change.catalog is none { fail damage }
+    none
+  }
+
+  if saved is some(found) and change.is_older_than(found) { fail Damaged.old_journal }
+  change.catalog else saved
+}
+
+// A store only grows. So if its catalog has more than the change began with, and isn't the change's
+// own, a later change has been made, which applying this one would undo.
+fn Change.is_older_than(self, saved: Catalog) -> Bool {
+  has_grown = saved.page_count() > @pages_before
+    or (@readings_before is some(count) and saved.reading_count() > count)
+  has_grown and @catalog != saved
 }
 
 pub fn View.image(self, number: Size) -> Image {

@@ -70,3 +70,14 @@ test "pages with no catalog aren't an empty store" {
   io.remove("s/catalog")
   expect view("s") fails Damaged.no_catalog
 }
+
+test "a journal mends a damaged catalog, if it has a new one" {
+  start()
+  Fs.files["s/catalog"][20] ^= 1
+  save_journal("s", Change { ..rewrite(3), catalog: none })
+  expect recover("s") fails Damaged.in_catalog
+
+  save_journal("s", rewrite(3))
+  recover("s")
+  expect shows(rewrite(3))
+}

@@ -174,5 +174,6 @@ fn Draft.into_change(take self) -> Change {
     pages_before: @before.catalog.page_count(),
     images: take @images,
     catalog: if @catalog == @before.catalog { none } else { @catalog },
+    readings_before: @before.catalog.reading_count(),
   }
 }

@@ -122,3 +122,35 @@ test "a store acts like a list for each tube" (steps: [Step; 6]) {
     for tube, readings in model { expect profile(tube) == readings }
   }
 }
+
+// Loads the rest of tube A, or else corrects it, and returns the journal that this left behind
+// because it couldn't be removed.
+fn journal_of(is_load: Bool) -> List<u8> {
+  Fs.remove.answer_next(:failed(:denied))
+  if is_load {
+    expect load_one("A", 8, wall(8)) fails journal.Unfinished(_)
+  } else {
+    expect correct("s", "A", 0, :missing) fails journal.Unfinished(_)
+  }
+
+  io.read("s/journal")
+}
+
+test "a journal from before a load is reported, and isn't applied" {
+  load_one("A", 0, wall(8))
+  older = journal_of(each(true, false))
+
+  // This either lengthens the page that's in the journal, or adds a page.
+  if each(true, false) {
+    load_one("A", profile("A").size, wall(8))
+  } else {
+    load_one("B", 0, wall(8))
+  }
+
+  before = (io.read("s/pages"), io.read("s/catalog"))
+  io.save("s/journal", older)
+  expect correct("s", "A", 1, :missing) fails Damaged.old_journal
+  expect load_one("C", 0, wall(1)) fails Damaged.old_journal
+  expect tubes("s") fails Damaged.old_journal
+  expect (io.read("s/pages"), io.read("s/catalog")) == before
+}
