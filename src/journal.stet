@@ -57,10 +57,14 @@ pub fn commit(folder: Path, change: Change) {
     any save_journal(_, saved) returned _ { identical(saved, applied) }
   }
 
+  claim if succeeds {
+    any apply(_, applied) returned _ { identical(applied, change) }
+  }
+
   claim never uses files except [save_journal, apply]
 
   save_journal(folder, change)
-  apply(folder, change) catch cause { fail Unfinished { cause } }
+  apply(folder, change) catch io.Error(cause) { fail Unfinished { cause } }
 }
 
 // Finishes the change that an earlier run committed, if there is one.
@@ -79,28 +83,70 @@ pub fn recover(folder: Path) {
   apply(folder, change)
 }
 
-fn save_journal(folder: Path, change: Change) {
-  claim if succeeds { io.save(durable: true) returned _ }
+fn journal_path(folder: Path) -> Path { "{folder}/journal" }
+fn catalog_path(folder: Path) -> Path { "{folder}/catalog" }
 
-  io.save("{folder}/journal", seal(bytes.encode(change)))
+fn save_journal(folder: Path, change: Change) {
+  claim if succeeds { is_saved(journal_path(folder), bytes.encode(change)) }
+
+  io.save(journal_path(folder), seal(bytes.encode(change)))
+}
+
+fn save_catalog(folder: Path, new: Catalog) {
+  claim if succeeds { is_saved(catalog_path(folder), bytes.encode(new)) }
+
+  io.save(catalog_path(folder), seal(bytes.encode(new)))
+}
+
+// The file has been saved durably, with bytes that read back as `body`.
+spec fn is_saved(file: Path, body: [u8]) -> Bool {
+  any io.save(path, sealed, durable) returned _ {
+    path == file and durable and unseal(sealed) == body
+  }
 }
 
 fn apply(folder: Path, change: Change) {
-  // The journal stays until every page that was written has been synced.
+  // The journal stays until all of its pages are written and synced, and its catalog is saved.
   claim before io.remove(_, _) { io.File.sync returned _ }
   claim before io.File.write_at(_, _, _) { io.File.sync never called }
+  claim before io.File.sync(_) {
+    every number, image in change.images { io.File.write_at(_, number * 512, image) returned _ }
+  }
+
+  claim before io.remove(_, _) {
+    if change.catalog is some(new) {
+      any save_catalog(into, saved) returned _ { into == folder and identical(saved, new) }
+    }
+  }
+
+  // Nothing is written but the change's images, each in its own page's place.
+  claim before io.File.write_at(_, at, written) {
+    any number, image in change.images { at == number * 512 and written == image }
+  }
+
+  // No page is cut off the file unless the change has an image for it.
+  claim before io.File.resize(_, kept) {
+    last io.File.size returned size
+      and every number in kept / 512..size.ceil_div(512) { change.images.has(number) }
+  }
 
   pages = io.open_to_write("{folder}/pages")
 
   // If a sync failed after the file grew, the disk may lose that space even if it's written again.
   // So give back whatever an earlier try added.
-  size_before = change.pages_before * page_bytes
-  if pages.size() > size_before { pages.resize(size_before) }
+  found = pages.size().ceil_div(page_bytes)
+  if found > change.pages_before {
+    for number in change.pages_before..found {
+      if not change.images.has(number) { fail Damaged.unlisted_pages }
+    }
+
+    pages.resize(change.pages_before * page_bytes)
+  }
 
   for number, image in change.images { pages.write_at(number * page_bytes, image) }
   pages.sync()
-  if change.catalog is some(new) { io.save("{folder}/catalog", seal(bytes.encode(new))) }
-  io.remove("{folder}/journal")
+  if change.catalog is some(new) { save_catalog(folder, new) }
+  io.remove(journal_path(folder))
 }
 
 // The store as of its last commit. It reads through the journal and doesn't apply it, so a store
@@ -156,13 +202,13 @@ pub fn View.image(self, number: Size) -> Image {
 }
 
 fn read_journal(folder: Path) -> Change? {
-  sealed = io.read("{folder}/journal") catch io.Error { reason: :missing, .. } { return none }
+  sealed = io.read(journal_path(folder)) catch io.Error { reason: :missing, .. } { return none }
   body = unseal(sealed) else fail Damaged.in_journal
   bytes.try_decode<Change>(body) else fail Damaged.in_journal
 }
 
 fn read_catalog(folder: Path) -> Catalog? {
-  sealed = io.read("{folder}/catalog") catch io.Error { reason: :missing, .. } { return none }
+  sealed = io.read(catalog_path(folder)) catch io.Error { reason: :missing, .. } { return none }
   body = unseal(sealed) else fail Damaged.in_catalog
   bytes.try_decode<Catalog>(body) else fail Damaged.in_catalog
 }
@@ -170,7 +216,11 @@ fn read_catalog(folder: Path) -> Catalog? {
 // The number is the version of the pages' format.
 const signature = "thickness 1\n"
 
-fn seal(body: [u8]) -> List<u8> { concat([signature, crc.crc32c(0, body).le_bytes(), body]) }
+fn seal(body: [u8]) -> List<u8> {
+  claim unseal(result) == body
+
+  concat([signature, crc.crc32c(0, body).le_bytes(), body])
+}
 
 fn unseal(sealed: [u8]) -> [u8]? {
   rest = try sealed.strip_prefix(signature)

@@ -81,3 +81,10 @@ test "a journal mends a damaged catalog, if it has a new one" {
   recover("s")
   expect shows(rewrite(3))
 }
+
+test "a change never cuts off a page that it doesn't write" {
+  start()
+  before = io.read("s/pages")
+  expect apply("s", rewrite(1)) fails Damaged.unlisted_pages
+  expect io.read("s/pages") == before
+}
