@@ -6,7 +6,7 @@ import ./bits
 import ./layout { Layout }
 import ./reading { Reading }
 
-part page_image
+part page_image, proofs/page
 
 pub const page_bytes = 512
 const header_bytes = 17
@@ -32,6 +32,7 @@ pub fn pack(readings: [Reading]) -> Page {
   require 1 <= readings.size <= max_slots
   claim result.slots() == readings.size
   claim every slot, each in readings { result.get(slot) == each }
+  claim result.used_bytes() == bytes_in(result.layout, readings)
   claim is_smallest(result, readings)
 
   smallest = layout.smallest(readings.filter_map(each => each.value()), readings.size)
@@ -45,22 +46,40 @@ pub fn pack(readings: [Reading]) -> Page {
   }
 
   proof outliers_are_the_uncovered(smallest, readings)
+  prove page.readings() == readings
+  prove every other: Layout { bytes_in(smallest, readings) <= bytes_in(other, readings) } by {
+    outliers_are_the_uncovered(other, readings)
+  }
+
   page
 }
 
 // No base and width would hold these readings in fewer bytes than the page does.
 pub spec fn is_smallest(page: Page, readings: [Reading]) -> Bool {
-  values = readings.filter_map(each => each.value())
-  every other: Layout { page.layout_bytes() <= other.bytes(values, readings.size) }
+  every other: Layout { page.used_bytes() <= bytes_in(other, readings) }
+}
+
+// The bytes that a page needs to hold these readings in this layout.
+pub spec fn bytes_in(chosen: Layout, readings: [Reading]) -> Int {
+  outliers = readings.count(each => is_outlier(chosen, each))
+  17 + (readings.size * chosen.width + 7) / 8 + 10 * outliers + 4 * gap_count(readings)
 }
 
 spec fn is_outlier(chosen: Layout, each: Reading) -> Bool {
   each is :measured(value) and not (chosen.base <= value < chosen.base + (1 << chosen.width))
 }
 
-proof fn outliers_are_the_uncovered(chosen: Layout, readings: [Reading]) {
-  spec values = readings.filter_map(each => each.value())
-  claim readings.count(each => is_outlier(chosen, each)) == values.size - chosen.covered(values)
+// The number of runs of missing readings.
+spec fn gap_count(readings: [Reading]) -> Int {
+  claim 0 <= result <= readings.size
+
+  last = readings.last() else return 0
+  before = readings[..readings.size - 1]
+  gap_count(before) + Int(last is :missing and not ends_in_gap(before))
+}
+
+spec fn ends_in_gap(readings: [Reading]) -> Bool {
+  readings.size > 0 and readings[readings.size - 1] is :missing
 }
 
 fn blank(chosen: Layout, slots: Size) -> Page {
@@ -110,8 +129,15 @@ pub fn Page.set(edit self, slot: Size, new: Reading) {
 pub fn Page.is_exception(self, slot: Size) -> Bool { @is_missing[slot] or @outliers.has(slot) }
 
 pub fn Page.gaps(self) -> List<Gap> {
+  claim result.size == gap_count(@readings())
+
   var gaps = List<Gap>()
   for slot, is_missing in @is_missing {
+    invariant gaps.size == gap_count(@readings()[..slot])
+    invariant every gap in gaps { gap.first + gap.count <= slot }
+    invariant (slot > 0 and @is_missing[slot - 1])
+      == (gaps.last() is some(gap) and gap.first + gap.count == slot)
+
     if not is_missing { continue }
     if edit gaps.last() is some(gap) and gap.first + gap.count == slot {
       gap.count += 1
@@ -123,11 +149,11 @@ pub fn Page.gaps(self) -> List<Gap> {
   gaps
 }
 
-// The part of the page's size that depends on its layout.
-pub fn Page.layout_bytes(self) -> Int {
-  layout.field_bytes(@slots(), @layout.width) + layout.outlier_bytes * @outliers.size
+pub fn Page.used_bytes(self) -> Int {
+  header_bytes
+    + layout.field_bytes(@slots(), @layout.width)
+    + layout.outlier_bytes * @outliers.size
+    + gap_bytes * @gaps().size
 }
-
-pub fn Page.used_bytes(self) -> Int { header_bytes + @layout_bytes() + gap_bytes * @gaps().size }
 
 pub fn Page.fits(self) -> Bool { @used_bytes() <= page_bytes }

@@ -12,13 +12,21 @@ const fewest_slots = 32
 // Returns a page that's filled from the start of the readings. It may not hold them all.
 fn first_page(readings: [Reading]) -> Page {
   require readings.size > 0
+  claim result.fits()
+  claim is_smallest(result, result.readings())
   claim result.slots() <= readings.size and result.readings() == readings[..result.slots()]
 
   // More readings never pack smaller. So double the count while it fits, and then search between
   // that and the next, to within a 32nd. No trial is more than twice as long as the page.
   offered = readings.first_items(max_slots)
   var count = fewest_slots
-  while count < offered.size and has_spare_room(pack(offered.first_items(2 * count))) { count *= 2 }
+  proof page.few_readings_are_small(offered.first_items(count))
+  while count < offered.size and has_spare_room(pack(offered.first_items(2 * count))) {
+    invariant has_spare_room(pack(offered.first_items(count)))
+
+    count *= 2
+  }
+
   if count >= offered.size { return pack(offered) }
 
   step = count / 32
@@ -32,6 +40,7 @@ fn has_spare_room(loaded: Page) -> Bool { loaded.used_bytes() <= load_bytes }
 
 pub fn paginate(readings: [Reading]) -> List<Page> {
   claim result.flat_map(each => each.readings()) == readings
+  claim every each in result { each.fits() and is_smallest(each, each.readings()) }
 
   var pages = List<Page>(), done = 0
   while done < readings.size {
@@ -46,6 +55,7 @@ pub fn paginate(readings: [Reading]) -> List<Page> {
 // Returns one page with the readings of both, or none if a load wouldn't fill a page that far.
 pub fn join(first: Page, second: Page) -> Page? {
   claim if result is some(both) { both.readings() == first.readings() + second.readings() }
+  claim if result is some(both) { both.fits() and is_smallest(both, both.readings()) }
 
   if first.slots() + second.slots() > max_slots { return none }
   joined = pack(first.readings() + second.readings())
