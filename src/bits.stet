@@ -17,6 +17,7 @@ pub fn largest(width: Width) -> u64 {
 // Returns room for `count` fields, which are all 0.
 pub fn zeros(count: Size, width: Width) -> List<u64> {
   claim count * width <= 64 * result.size
+  claim every index in 0..count { get(result, width, index) == 0 }
 
   List.filled((count * width + 63) / 64, u64(0))
 }
@@ -30,6 +31,8 @@ pub fn get(words: [u64], width: Width, index: Size) -> u64 {
   claim every k in 0..64 {
     has_bit(result, k) == (k < width and bit_at(words, index * width + k))
   }
+
+  claim result <= largest(width)
 
   read_bits(words, index * width, width)
 }

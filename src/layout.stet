@@ -20,7 +20,7 @@ pub fn Layout.covers(self, value: Int) -> Bool {
 // `value`, which undoes it exactly.
 pub fn Layout.field(self, value: Int) -> u64 {
   claim @value(result) == value
-  claim if @covers(value) { result <= bits.largest(@width) }
+  claim if @covers(value) { result == value - @base and result <= bits.largest(@width) }
 
   u64.wrap(value -% @base)
 }

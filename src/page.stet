@@ -26,6 +26,9 @@ pub type Page {
 }
   claim 1 <= @is_missing.size <= max_slots
   claim @is_missing.size * @layout.width <= 64 * @fields.size
+  claim every slot in 0..@is_missing.size {
+    @layout.base + bits.get(@fields, @layout.width, slot) <= Int.max_value()
+  }
 
 // Packs the readings in their smallest layout, which may still be too large to fit.
 pub fn pack(readings: [Reading]) -> Page {
@@ -46,7 +49,7 @@ pub fn pack(readings: [Reading]) -> Page {
   }
 
   proof outliers_are_the_uncovered(smallest, readings)
-  prove page.readings() == readings
+  prove page.is_missing == readings.map(each => each is :missing)
   prove every other: Layout { bytes_in(smallest, readings) <= bytes_in(other, readings) } by {
     outliers_are_the_uncovered(other, readings)
   }
@@ -62,24 +65,21 @@ pub spec fn is_smallest(page: Page, readings: [Reading]) -> Bool {
 // The bytes that a page needs to hold these readings in this layout.
 pub spec fn bytes_in(chosen: Layout, readings: [Reading]) -> Int {
   outliers = readings.count(each => is_outlier(chosen, each))
-  17 + (readings.size * chosen.width + 7) / 8 + 10 * outliers + 4 * gap_count(readings)
+  gaps = run_count(readings.map(each => each is :missing))
+  17 + (readings.size * chosen.width + 7) / 8 + 10 * outliers + 4 * gaps
 }
 
 spec fn is_outlier(chosen: Layout, each: Reading) -> Bool {
   each is :measured(value) and not (chosen.base <= value < chosen.base + (1 << chosen.width))
 }
 
-// The number of runs of missing readings.
-spec fn gap_count(readings: [Reading]) -> Int {
-  claim 0 <= result <= readings.size
+// The number of runs of true flags.
+spec fn run_count(flags: [Bool]) -> Int {
+  claim 0 <= result <= flags.size
 
-  last = readings.last() else return 0
-  before = readings[..readings.size - 1]
-  gap_count(before) + Int(last is :missing and not ends_in_gap(before))
-}
-
-spec fn ends_in_gap(readings: [Reading]) -> Bool {
-  readings.size > 0 and readings[readings.size - 1] is :missing
+  last = flags.last() else return 0
+  before = flags[..flags.size - 1]
+  run_count(before) + Int(last and before.last() != true)
 }
 
 fn blank(chosen: Layout, slots: Size) -> Page {
@@ -129,11 +129,11 @@ pub fn Page.set(edit self, slot: Size, new: Reading) {
 pub fn Page.is_exception(self, slot: Size) -> Bool { @is_missing[slot] or @outliers.has(slot) }
 
 pub fn Page.gaps(self) -> List<Gap> {
-  claim result.size == gap_count(@readings())
+  claim result.size == run_count(@is_missing)
 
   var gaps = List<Gap>()
   for slot, is_missing in @is_missing {
-    invariant gaps.size == gap_count(@readings()[..slot])
+    invariant gaps.size == run_count(@is_missing[..slot])
     invariant every gap in gaps { gap.first + gap.count <= slot }
     invariant (slot > 0 and @is_missing[slot - 1])
       == (gaps.last() is some(gap) and gap.first + gap.count == slot)

@@ -91,3 +91,12 @@ test "nonsense that passes the checksum causes no panic" {
     }
   }
 }
+
+test "a field that would pass the largest reading is damage" {
+  top: List<Reading> = [:measured(Int.max_value() - 2), :measured(Int.max_value())]
+  expect decode(pack(top).encode(0), 0)?.readings() == top
+
+  var body = copy pack(top).encode(0)[checksum_bytes..]
+  body[13] = 0b11_00
+  expect decode(concat([checksum(0, body).le_bytes(), body]), 0) is none
+}

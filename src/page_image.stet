@@ -45,6 +45,8 @@ pub fn Page.encode(self, number: Size) -> Image {
 
 // Returns none if the image is damaged, or belongs elsewhere in the file.
 pub fn decode(image: Image, number: Size) -> Page? {
+  claim if result is some(page) { page.fits() }
+
   body = image[checksum_bytes..]
   if image.load_le32(0) != checksum(number, body) { return none }
   decode_body(body) catch cursor.Error(_) { none }
@@ -55,6 +57,8 @@ fn checksum(number: Size, body: [u8]) -> u32 {
 }
 
 fn decode_body(body: [u8]) -> Page? {
+  claim if succeeds and result is some(page) { page.used_bytes() <= checksum_bytes + body.size }
+
   var input = cursor.new(body)
   slots = Int(input.le16())
   if not (1 <= slots <= max_slots) { return none }
@@ -63,21 +67,45 @@ fn decode_body(body: [u8]) -> Page? {
   (outlier_count, gap_count) = (input.u8(), input.u8())
   packed = input.bytes(layout.field_bytes(slots, width))
   fields = List.filled_by((packed.size + 7) / 8, word => packed[8 * word..].load_le64_padded())
+  if is_out_of_range(Layout { base, width }, fields, slots) { return none }
 
   var outliers = Map<Int, Int>()
-  for _ in 0..outlier_count {
+  for done in 0..outlier_count {
+    invariant outliers.size <= done
+      and input.remaining() == body.size - 13 - packed.size - 10 * done
+
     slot = Int(input.le16())
     if slot >= slots { return none }
     outliers[slot] = Int.wrap(input.le64())
   }
 
   var is_missing = List.filled(slots, false)
-  for _ in 0..gap_count {
+  proof no_runs(is_missing)
+  for done in 0..gap_count {
+    invariant is_missing.size == slots and run_count(is_missing) <= done
+    invariant input.remaining() == body.size - 13 - packed.size - 10 * outlier_count - 4 * done
+
     first = Int(input.le16())
     end = first + input.le16()
     if end > slots { return none }
+    spec before = is_missing
     is_missing[first..end].fill(true)
+    proof one_more_run(before, is_missing, first, end)
   }
 
   Page { layout: Layout { base, width }, fields, outliers, is_missing }
+}
+
+// True if a field stands for a number that's too large for a reading. No page is written so.
+fn is_out_of_range(chosen: Layout, fields: [u64], slots: Size) -> Bool {
+  require slots * chosen.width <= 64 * fields.size
+  claim if not result {
+    every slot in 0..slots {
+      chosen.base + bits.get(fields, chosen.width, slot) <= Int.max_value()
+    }
+  }
+
+  room = i128(Int.max_value()) - chosen.base
+  if bits.largest(chosen.width) <= room { return false }
+  any slot in 0..slots { bits.get(fields, chosen.width, slot) > room }
 }

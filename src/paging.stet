@@ -1,7 +1,10 @@
 // Decides where pages begin and end: how loaded readings are cut into pages, and what a correction
 // does to the page that it falls in.
-import ./page { Page, is_smallest, max_slots, pack, page_bytes }
+import ./layout { Layout }
+import ./page { Page, bytes_in, is_smallest, max_slots, pack, page_bytes }
 import ./reading { Reading }
+
+part proofs/paging
 
 // A load leaves room for four more outliers, so that a page's first corrections don't split it.
 const load_bytes = page_bytes - 40
@@ -78,6 +81,8 @@ pub data Correction { action: Action, pages: List<Page> }
 // in two pages.
 pub fn correct(original: Page, slot: Size, new: Reading) -> Correction {
   require slot < original.slots()
+  proved require original.fits()
+  claim 1 <= result.pages.size <= 2 and every each in result.pages { each.fits() }
   claim result.pages.flat_map(each => each.readings())
     == original.readings().with_item_at(slot, new)
   claim if result.action is :repacked | :split {
@@ -95,7 +100,12 @@ pub fn correct(original: Page, slot: Size, new: Reading) -> Correction {
   repacked = pack(readings)
   if repacked.fits() { return Correction { action: :repacked, pages: [repacked] } }
 
+  proof page.few_readings_are_small(readings)
+  proof page.takes_what_it_needs(original)
+  proof page.correction_adds_little(original.layout, original.readings(), slot, new)
+  prove readings == original.readings().with_item_at(slot, new)
   middle = split_point(readings)
+  prove bytes_in(original.layout, readings) <= page_bytes + 14
   Correction { action: :split, pages: [pack(readings[..middle]), pack(readings[middle..])] }
 }
 
@@ -110,8 +120,29 @@ table in_place_action(was_exception: Bool, is_exception: Bool) -> Action {
 // count wouldn't do, because a half that had all of the exceptions might still not fit.
 fn split_point(readings: [Reading]) -> Size {
   require 2 <= readings.size <= max_slots
+  claim 0 < result < readings.size
 
-  1 + (readings.size - 2).partition_point(last => {
-    pack(readings[..last + 1]).used_bytes() < pack(readings[last + 1..]).used_bytes()
-  })
+  // Both halves fit if, in some layout, the whole is only one correction too large.
+  claim every chosen: Layout {
+    if bytes_in(chosen, readings) <= page_bytes + 14 {
+      pack(readings[..result]).fits() and pack(readings[result..]).fits()
+    }
+  }
+
+  middle = 1 + (readings.size - 2).partition_point(last => is_left_smaller(readings, last + 1))
+  prove every chosen: Layout {
+    if bytes_in(chosen, readings) <= page_bytes + 14 {
+      pack(readings[..middle]).fits() and pack(readings[middle..]).fits()
+    }
+  } by {
+    halves_fit(chosen, readings, middle)
+  }
+
+  middle
+}
+
+fn is_left_smaller(readings: [Reading], middle: Size) -> Bool {
+  require 0 < middle < readings.size <= max_slots
+
+  pack(readings[..middle]).used_bytes() < pack(readings[middle..]).used_bytes()
 }
