@@ -16,7 +16,7 @@ pub fn largest(width: Width) -> u64 {
 
 // Returns room for `count` fields, which are all 0.
 pub fn zeros(count: Size, width: Width) -> List<u64> {
-  claim count * width <= 64 * result.size
+  claim fit_in(result, (count * width + 7) / 8)
   claim every index in 0..count { get(result, width, index) == 0 }
 
   List.filled((count * width + 63) / 64, u64(0))
@@ -24,6 +24,46 @@ pub fn zeros(count: Size, width: Width) -> List<u64> {
 
 spec fn bit_at(words: [u64], at: Int) -> Bool {
   0 <= at < 64 * words.size and has_bit(words[at / 64], at % 64)
+}
+
+// These are the fewest words that hold `size` bytes, and any bits after those bytes are 0.
+pub spec fn fit_in(words: [u64], size: Int) -> Bool {
+  words.size == (size + 7) / 8 and every at in 8 * size..64 * words.size { not bit_at(words, at) }
+}
+
+spec fn byte_at(words: [u64], at: Int) -> u8 {
+  if 0 <= at < 8 * words.size { u8.wrap(words[at / 8] >> (8 * (at % 8))) } else { 0 }
+}
+
+pub spec fn bytes_of(words: [u64], size: Int) -> [u8] {
+  range_list(0, size).map(at => byte_at(words, at))
+}
+
+// Returns the words' first `size` bytes, lowest first.
+pub fn to_bytes(words: [u64], size: Size) -> List<u8> {
+  require size <= 8 * words.size
+  claim result == bytes_of(words, size)
+
+  List.filled_by(size, at => u8.wrap(words[at / 8] >> (8 * (at % 8))))
+}
+
+pub fn from_bytes(packed: [u8]) -> List<u64> {
+  claim fit_in(result, packed.size)
+  claim every words: List<u64> {
+    if fit_in(words, packed.size) and packed == bytes_of(words, packed.size) { result == words }
+  }
+
+  found = List.filled_by((packed.size + 7) / 8, word => packed[8 * word..].load_le64_padded())
+  prove every at in 0..8 * found.size { byte_at(found, at) == (packed.get(at) else 0) }
+  proof padding_is_zero(found, packed.size)
+  prove every words: List<u64> {
+    if fit_in(words, packed.size) and packed == bytes_of(words, packed.size) { found == words }
+  } by {
+    padding_is_zero(words, packed.size)
+    same_bytes(found, words)
+  }
+
+  found
 }
 
 pub fn get(words: [u64], width: Width, index: Size) -> u64 {
@@ -40,6 +80,10 @@ pub fn get(words: [u64], width: Width, index: Size) -> u64 {
 pub fn put(edit words: [u64], width: Width, index: Size, field: u64) {
   require index * width + width <= 64 * words.size, field <= largest(width)
   claim get(words, width, index) == field
+  claim every size: Size {
+    if index * width + width <= 8 * size and fit_in(old words, size) { fit_in(words, size) }
+  }
+
   claim every other: Size {
     if other != index and other * width + width <= 64 * words.size {
       get(words, width, other) == get(old words, width, other)

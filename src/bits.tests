@@ -27,3 +27,9 @@ test "at every width and offset, a field is overwritten and its neighbors aren't
     }
   }
 }
+
+test "words are cut to whole bytes, lowest first, and read back" {
+  words: List<u64> = [0x0807_0605_0403_0201, 0x0a09]
+  expect to_bytes(words, 10) == [1, 2, 3, 4, 5, 6, 7, 8, 9, 10]
+  expect from_bytes(to_bytes(words, 10)) == words and from_bytes([]).is_empty()
+}

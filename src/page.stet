@@ -26,6 +26,7 @@ pub type Page {
 }
   claim 1 <= @is_missing.size <= max_slots
   claim @is_missing.size * @layout.width <= 64 * @fields.size
+  claim bits.fit_in(@fields, (@is_missing.size * @layout.width + 7) / 8)
   claim every slot in 0..@is_missing.size {
     @layout.base + bits.get(@fields, @layout.width, slot) <= Int.max_value()
   }

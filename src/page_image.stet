@@ -25,9 +25,7 @@ pub fn Page.encode(self, number: Size) -> Image {
   body.put_le_i64(@layout.base)
   body.extend([u8(@layout.width), u8(@outliers.size), u8(gaps.size)])
 
-  fields_end = body.size + layout.field_bytes(@slots(), @layout.width)
-  for word in @fields { body.put_le64(word) }
-  body.truncate(fields_end)
+  body.append(bits.to_bytes(@fields, layout.field_bytes(@slots(), @layout.width)))
 
   for slot, value in @outliers {
     body.put_le16(u16(slot))
@@ -66,7 +64,7 @@ fn decode_body(body: [u8]) -> Page? {
   width = try bits.Width.of(input.u8())
   (outlier_count, gap_count) = (input.u8(), input.u8())
   packed = input.bytes(layout.field_bytes(slots, width))
-  fields = List.filled_by((packed.size + 7) / 8, word => packed[8 * word..].load_le64_padded())
+  fields = bits.from_bytes(packed)
   if is_out_of_range(Layout { base, width }, fields, slots) { return none }
 
   var outliers = Map<Int, Int>()
