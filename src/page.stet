@@ -26,6 +26,7 @@ pub type Page {
 }
   claim 1 <= @is_missing.size <= max_slots
   claim @is_missing.size * @layout.width <= 64 * @fields.size
+  claim every slot, _ in @outliers { 0 <= slot < @is_missing.size }
   claim bits.fit_in(@fields, (@is_missing.size * @layout.width + 7) / 8)
   claim every slot in 0..@is_missing.size {
     @layout.base + bits.get(@fields, @layout.width, slot) <= Int.max_value()
@@ -129,13 +130,20 @@ pub fn Page.set(edit self, slot: Size, new: Reading) {
 
 pub fn Page.is_exception(self, slot: Size) -> Bool { @is_missing[slot] or @outliers.has(slot) }
 
+spec fn is_in_gap(gaps: [Gap], slot: Int) -> Bool {
+  any gap in gaps { gap.first <= slot < gap.first + gap.count }
+}
+
 pub fn Page.gaps(self) -> List<Gap> {
   claim result.size == run_count(@is_missing)
+  claim every gap in result { gap.first + gap.count <= @slots() }
+  claim every slot, is_missing in @is_missing { is_missing == is_in_gap(result, slot) }
 
   var gaps = List<Gap>()
   for slot, is_missing in @is_missing {
     invariant gaps.size == run_count(@is_missing[..slot])
     invariant every gap in gaps { gap.first + gap.count <= slot }
+    invariant every done in 0..slot { @is_missing[done] == is_in_gap(gaps, done) }
     invariant (slot > 0 and @is_missing[slot - 1])
       == (gaps.last() is some(gap) and gap.first + gap.count == slot)
 

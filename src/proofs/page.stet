@@ -116,3 +116,47 @@ pub proof fn reading_adds_little(chosen: Layout, readings: [Reading], count: Int
   prove readings[..count + 1].map(each => each is :missing)[..count]
     == readings[..count].map(each => each is :missing)
 }
+
+proof fn outlier_at(outliers: [MapEntry<Int, Int>], bytes: [u8], at: Int) {
+  require 0 <= at < outliers.size, bytes.starts_with(outliers.flat_map(outlier_image))
+  claim 10 * at <= bytes.size and bytes[10 * at..].starts_with(outlier_image(outliers[at]))
+
+  prove outliers[..at].flat_map(outlier_image).size == 10 * at
+  prove outliers.flat_map(outlier_image)
+    == outliers[..at].flat_map(outlier_image)
+      + outlier_image(outliers[at])
+      + outliers[at + 1..].flat_map(outlier_image)
+}
+
+proof fn gap_at(gaps: [Gap], bytes: [u8], at: Int) {
+  require 0 <= at < gaps.size, bytes.starts_with(gaps.flat_map(gap_image))
+  claim 4 * at <= bytes.size and bytes[4 * at..].starts_with(gap_image(gaps[at]))
+
+  prove gaps[..at].flat_map(gap_image).size == 4 * at
+  prove gaps.flat_map(gap_image)
+    == gaps[..at].flat_map(gap_image) + gap_image(gaps[at]) + gaps[at + 1..].flat_map(gap_image)
+}
+
+// If a page's contents come first, each of its parts is where the reader looks for it.
+proof fn parts_at(page: Page, body: [u8]) {
+  require page.fits(), body.starts_with(contents(page))
+  claim has_parts(body, page)
+
+  prove page.outliers.entry_list().flat_map(outlier_image).size == 10 * page.outliers.size
+}
+
+spec fn has_parts(body: [u8], page: Page) -> Bool {
+  require page.fits()
+
+  size = layout.field_bytes(page.slots(), page.layout.width)
+  body.size >= 13 + size + 10 * page.outliers.size
+    and body.starts_with(header_image(page.header(page.gaps())))
+    and body[13..][..size] == bits.bytes_of(page.fields, size)
+    and comes_next(page.outliers, body[13..][size..], page.outliers.size, page.slots())
+    and gaps_come_next(
+      page.gaps(),
+      body[13..][size..][10 * page.outliers.size..],
+      page.gaps().size,
+      page.slots(),
+    )
+}
