@@ -62,6 +62,17 @@ spec fn contents(page: Page) -> [u8] {
     + page.gaps().flat_map(gap_image)
 }
 
+// A smallest page is written in no more bytes than any other page that has the same readings.
+pub proof fn smallest_is_written_shortest(page: Page, other: Page) {
+  require page.fits() and other.fits() and page.readings() == other.readings()
+  require is_smallest(page, page.readings())
+  claim contents(page).size <= contents(other).size
+
+  takes_what_it_needs(other)
+  size_of_contents(page)
+  size_of_contents(other)
+}
+
 fn decode_body(body: [u8]) -> Page? {
   claim if succeeds and result is some(page) { page.used_bytes() <= checksum_bytes + body.size }
   claim every page: Page {

@@ -42,6 +42,8 @@ fn first_page(readings: [Reading]) -> Page {
 fn has_spare_room(loaded: Page) -> Bool { loaded.used_bytes() <= load_bytes }
 
 pub fn paginate(readings: [Reading]) -> List<Page> {
+  claim never panics
+  claim terminates
   claim result.flat_map(each => each.readings()) == readings
   claim every each in result { each.fits() and is_smallest(each, each.readings()) }
 
@@ -57,6 +59,7 @@ pub fn paginate(readings: [Reading]) -> List<Page> {
 
 // Returns one page with the readings of both, or none if a load wouldn't fill a page that far.
 pub fn join(first: Page, second: Page) -> Page? {
+  claim never panics
   claim if result is some(both) { both.readings() == first.readings() + second.readings() }
   claim if result is some(both) { both.fits() and is_smallest(both, both.readings()) }
 
@@ -82,6 +85,8 @@ pub data Correction { action: Action, pages: List<Page> }
 pub fn correct(original: Page, slot: Size, new: Reading) -> Correction {
   require slot < original.slots()
   proved require original.fits()
+  claim never panics
+  claim terminates
   claim 1 <= result.pages.size <= 2 and every each in result.pages { each.fits() }
   claim result.pages.flat_map(each => each.readings())
     == original.readings().with_item_at(slot, new)

@@ -160,3 +160,14 @@ spec fn has_parts(body: [u8], page: Page) -> Bool {
       page.slots(),
     )
 }
+
+proof fn size_of_contents(page: Page) {
+  require page.fits()
+  claim checksum_bytes + contents(page).size == page.used_bytes()
+
+  prove page.outliers.entry_list().flat_map(outlier_image).size == 10 * page.outliers.size
+
+  size_of_gaps(page.gaps())
+}
+
+proof fn size_of_gaps(gaps: [Gap]) { claim gaps.flat_map(gap_image).size == 4 * gaps.size }
