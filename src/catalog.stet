@@ -27,9 +27,73 @@ pub fn Span.end(self) -> Int { @first + @extent.slots }
 
 // No page is ever freed, so this is also the number of the next new page.
 pub fn Catalog.page_count(self) -> Size {
+  claim result == @listed()
+
   var count: Size = 0
   for _, extents in @tubes { count += extents.size }
   count
+}
+
+pub spec fn Catalog.listed(self) -> Int { @tubes.values().sum(extents => extents.size) }
+
+// A tube that isn't there has no extents.
+pub spec fn Catalog.extents(self, tube: TubeName) -> [Extent] { @tubes.get(tube) else [] }
+
+// No page is listed twice, in one tube or in two, and none has the number of a new page.
+pub spec fn Catalog.is_sound(self) -> Bool {
+  every tube: TubeName {
+    every index, extent in @extents(tube) {
+      extent.number < @listed() and every other: TubeName {
+        every at, each in @extents(other) {
+          if each.number == extent.number { other == tube and at == index }
+        }
+      }
+    }
+  }
+}
+
+// Tests a catalog that has been read from disk.
+pub fn Catalog.lists_each_page_once(self) -> Bool {
+  claim result == @is_sound()
+
+  var is_listed = List.filled(@page_count(), false)
+  spec var owners = SpecMap<Size, (TubeName, Int)>()
+  for tube, extents in @tubes {
+    invariant is_listed.size == @listed()
+    invariant every number, flag in is_listed { flag == owners.has(number) }
+    invariant every done: TubeName {
+      if not _rest.has(done) {
+        every at, each in @extents(done) {
+          each.number < @listed() and owners.get(each.number) == (done, at)
+        }
+      }
+    }
+
+    invariant every number, owner in owners {
+      not _rest.has(owner.0) and @extents(owner.0).get(owner.1)?.number == number
+    }
+
+    spec earlier = owners
+    for index, extent in extents {
+      invariant is_listed.size == @listed()
+      invariant every number, flag in is_listed { flag == owners.has(number) }
+      invariant every number, owner in earlier { owners.get(number) == owner }
+      invariant every at in 0..index {
+        extents[at].number < @listed() and owners.get(extents[at].number) == (tube, at)
+      }
+
+      invariant every number, owner in owners {
+        earlier.has(number)
+          or (owner.0 == tube and 0 <= owner.1 < index and extents[owner.1].number == number)
+      }
+
+      if is_listed.get(extent.number) != false { return false }
+      is_listed[extent.number] = true
+      spec owners = owners.with_entry(extent.number, (tube, index))
+    }
+  }
+
+  true
 }
 
 pub fn Catalog.reading_count(self) -> Size {
@@ -58,4 +122,17 @@ test "each span begins where the one before it ends" {
   extents = [Extent { number: 4, slots: 30 }, Extent { number: 1, slots: 5 }]
   expect spans(extents).map(span => (span.first, span.end())) == [(0, 30), (30, 35)]
   expect reading_count(extents) == 35
+}
+
+test "each page has to be listed just once" {
+  (a, b, is_sound) =
+    each(([0, 2], 1, true), ([0, 0], 1, false), ([0, 1], 1, false), ([0, 3], 1, false))
+  listed = Catalog {
+    tubes: Map.of_pairs([
+      (TubeName("A"), a.map(number => Extent { number, slots: 1 })),
+      (TubeName("B"), List.filled(1, Extent { number: b, slots: 1 })),
+    ]),
+  }
+
+  expect listed.lists_each_page_once() == is_sound
 }

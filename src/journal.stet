@@ -152,6 +152,7 @@ fn apply(folder: Path, change: Change) {
 // The store as of its last commit. It reads through the journal and doesn't apply it, so a store
 // can be read after a kill even if its disk is full.
 pub type View { pub readonly catalog: Catalog, journaled: Map<Size, Image>, pages: io.File? }
+  claim @catalog.is_sound()
 
 // The catalog is empty if nothing has been committed in this folder.
 pub fn view(folder: Path) -> View { view_through(folder, read_journal(folder)) }
@@ -167,6 +168,7 @@ fn view_through(folder: Path, pending: Change?) -> View {
   // If this passed for an empty store, the next load would overwrite its pages.
   if latest is none and pages is not none { fail Damaged.no_catalog }
   catalog = latest else Catalog {}
+  if not catalog.lists_each_page_once() { fail Damaged.in_catalog }
 
   // A catalog from an older copy of the store would have the next change cut off the later pages.
   if pages is some(file) and file.size() > catalog.page_count() * page_bytes {

@@ -88,3 +88,11 @@ test "a change never cuts off a page that it doesn't write" {
   expect apply("s", rewrite(1)) fails Damaged.unlisted_pages
   expect io.read("s/pages") == before
 }
+
+test "a catalog that gives one page to two tubes is damage" {
+  start()
+  var shared = view("s").catalog
+  shared.tubes["T2"] = [Extent { number: 1, slots: 1 }]
+  save_catalog("s", shared)
+  expect view("s") fails Damaged.in_catalog
+}
