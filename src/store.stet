@@ -2,6 +2,7 @@
 // for as long as it runs, and no longer, so a caller can wait on a pipe without holding others up.
 import io
 import ./catalog { Catalog, Extent, Span, TubeName }
+import ./draft { Draft, all_fit }
 import ./journal { Change, Damaged, View }
 import ./page { Page }
 import ./paging
@@ -27,16 +28,44 @@ pub Refusal is Shown {
 }
 
 // Pages of readings for one tube, which begin at position `first`.
-pub data Run { first: Size, pages: List<Page> } where pages.size > 0
+pub type Run { pub readonly first: Size, pub readonly pages: List<Page> } where pages.size > 0
+  claim all_fit(@pages)
+
+pub fn Run.new(first: Size, take pages: List<Page>) -> Run {
+  proved require all_fit(pages)
+
+  Run { first, pages }
+}
 
 // Adds each run to the end of its tube, all or nothing. It creates the store and any new tubes.
 pub fn load(folder: Path, take runs: Map<TubeName, Run>) {
   io.make_folders(folder)
   _lock = lock(folder, shared: false)
   journal.recover(folder)
-  var draft = Draft.new(journal.view(folder))
-  for tube, run in take runs { draft.append(tube, run) }
-  journal.commit(folder, draft.into_change())
+  journal.commit(folder, plan_load(journal.view(folder), runs))
+}
+
+// It takes the runs so that they're freed before the commit.
+fn plan_load(view: View, take runs: Map<TubeName, Run>) -> Change {
+  var draft = Draft.new(view.catalog)
+  for tube, run in runs {
+    invariant every later: TubeName {
+      if _rest.has(later) { draft.catalog.extents(later) == view.catalog.extents(later) }
+    }
+
+    draft.append(tube, page_before(view, tube, run.first), run.pages)
+  }
+
+  draft.into_change(view.catalog)
+}
+
+// Returns the tube's last page, or none for a new tube. It fails unless the tube ends at
+// `position`.
+fn page_before(view: View, tube: TubeName, position: Size) -> Page? {
+  extents = view.catalog.tubes.get(tube) else []
+  next = catalog.reading_count(extents)
+  if position != next { fail Refusal.not_next(tube, position, next) }
+  read_page(view, try extents.last())
 }
 
 // `numbers` are those of the pages that were written.
@@ -52,9 +81,9 @@ pub fn correct(folder: Path, tube: TubeName, position: Size, new: Reading) -> Co
   slot = position - spans[index].first
   correction = paging.correct(original, slot, new)
 
-  var draft = Draft.new(view)
+  var draft = Draft.new(view.catalog)
   draft.replace_page(tube, index, correction.pages)
-  change = draft.into_change()
+  change = draft.into_change(view.catalog)
   journal.commit(folder, change)
   Corrected { was: original.get(slot), action: correction.action, numbers: change.images.keys() }
 }
@@ -118,62 +147,4 @@ fn read_page(view: View, extent: Extent) -> Page {
     page.decode(view.image(extent.number), extent.number) else fail Damaged.in_page(extent.number)
   if found.slots() != extent.slots { fail Damaged.in_page(extent.number) }
   found
-}
-
-// A change that's being put together in memory.
-type Draft {
-  before: View,
-  catalog: Catalog,
-  page_count: Size,
-  images: Map<Size, page.Image> = Map(),
-}
-
-fn Draft.new(take before: View) -> Draft {
-  Draft { catalog: before.catalog, page_count: before.catalog.page_count(), before }
-}
-
-fn Draft.append(edit self, tube: TubeName, take run: Run) {
-  extents = copy @catalog.tubes.get_or_insert(tube, [])
-  next = catalog.reading_count(extents)
-  if run.first != next { fail Refusal.not_next(tube, run.first, next) }
-
-  // A tube that's loaded a little at a time shouldn't take a page for each load.
-  if extents.last() is some(last)
-      and paging.join(read_page(@before, last), run.pages[0]) is some(joined) {
-    run.pages[0] = joined
-    @replace_page(tube, extents.size - 1, run.pages)
-  } else {
-    @insert_pages(tube, extents.size, run.pages)
-  }
-}
-
-// The first of the pages overwrites the tube's page at `index`, and the rest are new ones after it.
-fn Draft.replace_page(edit self, tube: TubeName, index: Size, pages: [Page]) {
-  extent = @write(@catalog.tubes[tube][index].number, pages[0])
-  @catalog.tubes[tube][index] = extent
-  @insert_pages(tube, index + 1, pages[1..])
-}
-
-fn Draft.insert_pages(edit self, tube: TubeName, index: Size, pages: [Page]) {
-  for offset, new in pages {
-    extent = @write(@page_count, new)
-    @page_count += 1
-    @catalog.tubes[tube].insert(index + offset, extent)
-  }
-}
-
-fn Draft.write(edit self, number: Size, contents: Page) -> Extent {
-  image = contents.encode(number)
-  if page.decode(image, number) != contents { panic("a page doesn't read back from its image") }
-  @images[number] = image
-  Extent { number, slots: u16(contents.slots()) }
-}
-
-fn Draft.into_change(take self) -> Change {
-  Change {
-    pages_before: @before.catalog.page_count(),
-    images: take @images,
-    catalog: if @catalog == @before.catalog { none } else { @catalog },
-    readings_before: @before.catalog.reading_count(),
-  }
 }

@@ -3,9 +3,7 @@ import ./samples { Stretch, wall }
 
 with Fs, Disk, FileInfo, FileControl = FakeDisk.new()
 
-fn run_of(first: Size, readings: [Reading]) -> Run {
-  Run { first, pages: paging.paginate(readings) }
-}
+fn run_of(first: Size, readings: [Reading]) -> Run { Run(first, paging.paginate(readings)) }
 
 fn load_one(tube: TubeName, first: Size, readings: [Reading]) {
   load("s", Map.of_pairs([(tube, run_of(first, readings))]))

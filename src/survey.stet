@@ -1,6 +1,7 @@
 // Reads a survey, which is CSV with a row for each reading, and packs it into pages as it goes.
 import csv
 import ./catalog { TubeName }
+import ./draft { all_fit }
 import ./page { Page }
 import ./paging
 import ./reading { Reading }
@@ -60,9 +61,7 @@ pub fn Reader.into_runs(take self) -> Map<TubeName, Run> {
   if @tubes.is_empty() { fail Invalid { line: @rows.line, problem: :no_readings } }
   @pack()
   var runs = Map<TubeName, Run>()
-  for tube, partial in take @tubes {
-    runs[tube] = Run { first: partial.first, pages: partial.pages }
-  }
+  for tube, partial in take @tubes { runs[tube] = Run(partial.first, partial.pages) }
 
   runs
 }
@@ -105,6 +104,7 @@ fn Reader.add_row(edit self) {
 
 // One tube's readings so far, from position `first`.
 type Partial { first: Size, next: Int, pages: List<Page> = [], unpacked: List<Reading> }
+  claim all_fit(@pages)
 
 fn Partial.add(edit self, position: Size, new: Reading) {
   // A row that was dropped or repeated would otherwise shift the rest of the tube.

@@ -1,0 +1,121 @@
+// Puts a change to a store together in memory: which pages to write, and the catalog after it.
+import ./catalog { Catalog, Extent, TubeName }
+import ./journal { Change }
+import ./page { Image, Page }
+import ./paging
+
+pub type Draft {
+  pub readonly catalog: Catalog,
+  pub readonly pages_before: Size,
+  page_count: Size,
+  pub readonly images: Map<Size, Image> = Map(),
+}
+  claim @catalog.is_sound() and @pages_before <= @page_count == @catalog.listed()
+  // Every new page is written, and none is written that the catalog doesn't count.
+  claim every number in @pages_before..@page_count { @images.has(number) }
+  claim every number, _ in @images { number < @page_count }
+
+pub fn Draft.new(before: Catalog) -> Draft {
+  proved require before.is_sound()
+
+  count = before.page_count()
+  Draft { catalog: before, pages_before: count, page_count: count }
+}
+
+// Every other tube has the pages that it had, and none of them has been written since.
+pub spec fn Draft.changes_only(self, earlier: Draft, tube: TubeName) -> Bool {
+  @pages_before == earlier.pages_before and every other: TubeName {
+    if other != tube {
+      @catalog.extents(other) == earlier.catalog.extents(other)
+        and every extent in @catalog.extents(other) {
+          @images.get(extent.number) == earlier.images.get(extent.number)
+        }
+    }
+  }
+}
+
+// Adds pages to the end of a tube, which may be new. `last` is its last page, if it has one.
+pub fn Draft.append(edit self, tube: TubeName, last: Page?, pages: [Page]) {
+  require pages.size > 0
+  proved require all_fit(pages), last is none or @catalog.extents(tube).size > 0
+  claim @changes_only(old self, tube)
+
+  count = @catalog.tubes.get(tube)?.size else 0
+
+  // A tube that's loaded a little at a time shouldn't take a page for each load.
+  if last is some(partial) and paging.join(partial, pages[0]) is some(joined) {
+    @overwrite(tube, count - 1, joined)
+    @insert_pages(tube, count, pages[1..])
+  } else {
+    @insert_pages(tube, count, pages)
+  }
+}
+
+pub spec fn all_fit(pages: [Page]) -> Bool {
+  every each in pages { each.fits() }
+}
+
+// The first of the pages overwrites the tube's page at `index`, and the rest are new ones after it.
+pub fn Draft.replace_page(edit self, tube: TubeName, index: Size, pages: [Page]) {
+  proved require index < @catalog.extents(tube).size, pages.size > 0, all_fit(pages)
+  claim @changes_only(old self, tube)
+
+  @overwrite(tube, index, pages[0])
+  @insert_pages(tube, index + 1, pages[1..])
+}
+
+fn Draft.insert_pages(edit self, tube: TubeName, index: Size, pages: [Page]) {
+  proved require index <= @catalog.extents(tube).size, all_fit(pages)
+  claim @changes_only(old self, tube)
+
+  for offset, new in pages {
+    invariant @changes_only(old self, tube)
+    invariant index + offset <= @catalog.extents(tube).size
+
+    @insert(tube, index + offset, new)
+  }
+}
+
+fn Draft.overwrite(edit self, tube: TubeName, index: Size, new: Page) {
+  proved require index < @catalog.extents(tube).size, new.fits()
+  claim @changes_only(old self, tube)
+  claim @catalog.extents(tube).size == (old @catalog).extents(tube).size
+
+  extent = write(edit @images, @catalog.tubes[tube][index].number, new)
+  @catalog.tubes[tube][index] = extent
+}
+
+fn Draft.insert(edit self, tube: TubeName, index: Size, new: Page) {
+  proved require index <= @catalog.extents(tube).size, new.fits()
+  claim @changes_only(old self, tube)
+  claim @catalog.extents(tube).size == (old @catalog).extents(tube).size + 1
+
+  extent = write(edit @images, @page_count, new)
+  @page_count += 1
+  @catalog.tubes.get_or_insert(tube, []).insert(index, extent)
+}
+
+fn write(edit images: Map<Size, Image>, number: Size, contents: Page) -> Extent {
+  proved require contents.fits()
+  claim never panics
+  claim result.number == number and result.slots == contents.slots()
+  claim images.get(number) is some(image) and page.decode(image, number) == contents
+  claim every other: Size {
+    other == number or images.get(other) == (old images).get(other)
+  }
+
+  image = contents.encode(number)
+  if page.decode(image, number) != contents { panic("a page doesn't read back from its image") }
+  images[number] = image
+  Extent { number, slots: u16(contents.slots()) }
+}
+
+// `before` is the catalog that the draft began with.
+pub fn Draft.into_change(take self, before: Catalog) -> Change {
+  Change {
+    pages_before: @pages_before,
+    catalog: if @catalog == before { none } else { @catalog },
+    readings_before: before.reading_count(),
+    images: take @images,
+  }
+}
