@@ -3,6 +3,10 @@ import ./catalog { Catalog, Extent, TubeName }
 import ./journal { Change }
 import ./page { Image, Page }
 import ./paging
+import ./reading { Reading }
+import ./snapshot { Snapshot }
+
+part proofs/draft
 
 pub type Draft {
   pub readonly catalog: Catalog,
@@ -22,6 +26,29 @@ pub fn Draft.new(before: Catalog) -> Draft {
   Draft { catalog: before, pages_before: count, page_count: count }
 }
 
+// The store as it would be if this draft were committed.
+pub spec fn Draft.over(self, file: [Image]) -> Snapshot {
+  Snapshot { catalog: @catalog, file, written: @images }
+}
+
+// The tube has these pages in place of those from `first` up to `end`, and the rest in their order.
+pub spec fn Draft.splices(
+  self,
+  earlier: Draft,
+  tube: TubeName,
+  first: Int,
+  end: Int,
+  pages: [Page],
+) -> Bool {
+  require 0 <= first <= end <= earlier.catalog.extents(tube).size
+
+  every file: List<Image> {
+    was = earlier.over(file).pages(tube)
+    @over(file).pages(tube) == was[..first] + pages.map(each => each.readings()) + was[end..]
+      and (not earlier.over(file).is_intact(tube) or @over(file).is_intact(tube))
+  }
+}
+
 // Every other tube has the pages that it had, and none of them has been written since.
 pub spec fn Draft.changes_only(self, earlier: Draft, tube: TubeName) -> Bool {
   @pages_before == earlier.pages_before and every other: TubeName {
@@ -39,6 +66,12 @@ pub fn Draft.append(edit self, tube: TubeName, last: Page?, pages: [Page]) {
   require pages.size > 0
   proved require all_fit(pages), last is none or @catalog.extents(tube).size > 0
   claim @changes_only(old self, tube)
+  claim every file: List<Image> {
+    was = (old self).over(file)
+    if was.is_intact(tube) and (last is none or was.pages(tube).last() == last?.readings()) {
+      @over(file).holds(tube, was.readings(tube) + pages.flat_map(each => each.readings()))
+    }
+  }
 
   count = @catalog.tubes.get(tube)?.size else 0
 
@@ -46,8 +79,27 @@ pub fn Draft.append(edit self, tube: TubeName, last: Page?, pages: [Page]) {
   if last is some(partial) and paging.join(partial, pages[0]) is some(joined) {
     @overwrite(tube, count - 1, joined)
     @insert_pages(tube, count, pages[1..])
+    prove every file: List<Image> {
+      was = (old self).over(file)
+      if was.pages(tube).last() == partial.readings() {
+        @over(file).readings(tube) == was.readings(tube) + pages.flat_map(each => each.readings())
+      }
+    } by {
+      joining_appends(
+        (old self).over(file).pages(tube),
+        @over(file).pages(tube),
+        joined.readings(),
+        pages,
+      )
+    }
   } else {
     @insert_pages(tube, count, pages)
+    prove every file: List<Image> {
+      @over(file).readings(tube)
+        == (old self).over(file).readings(tube) + pages.flat_map(each => each.readings())
+    } by {
+      inserting_appends((old self).over(file).pages(tube), @over(file).pages(tube), pages)
+    }
   }
 }
 
@@ -59,6 +111,7 @@ pub spec fn all_fit(pages: [Page]) -> Bool {
 pub fn Draft.replace_page(edit self, tube: TubeName, index: Size, pages: [Page]) {
   proved require index < @catalog.extents(tube).size, pages.size > 0, all_fit(pages)
   claim @changes_only(old self, tube)
+  claim @splices(old self, tube, index, index + 1, pages)
 
   @overwrite(tube, index, pages[0])
   @insert_pages(tube, index + 1, pages[1..])
@@ -67,9 +120,11 @@ pub fn Draft.replace_page(edit self, tube: TubeName, index: Size, pages: [Page])
 fn Draft.insert_pages(edit self, tube: TubeName, index: Size, pages: [Page]) {
   proved require index <= @catalog.extents(tube).size, all_fit(pages)
   claim @changes_only(old self, tube)
+  claim @splices(old self, tube, index, index, pages)
 
   for offset, new in pages {
     invariant @changes_only(old self, tube)
+    invariant @splices(old self, tube, index, index, pages[..offset])
     invariant index + offset <= @catalog.extents(tube).size
 
     @insert(tube, index + offset, new)
@@ -80,6 +135,7 @@ fn Draft.overwrite(edit self, tube: TubeName, index: Size, new: Page) {
   proved require index < @catalog.extents(tube).size, new.fits()
   claim @changes_only(old self, tube)
   claim @catalog.extents(tube).size == (old @catalog).extents(tube).size
+  claim @splices(old self, tube, index, index + 1, [new])
 
   extent = write(edit @images, @catalog.tubes[tube][index].number, new)
   @catalog.tubes[tube][index] = extent
@@ -89,6 +145,7 @@ fn Draft.insert(edit self, tube: TubeName, index: Size, new: Page) {
   proved require index <= @catalog.extents(tube).size, new.fits()
   claim @changes_only(old self, tube)
   claim @catalog.extents(tube).size == (old @catalog).extents(tube).size + 1
+  claim @splices(old self, tube, index, index, [new])
 
   extent = write(edit @images, @page_count, new)
   @page_count += 1
@@ -99,7 +156,8 @@ fn write(edit images: Map<Size, Image>, number: Size, contents: Page) -> Extent 
   proved require contents.fits()
   claim never panics
   claim result.number == number and result.slots == contents.slots()
-  claim images.get(number) is some(image) and page.decode(image, number) == contents
+  claim images.get(number) is some(image)
+    and snapshot.readings_in(image, number) == contents.readings()
   claim every other: Size {
     other == number or images.get(other) == (old images).get(other)
   }

@@ -1,0 +1,23 @@
+part of draft
+
+// Joining a tube's last page to the first of some new ones adds just their readings to it.
+proof fn joining_appends(
+  was: [List<Reading>],
+  now: [List<Reading>],
+  joined: [Reading],
+  pages: [Page],
+) {
+  require was.size > 0, pages.size > 0, joined == was[was.size - 1] + pages[0].readings()
+  require now == was[..was.size - 1] + [joined] + pages[1..].map(each => each.readings())
+  claim now.flat_map(each => each)
+    == was.flat_map(each => each) + pages.flat_map(each => each.readings())
+
+  prove was == was[..was.size - 1] + [was[was.size - 1]]
+  prove pages == [pages[0]] + pages[1..]
+}
+
+proof fn inserting_appends(was: [List<Reading>], now: [List<Reading>], pages: [Page]) {
+  require now == was + pages.map(each => each.readings())
+  claim now.flat_map(each => each)
+    == was.flat_map(each => each) + pages.flat_map(each => each.readings())
+}
