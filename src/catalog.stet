@@ -104,10 +104,19 @@ pub fn Catalog.reading_count(self) -> Size {
 
 pub fn reading_count(extents: [Extent]) -> Size { extents.sum(extent => Int(extent.slots)) }
 
+pub spec fn slot_count(extents: [Extent]) -> Int { extents.sum(extent => Int(extent.slots)) }
+
 pub fn spans(extents: [Extent]) -> List<Span> {
+  claim result.size == extents.size
+  claim every index, span in result {
+    span.extent == extents[index] and span.first == slot_count(extents[..index])
+  }
+
   var found = List<Span>()
   var first: Size = 0
-  for extent in extents {
+  for index, extent in extents {
+    invariant first == slot_count(extents[..index])
+
     found.push(Span { first, extent })
     first += extent.slots
   }

@@ -170,6 +170,11 @@ fn write(edit images: Map<Size, Image>, number: Size, contents: Page) -> Extent 
 
 // `before` is the catalog that the draft began with.
 pub fn Draft.into_change(take self, before: Catalog) -> Change {
+  claim result.images == old @images
+  claim every tube: TubeName {
+    (result.catalog else before).extents(tube) == (old @catalog).extents(tube)
+  }
+
   Change {
     pages_before: @pages_before,
     catalog: if @catalog == before { none } else { @catalog },

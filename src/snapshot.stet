@@ -4,6 +4,8 @@ import ./journal { Change }
 import ./page { Image }
 import ./reading { Reading }
 
+part proofs/snapshot
+
 // A store whose pages are those of `file`, by number, with `written` in place of some of them.
 pub spec data Snapshot { catalog: Catalog, file: List<Image>, written: Map<Size, Image> }
 
@@ -47,4 +49,13 @@ pub spec fn Snapshot.is_intact(self, tube: TubeName) -> Bool {
 // The tube is intact, and has just these readings.
 pub spec fn Snapshot.holds(self, tube: TubeName, readings: [Reading]) -> Bool {
   @is_intact(tube) and @readings(tube) == readings
+}
+
+// Every tube but this one has the pages that it had, with the same readings in them.
+pub spec fn Snapshot.differs_only_in(self, earlier: Snapshot, tube: TubeName) -> Bool {
+  every other: TubeName { other == tube or @has_same(earlier, other) }
+}
+
+pub spec fn Snapshot.has_same(self, earlier: Snapshot, tube: TubeName) -> Bool {
+  @catalog.extents(tube) == earlier.catalog.extents(tube) and @pages(tube) == earlier.pages(tube)
 }

@@ -4,9 +4,12 @@ import io
 import ./catalog { Catalog, Extent, Span, TubeName }
 import ./draft { Draft, all_fit }
 import ./journal { Change, Damaged, View }
-import ./page { Page }
+import ./page { Image, Page }
 import ./paging
 import ./reading { Reading }
+import ./snapshot
+
+part proofs/store
 
 pub type Refusal =
   | no_store
@@ -72,9 +75,50 @@ fn page_before(view: View, tube: TubeName, position: Size) -> Page? {
 pub data Corrected { was: Reading, action: paging.Action, numbers: List<Size> }
 
 pub fn correct(folder: Path, tube: TubeName, position: Size, new: Reading) -> Corrected {
+  claim before journal.commit(_, change) {
+    any journal.view returned view { is_correction(change, view.catalog, tube, position, new) }
+  }
+
+  claim if succeeds { journal.commit returned _ }
+
   _lock = lock(folder, shared: false)
   journal.recover(folder)
-  view = existing_view(folder)
+  (change, corrected) = plan_correction(existing_view(folder), tube, position, new)
+  journal.commit(folder, change)
+  corrected
+}
+
+// Whatever the pages file holds, the change replaces that reading and no other.
+spec fn is_correction(
+  change: Change,
+  listed: Catalog,
+  tube: TubeName,
+  position: Size,
+  new: Reading,
+) -> Bool {
+  every file: List<Image> {
+    (was, now) = (snapshot.before(listed, file), snapshot.after(listed, file, change))
+    now.differs_only_in(was, tube)
+      and if was_read(file) and was.is_intact(tube) {
+        position < was.readings(tube).size
+          and now.holds(tube, was.readings(tube).with_item_at(position, new))
+      }
+  }
+}
+
+// Each page that has been read had the image that `file` has.
+spec fn was_read(file: [Image]) -> Bool {
+  every View.image(_, number) returned image { file.get(number) == image }
+}
+
+fn plan_correction(
+  view: View,
+  tube: TubeName,
+  position: Size,
+  new: Reading,
+) -> (Change, Corrected) {
+  claim if succeeds { is_correction(result.0, view.catalog, tube, position, new) }
+
   spans = spans_of(view, tube)
   index = locate(spans, tube, position)
   original = read_page(view, spans[index].extent)
@@ -82,10 +126,37 @@ pub fn correct(folder: Path, tube: TubeName, position: Size, new: Reading) -> Co
   correction = paging.correct(original, slot, new)
 
   var draft = Draft.new(view.catalog)
+  spec start = draft
   draft.replace_page(tube, index, correction.pages)
+  spec end = draft
   change = draft.into_change(view.catalog)
-  journal.commit(folder, change)
-  Corrected { was: original.get(slot), action: correction.action, numbers: change.images.keys() }
+  prove every file: List<Image> {
+    snapshot.after(view.catalog, file, change)
+      .differs_only_in(snapshot.before(view.catalog, file), tube)
+  }
+
+  prove every file: List<Image> {
+    was = snapshot.before(view.catalog, file)
+    if was.is_intact(tube) and was.pages(tube)[index] == original.readings() {
+      position < was.readings(tube).size
+        and snapshot.after(view.catalog, file, change)
+          .holds(tube, was.readings(tube).with_item_at(position, new))
+    }
+  } by {
+    was = snapshot.before(view.catalog, file)
+    now = snapshot.after(view.catalog, file, change)
+    prove start.over(file).has_same(was, tube) and end.over(file).has_same(now, tube)
+    prove start.over(file).is_intact(tube)
+    replacing_corrects(was, now, tube, index, correction.pages, slot, new)
+  }
+
+  corrected = Corrected {
+    was: original.get(slot),
+    action: correction.action,
+    numbers: change.images.keys(),
+  }
+
+  (change, corrected)
 }
 
 pub fn tubes(folder: Path) -> Catalog {
@@ -143,6 +214,13 @@ fn read_spans(view: View, spans: [Span]) -> List<Stored> {
 }
 
 fn read_page(view: View, extent: Extent) -> Page {
+  claim if succeeds { result.fits() and result.slots() == extent.slots }
+  claim if succeeds {
+    any View.image(_, number) returned image {
+      number == extent.number and snapshot.readings_in(image, number) == result.readings()
+    }
+  }
+
   found =
     page.decode(view.image(extent.number), extent.number) else fail Damaged.in_page(extent.number)
   if found.slots() != extent.slots { fail Damaged.in_page(extent.number) }

@@ -1,0 +1,28 @@
+part of snapshot
+
+// A page's readings come after as many as the catalog counts in the pages before it.
+pub proof fn page_at(store: Snapshot, tube: TubeName, index: Int) {
+  spec extents = store.catalog.extents(tube)
+  spec pages = store.pages(tube)
+
+  require store.is_intact(tube), 0 <= index < store.catalog.extents(tube).size
+
+  claim pages[..index].flat_map(each => each).size == catalog.slot_count(extents[..index])
+  claim store.readings(tube)
+    == pages[..index].flat_map(each => each)
+      + pages[index]
+      + pages[index + 1..].flat_map(each => each)
+
+  sizes_add_up(pages[..index], extents[..index])
+  prove pages == pages[..index] + [pages[index]] + pages[index + 1..]
+}
+
+pub proof fn sizes_add_up(pages: [List<Reading>], extents: [Extent]) {
+  require pages.size == extents.size,
+    every index, extent in extents { pages[index].size == extent.slots }
+  claim pages.flat_map(each => each).size == catalog.slot_count(extents)
+
+  if pages.size > 0 {
+    sizes_add_up(pages[..pages.size - 1], extents[..pages.size - 1])
+  }
+}
