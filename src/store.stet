@@ -7,7 +7,7 @@ import ./journal { Change, Damaged, View }
 import ./page { Image, Page }
 import ./paging
 import ./reading { Reading }
-import ./snapshot
+import ./snapshot { Snapshot }
 
 part proofs/store
 
@@ -40,31 +40,109 @@ pub fn Run.new(first: Size, take pages: List<Page>) -> Run {
   Run { first, pages }
 }
 
+pub spec fn Run.readings(self) -> [Reading] { @pages.flat_map(each => each.readings()) }
+
 // Adds each run to the end of its tube, all or nothing. It creates the store and any new tubes.
 pub fn load(folder: Path, take runs: Map<TubeName, Run>) {
+  claim before journal.commit(_, change) {
+    any journal.view returned view { is_load(change, view.catalog, old runs) }
+  }
+
+  claim if succeeds { journal.commit returned _ }
+
   io.make_folders(folder)
   _lock = lock(folder, shared: false)
   journal.recover(folder)
   journal.commit(folder, plan_load(journal.view(folder), runs))
 }
 
+// Whatever the pages file holds, the change adds each run to its tube, and nothing else.
+spec fn is_load(change: Change, listed: Catalog, runs: Map<TubeName, Run>) -> Bool {
+  every file: List<Image> {
+    (was, now) = (snapshot.before(listed, file), snapshot.after(listed, file, change))
+    every tube: TubeName {
+      if runs.get(tube) is some(run) {
+        not was_read(file) or is_appended(was, now, tube, run)
+      } else {
+        now.has_same(was, tube)
+      }
+    }
+  }
+}
+
+spec fn is_appended(was: Snapshot, now: Snapshot, tube: TubeName, run: Run) -> Bool {
+  not was.is_intact(tube)
+    or (run.first == was.readings(tube).size
+      and now.holds(tube, was.readings(tube) + run.readings()))
+}
+
 // It takes the runs so that they're freed before the commit.
 fn plan_load(view: View, take runs: Map<TubeName, Run>) -> Change {
+  claim if succeeds { is_load(result, view.catalog, old runs) }
+
   var draft = Draft.new(view.catalog)
   for tube, run in runs {
     invariant every later: TubeName {
       if _rest.has(later) { draft.catalog.extents(later) == view.catalog.extents(later) }
     }
 
-    draft.append(tube, page_before(view, tube, run.first), run.pages)
+    invariant every file: List<Image> {
+      was = snapshot.before(view.catalog, file)
+      every each: TubeName {
+        if runs.get(each) is some(done) and not _rest.has(each) {
+          not was_read(file) or is_appended(was, draft.over(file), each, done)
+        } else {
+          draft.over(file).has_same(was, each)
+        }
+      }
+    }
+
+    spec earlier = draft
+    last = page_before(view, tube, run.first)
+    draft.append(tube, last, run.pages)
+    prove every file: List<Image> {
+      every other: TubeName {
+        if other != tube {
+          draft.over(file).has_same(earlier.over(file), other)
+            and draft.over(file).is_intact(other) == earlier.over(file).is_intact(other)
+        }
+      }
+    }
+
+    prove every file: List<Image> {
+      if was_read(file) {
+        is_appended(snapshot.before(view.catalog, file), draft.over(file), tube, run)
+      }
+    } by {
+      was = snapshot.before(view.catalog, file)
+      prove earlier.over(file).has_same(was, tube)
+      snapshot.same_readings(earlier.over(file), was, tube)
+    }
   }
 
-  draft.into_change(view.catalog)
+  spec end = draft
+  change = draft.into_change(view.catalog)
+  prove every file: List<Image> {
+    every tube: TubeName {
+      now = snapshot.after(view.catalog, file, change)
+      now.has_same(end.over(file), tube) and now.is_intact(tube) == end.over(file).is_intact(tube)
+    }
+  }
+
+  change
 }
 
 // Returns the tube's last page, or none for a new tube. It fails unless the tube ends at
 // `position`.
 fn page_before(view: View, tube: TubeName, position: Size) -> Page? {
+  claim if succeeds { (result is none) == view.catalog.extents(tube).is_empty() }
+  claim if succeeds { position == catalog.slot_count(view.catalog.extents(tube)) }
+  claim every file: List<Image> {
+    if succeeds and was_read(file) and result is some(last) {
+      snapshot.before(view.catalog, file).pages(tube).last() == last.readings()
+    }
+  }
+
   extents = view.catalog.tubes.get(tube) else []
   next = catalog.reading_count(extents)
   if position != next { fail Refusal.not_next(tube, position, next) }

@@ -26,3 +26,17 @@ pub proof fn sizes_add_up(pages: [List<Reading>], extents: [Extent]) {
     sizes_add_up(pages[..pages.size - 1], extents[..pages.size - 1])
   }
 }
+
+pub proof fn same_readings(a: Snapshot, b: Snapshot, tube: TubeName) {
+  require a.has_same(b, tube)
+  claim a.is_intact(tube) == b.is_intact(tube) and a.readings(tube) == b.readings(tube)
+  claim if a.is_intact(tube) {
+    a.readings(tube).size == catalog.slot_count(a.catalog.extents(tube))
+  }
+
+  prove every index, extent in a.catalog.extents(tube) {
+    a.page(extent.number) == a.pages(tube)[index] and b.page(extent.number) == b.pages(tube)[index]
+  }
+
+  if a.is_intact(tube) { sizes_add_up(a.pages(tube), a.catalog.extents(tube)) }
+}

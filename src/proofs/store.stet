@@ -2,8 +2,8 @@ part of store
 
 // Replacing a page by pages that differ in one slot changes just that slot's position.
 proof fn replacing_corrects(
-  was: snapshot.Snapshot,
-  now: snapshot.Snapshot,
+  was: Snapshot,
+  now: Snapshot,
   tube: TubeName,
   index: Int,
   pages: [Page],
