@@ -106,8 +106,15 @@ pub fn reading_count(extents: [Extent]) -> Size { extents.sum(extent => Int(exte
 
 pub spec fn slot_count(extents: [Extent]) -> Int { extents.sum(extent => Int(extent.slots)) }
 
+// The spans begin at position 0, and each begins where the one before it ends.
+pub spec fn is_unbroken(spans: [Span]) -> Bool {
+  every index, span in spans {
+    span.first == if index == 0 { 0 } else { spans[index - 1].end() }
+  }
+}
+
 pub fn spans(extents: [Extent]) -> List<Span> {
-  claim result.size == extents.size
+  claim result.size == extents.size and is_unbroken(result)
   claim every index, span in result {
     span.extent == extents[index] and span.first == slot_count(extents[..index])
   }

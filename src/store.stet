@@ -79,6 +79,11 @@ spec fn is_appended(was: Snapshot, now: Snapshot, tube: TubeName, run: Run) -> B
 // It takes the runs so that they're freed before the commit.
 fn plan_load(view: View, take runs: Map<TubeName, Run>) -> Change {
   claim if succeeds { is_load(result, view.catalog, old runs) }
+  claim if every tube, run in old runs {
+    run.first == catalog.slot_count(view.catalog.extents(tube))
+  } {
+    succeeds or read_page failed _
+  }
 
   var draft = Draft.new(view.catalog)
   for tube, run in runs {
@@ -136,7 +141,12 @@ fn plan_load(view: View, take runs: Map<TubeName, Run>) -> Change {
 // `position`.
 fn page_before(view: View, tube: TubeName, position: Size) -> Page? {
   claim if succeeds { (result is none) == view.catalog.extents(tube).is_empty() }
-  claim if succeeds { position == catalog.slot_count(view.catalog.extents(tube)) }
+  claim if position == catalog.slot_count(view.catalog.extents(tube)) {
+    succeeds or read_page failed _
+  } else {
+    fails
+  }
+
   claim every file: List<Image> {
     if succeeds and was_read(file) and result is some(last) {
       snapshot.before(view.catalog, file).pages(tube).last() == last.readings()
@@ -184,6 +194,10 @@ spec fn is_correction(
   }
 }
 
+spec fn has_position(listed: Catalog, tube: TubeName, position: Size) -> Bool {
+  position < catalog.slot_count(listed.extents(tube))
+}
+
 // Each page that has been read had the image that `file` has.
 spec fn was_read(file: [Image]) -> Bool {
   every View.image(_, number) returned image { file.get(number) == image }
@@ -196,6 +210,7 @@ fn plan_correction(
   new: Reading,
 ) -> (Change, Corrected) {
   claim if succeeds { is_correction(result.0, view.catalog, tube, position, new) }
+  claim if has_position(view.catalog, tube, position) { succeeds or read_page failed _ }
 
   spans = spans_of(view, tube)
   index = locate(spans, tube, position)
@@ -244,17 +259,63 @@ pub fn tubes(folder: Path) -> Catalog {
 
 pub data Stored { span: Span, page: Page }
 
+// The page has just those of a tube's readings that are at its span's positions.
+spec fn Stored.is_part_of(self, readings: [Reading]) -> Bool {
+  @span.end() <= readings.size and @page.readings() == readings[@span.first..@span.end()]
+}
+
 // Returns a tube's pages in order. It reads only those that have a position from `first` to `last`,
 // which is the tube's end if it's none.
 pub fn fetch(folder: Path, tube: TubeName, first: Size = 0, last: Size? = none) -> List<Stored> {
   require first <= (last else first)
+  claim if succeeds {
+    any journal.view returned view { is_range(result, view.catalog, tube, first, last) }
+  }
 
   _lock = lock(folder, shared: true)
-  view = existing_view(folder)
+  read_range(existing_view(folder), tube, first, last)
+}
+
+// The pages run from `first` to `last` with no gap, and each has the readings of its own positions.
+spec fn is_range(
+  found: [Stored],
+  listed: Catalog,
+  tube: TubeName,
+  first: Size,
+  last: Size?,
+) -> Bool {
+  end = if last is some(position) { position + 1 } else { catalog.slot_count(listed.extents(tube)) }
+  found.size > 0
+    and found[0].span.first <= first
+    and end <= found[found.size - 1].span.end()
+    and every index in 1..found.size { found[index].span.first == found[index - 1].span.end() }
+    and every file: List<Image> {
+      stored = snapshot.before(listed, file)
+      if was_read(file) and stored.is_intact(tube) {
+        every each in found { each.is_part_of(stored.readings(tube)) }
+      }
+    }
+}
+
+fn read_range(view: View, tube: TubeName, first: Size, last: Size?) -> List<Stored> {
+  require first <= (last else first)
+  claim if succeeds { is_range(result, view.catalog, tube, first, last) }
+  claim if has_position(view.catalog, tube, last else first) { succeeds or read_page failed _ }
+
   spans = spans_of(view, tube)
   start = locate(spans, tube, first)
   end = if last is some(position) { locate(spans, tube, position) + 1 } else { spans.size }
-  read_spans(view, spans[start..end])
+  found = read_spans(view, spans[start..end])
+  prove every file: List<Image> {
+    stored = snapshot.before(view.catalog, file)
+    if was_read(file) and stored.is_intact(tube) {
+      every each in found { each.is_part_of(stored.readings(tube)) }
+    }
+  } by {
+    pages_are_parts(snapshot.before(view.catalog, file), tube, start, found)
+  }
+
+  found
 }
 
 pub fn fetch_all(folder: Path) -> Map<TubeName, List<Stored>> {
@@ -283,11 +344,29 @@ fn spans_of(view: View, tube: TubeName) -> List<Span> {
 
 // Returns the index of the span that has this position.
 fn locate(spans: [Span], tube: TubeName, position: Size) -> Size {
+  proved require catalog.is_unbroken(spans)
+  claim succeeds == (spans.last() is some(final) and position < final.end())
+  claim if succeeds {
+    result < spans.size and spans[result].first <= position < spans[result].end()
+  }
+
   spans.find_where(span => span.first <= position < span.end())
     else fail Refusal.no_position(tube, position, spans.sum(span => Int(span.extent.slots)))
 }
 
 fn read_spans(view: View, spans: [Span]) -> List<Stored> {
+  claim if succeeds {
+    result.size == spans.size and every index, each in result { each.span == spans[index] }
+  }
+
+  claim every file: List<Image> {
+    if succeeds and was_read(file) {
+      every each in result {
+        each.page.readings() == snapshot.before(view.catalog, file).page(each.span.extent.number)
+      }
+    }
+  }
+
   spans.map(span => Stored { span, page: read_page(view, span.extent) })
 }
 

@@ -31,3 +31,21 @@ proof fn readings_around(front: [List<Reading>], pages: [Page], back: [List<Read
       + pages.flat_map(each => each.readings())
       + back.flat_map(each => each)
 }
+
+// `found` has the tube's pages from the one at `start` on.
+proof fn pages_are_parts(stored: Snapshot, tube: TubeName, start: Int, found: [Stored]) {
+  require stored.is_intact(tube),
+    0 <= start,
+    start + found.size <= stored.catalog.extents(tube).size
+  require every index, each in found {
+    each.span.extent == stored.catalog.extents(tube)[start + index]
+      and each.span.first == catalog.slot_count(stored.catalog.extents(tube)[..start + index])
+      and each.page.readings() == stored.page(each.span.extent.number)
+  }
+
+  claim every each in found { each.is_part_of(stored.readings(tube)) }
+
+  prove every index, each in found { each.is_part_of(stored.readings(tube)) } by {
+    snapshot.page_at(stored, tube, start + index)
+  }
+}
