@@ -34,6 +34,21 @@ claim never uses files except [
   journal.recover,
 ]
 
+// A command takes the store's lock before it looks at it, and an exclusive one before it changes
+// it.
+claim before journal.view(folder) { store.lock(folder, _) returned _ }
+claim before journal.recover(folder) { store.lock(folder, false) returned _ }
+
+// It makes one change at most, from one look at that store, after any earlier change is finished.
+claim before journal.recover(_) { journal.view never called }
+
+claim before journal.commit(folder, _) {
+  journal.recover(folder) returned _
+    and journal.view(folder) returned _
+    and journal.view.calls.size == 1
+    and journal.commit never called
+}
+
 fn run(command: Command) {
   match command {
     :load(folder, file) => load(folder.path(), file?.path())

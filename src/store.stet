@@ -327,10 +327,17 @@ pub fn fetch_all(folder: Path) -> Map<TubeName, List<Stored>> {
 }
 
 fn lock(folder: Path, shared: Bool) -> io.Lock {
-  io.lock("{folder}/", shared: shared) catch io.Error { reason: :missing, .. } {
+  claim if succeeds {
+    any io.lock(path, _, is_shared) returned _ { path == lock_path(folder) and is_shared == shared }
+  }
+
+  io.lock(lock_path(folder), shared: shared) catch io.Error { reason: :missing, .. } {
     fail Refusal.no_store
   }
 }
+
+// The slash keeps `io.lock` from creating a file where there's no folder.
+fn lock_path(folder: Path) -> Path { "{folder}/" }
 
 fn existing_view(folder: Path) -> View {
   view = journal.view(folder)
