@@ -170,9 +170,15 @@ fn write(edit images: Map<Size, Image>, number: Size, contents: Page) -> Extent 
 
 // `before` is the catalog that the draft began with.
 pub fn Draft.into_change(take self, before: Catalog) -> Change {
+  proved require @pages_before == before.listed(), before.is_sound()
+  claim result.follows(before)
   claim result.images == old @images
   claim every tube: TubeName {
     (result.catalog else before).extents(tube) == (old @catalog).extents(tube)
+  }
+
+  prove if @catalog == before { @catalog.listed() == before.listed() } by {
+    permutation_of_equal_maps(@catalog.tubes, before.tubes)
   }
 
   Change {

@@ -22,6 +22,16 @@ pub data Change {
 
 Change is Bytes { is_saved = true }
 
+// The change leaves a store with this catalog whole: every page listed once, and none unwritten.
+pub spec fn Change.follows(self, listed: Catalog) -> Bool {
+  next = @catalog else listed
+  next.is_sound()
+    and @pages_before == listed.listed()
+    and @pages_before <= next.listed()
+    and every number in @pages_before..next.listed() { @images.has(number) }
+    and every number, _ in @images { number < next.listed() }
+}
+
 pub type Damaged =
   | in_journal
   | in_catalog

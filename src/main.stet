@@ -49,6 +49,11 @@ claim before journal.commit(folder, _) {
     and journal.commit never called
 }
 
+// No change leaves the catalog and the pages out of step.
+claim before journal.commit(_, change) {
+  any journal.view returned view { change.follows(view.catalog) }
+}
+
 fn run(command: Command) {
   match command {
     :load(folder, file) => load(folder.path(), file?.path())

@@ -78,7 +78,10 @@ spec fn is_appended(was: Snapshot, now: Snapshot, tube: TubeName, run: Run) -> B
 
 // It takes the runs so that they're freed before the commit.
 fn plan_load(view: View, take runs: Map<TubeName, Run>) -> Change {
-  claim if succeeds { is_load(result, view.catalog, old runs) }
+  claim if succeeds {
+    result.follows(view.catalog) and is_load(result, view.catalog, old runs)
+  }
+
   claim if every tube, run in old runs {
     run.first == catalog.slot_count(view.catalog.extents(tube))
   } {
@@ -87,6 +90,7 @@ fn plan_load(view: View, take runs: Map<TubeName, Run>) -> Change {
 
   var draft = Draft.new(view.catalog)
   for tube, run in runs {
+    invariant draft.pages_before == view.catalog.listed()
     invariant every later: TubeName {
       if _rest.has(later) { draft.catalog.extents(later) == view.catalog.extents(later) }
     }
@@ -209,6 +213,7 @@ fn plan_correction(
   position: Size,
   new: Reading,
 ) -> (Change, Corrected) {
+  claim if succeeds { result.0.follows(view.catalog) }
   claim if succeeds { is_correction(result.0, view.catalog, tube, position, new) }
   claim if has_position(view.catalog, tube, position) { succeeds or read_page failed _ }
 
