@@ -43,6 +43,18 @@ pub type Reader {
   tubes: Map<Text, Partial> = Map(),
 } where batch_lines > 0
 
+// A tube's readings so far, whether or not they're packed yet.
+pub spec fn Reader.readings(self, tube: Text) -> [Reading] {
+  if @tubes.get(tube) is some(partial) { partial.readings() } else { [] }
+}
+
+// The position of a tube's first row.
+pub spec fn Reader.first(self, tube: Text) -> Size? { @tubes.get(tube)?.first }
+
+spec fn Reader.has_same(self, earlier: Reader, tube: Text) -> Bool {
+  @first(tube) == earlier.first(tube) and @readings(tube) == earlier.readings(tube)
+}
+
 // Readings are packed after every `batch_lines` lines, so a large survey is never in memory
 // unpacked.
 pub fn Reader.new(batch_lines: Int = 1_000_000) -> Reader {
@@ -58,15 +70,40 @@ pub fn Reader.add_line(edit self, line: [u8]) {
 }
 
 pub fn Reader.into_runs(take self) -> Map<TubeName, Run> {
+  claim every tube: TubeName {
+    if succeeds and result.get(tube) is some(run) {
+      run.first == (old self).first(tube) and run.readings() == (old self).readings(tube)
+    } else {
+      fails or not (old @tubes).has(tube)
+    }
+  }
+
   if @tubes.is_empty() { fail Invalid { line: @rows.line, problem: :no_readings } }
   @pack()
   var runs = Map<TubeName, Run>()
-  for tube, partial in take @tubes { runs[tube] = Run(partial.first, partial.pages) }
+  spec packed = @tubes
+  tubes = (take @tubes).into_list()
+  for index, (tube, partial) in take tubes {
+    invariant every done: TubeName {
+      if packed.position(done) is some(at) and at < index {
+        runs.get(done) is some(run)
+          and run.first == packed[done].first
+          and run.readings() == packed[done].readings()
+      } else {
+        not runs.has(done)
+      }
+    }
+
+    runs[tube] = Run(partial.first, partial.pages)
+  }
 
   runs
 }
 
 fn Reader.pack(edit self) {
+  claim every tube: Text { @has_same(old self, tube) }
+  claim every _, partial in @tubes { partial.unpacked.is_empty() }
+
   for _, edit partial in @tubes { partial.pack() }
 }
 
@@ -94,6 +131,18 @@ fn Reader.add_row(edit self) {
     Reading.read(reading_cell) else fail Problem.bad_reading
   }
 
+  @add(tube, position, new)
+}
+
+fn Reader.add(edit self, tube: Text, position: Size, new: Reading) {
+  claim if succeeds {
+    @readings(tube) == (old self).readings(tube) + [new]
+      and @first(tube) == position - (old self).readings(tube).size
+      and @first(tube) == ((old self).first(tube) else position)
+  }
+
+  claim every other: Text { other == tube or @has_same(old self, other) }
+
   if edit @tubes.get(tube) is some(partial) {
     partial.add(position, new)
   } else {
@@ -105,8 +154,15 @@ fn Reader.add_row(edit self) {
 // One tube's readings so far, from position `first`.
 type Partial { first: Size, next: Int, pages: List<Page> = [], unpacked: List<Reading> }
   claim all_fit(@pages)
+  claim @next == @first + (@pages.flat_map(each => each.readings()) + @unpacked).size
+
+spec fn Partial.readings(self) -> [Reading] { @pages.flat_map(each => each.readings()) + @unpacked }
 
 fn Partial.add(edit self, position: Size, new: Reading) {
+  claim succeeds == (position == (old @first) + (old self).readings().size)
+  claim @first == old @first
+  claim if succeeds { @readings() == (old self).readings() + [new] }
+
   // A row that was dropped or repeated would otherwise shift the rest of the tube.
   if position != @next { fail Problem.out_of_order(@next) }
   @next += 1
@@ -115,6 +171,8 @@ fn Partial.add(edit self, position: Size, new: Reading) {
 
 // The last page may have room left, so it's packed again with the new readings.
 fn Partial.pack(edit self) {
+  claim @first == old @first and @readings() == (old self).readings() and @unpacked.is_empty()
+
   if @unpacked.is_empty() { return }
   var readings = @pages.pop()?.readings() else []
   readings.append(replace(edit @unpacked, []))
