@@ -76,7 +76,7 @@ spec fn is_appended(was: Snapshot, now: Snapshot, tube: TubeName, run: Run) -> B
       and now.holds(tube, was.readings(tube) + run.readings()))
 }
 
-// It takes the runs so that they're freed before the commit.
+// It takes the runs so that each is freed once its images are made.
 fn plan_load(view: View, take runs: Map<TubeName, Run>) -> Change {
   claim if succeeds {
     result.follows(view.catalog) and is_load(result, view.catalog, old runs)
@@ -89,17 +89,21 @@ fn plan_load(view: View, take runs: Map<TubeName, Run>) -> Change {
   }
 
   var draft = Draft.new(view.catalog)
-  for tube, run in runs {
+  spec all = runs
+  pending = runs.into_list()
+  for index, (tube, run) in take pending {
     invariant draft.pages_before == view.catalog.listed()
     invariant every later: TubeName {
-      if _rest.has(later) { draft.catalog.extents(later) == view.catalog.extents(later) }
+      if (all.position(later) else -1) >= index {
+        draft.catalog.extents(later) == view.catalog.extents(later)
+      }
     }
 
     invariant every file: List<Image> {
       was = snapshot.before(view.catalog, file)
       every each: TubeName {
-        if runs.get(each) is some(done) and not _rest.has(each) {
-          not was_read(file) or is_appended(was, draft.over(file), each, done)
+        if all.position(each) is some(at) and at < index {
+          not was_read(file) or is_appended(was, draft.over(file), each, all[each])
         } else {
           draft.over(file).has_same(was, each)
         }
