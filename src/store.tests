@@ -1,3 +1,4 @@
+import codec
 import system { FakeDisk }
 import ./samples { Stretch, wall }
 
@@ -151,4 +152,44 @@ test "a journal from before a load is reported, and isn't applied" {
   expect load_one("C", 0, wall(1)) fails Damaged.old_journal
   expect tubes("s") fails Damaged.old_journal
   expect (io.read("s/pages"), io.read("s/catalog")) == before
+}
+
+test "a catalog from before a split is reported, and the split's readings are kept" {
+  load_one("A", 0, wall(3000))
+  for position in 1200..1205 { _ = correct("s", "A", position, :measured(900)) }
+  older = io.read("s/catalog")
+  expect correct("s", "A", 1205, :measured(900)).action == :split
+
+  pages = io.read("s/pages")
+  io.save("s/catalog", older)
+  expect correct("s", "A", 0, :missing) fails Damaged.unlisted_pages
+  expect load_one("B", 0, wall(1)) fails Damaged.unlisted_pages
+  expect io.read("s/pages") == pages
+}
+
+test "a page that has grown since the catalog was copied is reported, and isn't overwritten" {
+  load_one("A", 0, wall(8))
+  older = io.read("s/catalog")
+  load_one("A", 8, wall(8))
+
+  pages = io.read("s/pages")
+  io.save("s/catalog", older)
+  expect fetch("s", "A") fails Damaged.in_page(0)
+  expect correct("s", "A", 0, :missing) fails Damaged.in_page(0)
+  expect load_one("A", 8, wall(1)) fails Damaged.in_page(0)
+  expect io.read("s/pages") == pages
+}
+
+fn from_hex(text: Str) -> List<u8> { codec.from_hex(text) else panic("it isn't hex") }
+
+test "a journal that was written before journals had `readings_before` is still applied" {
+  load_one("A", 0, wall(4))
+
+  // This loads a reading of 7 into tube B.
+  head = from_hex("746869636b6e65737320310acafe3e0783d6397c97eef801620159000286df5645010007")
+  tail = from_hex("819c45644141a102766bd8f400044142a102766bd8f40101")
+  io.save("s/journal", head + List.filled(505, u8(0)) + tail)
+
+  expect correct("s", "B", 0, :missing).was == :measured(7)
+  expect profile("A") == wall(4) and profile("B") == [:missing] and not io.exists("s/journal")
 }
