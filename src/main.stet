@@ -34,8 +34,7 @@ claim never uses files except [
   journal.recover,
 ]
 
-// A command takes the store's lock before it looks at it, and an exclusive one before it changes
-// it.
+// A command locks the store before it looks at it, and does so exclusively before it changes it.
 claim before journal.view(folder) { store.lock(folder, _) returned _ }
 claim before journal.recover(folder) { store.lock(folder, false) returned _ }
 

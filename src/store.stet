@@ -45,7 +45,9 @@ pub spec fn Run.readings(self) -> [Reading] { @pages.flat_map(each => each.readi
 // Adds each run to the end of its tube, all or nothing. It creates the store and any new tubes.
 pub fn load(folder: Path, take runs: Map<TubeName, Run>) {
   claim before journal.commit(_, change) {
-    any journal.view returned view { is_load(change, view.catalog, old runs) }
+    any journal.view returned view {
+      change.follows(view.catalog) and is_load(change, view.catalog, old runs)
+    }
   }
 
   claim if succeeds { journal.commit returned _ }
@@ -172,7 +174,9 @@ pub data Corrected { was: Reading, action: paging.Action, numbers: List<Size> }
 
 pub fn correct(folder: Path, tube: TubeName, position: Size, new: Reading) -> Corrected {
   claim before journal.commit(_, change) {
-    any journal.view returned view { is_correction(change, view.catalog, tube, position, new) }
+    any journal.view returned view {
+      change.follows(view.catalog) and is_correction(change, view.catalog, tube, position, new)
+    }
   }
 
   claim if succeeds { journal.commit returned _ }
