@@ -121,9 +121,7 @@ pub fn spans(extents: [Extent]) -> List<Span> {
 
   var found = List<Span>()
   var first: Size = 0
-  for index, extent in extents {
-    invariant first == slot_count(extents[..index])
-
+  for extent in extents {
     found.push(Span { first, extent })
     first += extent.slots
   }

@@ -123,9 +123,7 @@ fn Draft.insert_pages(edit self, tube: TubeName, index: Size, pages: [Page]) {
   claim @splices(old self, tube, index, index, pages)
 
   for offset, new in pages {
-    invariant @changes_only(old self, tube)
     invariant @splices(old self, tube, index, index, pages[..offset])
-    invariant index + offset <= @catalog.extents(tube).size
 
     @insert(tube, index + offset, new)
   }

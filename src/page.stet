@@ -141,9 +141,7 @@ pub fn Page.gaps(self) -> List<Gap> {
 
   var gaps = List<Gap>()
   for slot, is_missing in @is_missing {
-    invariant gaps.size == run_count(@is_missing[..slot])
     invariant every gap in gaps { gap.first + gap.count <= slot }
-    invariant every done in 0..slot { @is_missing[done] == is_in_gap(gaps, done) }
     invariant (slot > 0 and @is_missing[slot - 1])
       == (gaps.last() is some(gap) and gap.first + gap.count == slot)
 

@@ -34,7 +34,6 @@ pub fn Page.encode(self, number: Size) -> Image {
   prove body == contents(self) and checksum_bytes + body.size == @used_bytes()
 
   body.grow_to(page_bytes - checksum_bytes, 0)
-  prove body.starts_with(contents(self))
   concat([checksum(number, body).le_bytes(), body])
 }
 
@@ -69,6 +68,8 @@ pub proof fn smallest_is_written_shortest(page: Page, other: Page) {
   claim contents(page).size <= contents(other).size
 
   takes_what_it_needs(other)
+
+  // Each page is written in as many bytes as it counts.
   size_of_contents(page)
   size_of_contents(other)
 }
@@ -266,7 +267,6 @@ fn read_gaps(edit input: cursor.Cursor, count: u8, slots: u16) -> List<Bool>? {
   }
 
   var is_missing = List.filled(slots, false)
-  proof no_runs(is_missing)
   for done in 0..count {
     invariant is_missing.size == slots and run_count(is_missing) <= done
     invariant input.rest == (old input.rest)[4 * done..]

@@ -109,8 +109,10 @@ pub fn correct(original: Page, slot: Size, new: Reading) -> Correction {
   proof page.takes_what_it_needs(original)
   proof page.correction_adds_little(original.layout, original.readings(), slot, new)
   prove readings == original.readings().with_item_at(slot, new)
-  middle = split_point(readings)
+
+  // The page fitted, so in its own layout it's now at most an outlier and a gap too large.
   prove bytes_in(original.layout, readings) <= page_bytes + 14
+  middle = split_point(readings)
   Correction { action: :split, pages: [pack(readings[..middle]), pack(readings[middle..])] }
 }
 

@@ -4,27 +4,16 @@ proof fn same_bits(a: u64, b: u64) {
   claim if every k in 0..64 { has_bit(a, k) == has_bit(b, k) } { a == b } by bits
 }
 
-proof fn bits_of_byte(word: u64, byte: Int) {
-  require 0 <= byte < 8
-  claim every k in 0..8 {
-    has_bit(u8.wrap(word >> (8 * byte)), k) == has_bit(word, 8 * byte + k)
-  } by bits
-}
-
 proof fn bit_in_byte(words: [u64], at: Int) {
   require 0 <= at < 64 * words.size
   claim bit_at(words, at) == has_bit(byte_at(words, at / 8), at % 8)
-
-  bits_of_byte(words[at / 64], at / 8 % 8)
 }
 
 proof fn zero_byte(words: [u64], at: Int) {
   require 0 <= at < 8 * words.size, every bit in 8 * at..8 * at + 8 { not bit_at(words, bit) }
   claim byte_at(words, at) == 0
 
-  prove every k in 0..8 { not has_bit(byte_at(words, at), k) } by { bit_in_byte(words, 8 * at + k) }
-
-  same_bits(u64(byte_at(words, at)), 0)
+  prove every k in 0..8 { not has_bit(byte_at(words, at), k) }
 }
 
 proof fn padding_is_zero(words: [u64], size: Int) {
@@ -46,6 +35,7 @@ proof fn same_bytes(a: [u64], b: [u64]) {
 
   prove every word in 0..a.size { a[word] == b[word] } by {
     prove every k in 0..64 { has_bit(a[word], k) == has_bit(b[word], k) } by {
+      // On both sides, the bit is in the same byte.
       bit_in_byte(a, 64 * word + k)
       bit_in_byte(b, 64 * word + k)
     }

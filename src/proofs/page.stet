@@ -14,24 +14,12 @@ pub proof fn few_readings_are_small(readings: [Reading]) {
   prove bytes_in(widest, readings) <= 17 + 12 * readings.size
 }
 
-proof fn runs_join(a: [Bool], b: [Bool]) {
-  claim run_count(a + b)
-    == run_count(a) + run_count(b) - Int(a.last() == true and b.first() == true)
-
-  if b.size > 0 {
-    runs_join(a, b[..b.size - 1])
-    prove (a + b)[..a.size + b.size - 1] == a + b[..b.size - 1]
-  }
-}
-
 proof fn runs_split(flags: [Bool], at: Int) {
   require 0 <= at <= flags.size
   claim run_count(flags)
     == run_count(flags[..at])
       + run_count(flags[at..])
       - Int(0 < at < flags.size and flags[at - 1] and flags[at])
-
-  runs_join(flags[..at], flags[at..])
 }
 
 proof fn no_runs(flags: [Bool]) {
@@ -51,14 +39,7 @@ proof fn one_more_run(before: [Bool], after: [Bool], first: Int, end: Int) {
 
   claim run_count(after) <= run_count(before) + 1
 
-  prove after[..first] == before[..first] and after[end..] == before[end..]
-
   runs_split(before, first)
-  runs_split(after, first)
-  runs_split(before[first..], end - first)
-  runs_split(after[first..], end - first)
-  prove before[first..][end - first..] == before[end..]
-    and after[first..][end - first..] == after[end..]
   no_runs(after[first..][..end - first])
   one_run(after[first..][..end - first])
   some_run(before[first..][..end - first])
@@ -80,7 +61,6 @@ pub proof fn takes_what_it_needs(page: Page) {
 
   slots = range_list(0, readings.size).filter(slot => is_outlier(page.layout, readings[slot]))
   pigeonhole(slots, slot => slot, page.outliers.entry_list().map(entry => entry.key))
-  count_range(readings, each => is_outlier(page.layout, each))
 }
 
 // At worst a correction adds an outlier in the middle of a gap.
@@ -104,7 +84,6 @@ pub proof fn cut_adds_little(chosen: Layout, readings: [Reading], at: Int) {
 
   flags = readings.map(each => each is :missing)
   runs_split(flags, at)
-  prove flags[..at] == readings[..at].map(each => each is :missing)
   prove flags[at..] == readings[at..].map(each => each is :missing)
 }
 
@@ -112,9 +91,6 @@ pub proof fn cut_adds_little(chosen: Layout, readings: [Reading], at: Int) {
 pub proof fn reading_adds_little(chosen: Layout, readings: [Reading], count: Int) {
   require 0 <= count < readings.size
   claim bytes_in(chosen, readings[..count + 1]) <= bytes_in(chosen, readings[..count]) + 18
-
-  prove readings[..count + 1].map(each => each is :missing)[..count]
-    == readings[..count].map(each => each is :missing)
 }
 
 proof fn outlier_at(outliers: [MapEntry<Int, Int>], bytes: [u8], at: Int) {

@@ -8,6 +8,7 @@ proof fn halves_fit(chosen: Layout, readings: [Reading], middle: Size) {
   require middle == readings.size - 1 or not is_left_smaller(readings, middle)
   claim pack(readings[..middle]).fits() and pack(readings[middle..]).fits()
 
+  // A half with one reading fits, and otherwise the halves add up to little more than the whole.
   page.few_readings_are_small(readings[..middle])
   page.few_readings_are_small(readings[middle..])
   page.cut_adds_little(chosen, readings, middle)

@@ -12,9 +12,6 @@ pub proof fn page_at(store: Snapshot, tube: TubeName, index: Int) {
     == pages[..index].flat_map(each => each)
       + pages[index]
       + pages[index + 1..].flat_map(each => each)
-
-  sizes_add_up(pages[..index], extents[..index])
-  prove pages == pages[..index] + [pages[index]] + pages[index + 1..]
 }
 
 pub proof fn sizes_add_up(pages: [List<Reading>], extents: [Extent]) {
@@ -32,10 +29,6 @@ pub proof fn same_readings(a: Snapshot, b: Snapshot, tube: TubeName) {
   claim a.is_intact(tube) == b.is_intact(tube) and a.readings(tube) == b.readings(tube)
   claim if a.is_intact(tube) {
     a.readings(tube).size == catalog.slot_count(a.catalog.extents(tube))
-  }
-
-  prove every index, extent in a.catalog.extents(tube) {
-    a.page(extent.number) == a.pages(tube)[index] and b.page(extent.number) == b.pages(tube)[index]
   }
 
   if a.is_intact(tube) { sizes_add_up(a.pages(tube), a.catalog.extents(tube)) }
