@@ -208,6 +208,13 @@ fn Change.is_older_than(self, saved: Catalog) -> Bool {
 }
 
 pub fn View.image(self, number: Size) -> Image {
+  // A page comes from the journal if it's there, and otherwise from where `apply` writes it.
+  claim if @journaled.get(number) is some(image) {
+    succeeds and result == image
+  } else if succeeds {
+    any io.File.read_exact(_, at, _) returned found { at == number * 512 and found == result }
+  }
+
   if @journaled.get(number) is some(image) { return image }
   some(pages) = @pages else fail Damaged.in_page(number)
   pages.read_exact(number * page_bytes, page_bytes) else fail Damaged.in_page(number)
