@@ -15,6 +15,8 @@
 5. After a kill or a power cut, my load or correction is all there or not there at all, and nothing
    else has changed. If the command said that it succeeded, it's there.
 6. A damaged file is reported. It's never shown to me as readings.
+7. Loading or correcting one tube never overwrites or cuts off another tube's pages, even if I've
+   put an older catalog back.
 
 ## Other rules
 - In a survey, an empty cell is a missing reading too. A position that's skipped or repeated is
@@ -30,7 +32,12 @@
   never merge pages, and nothing removes a tube.
 - A damaged page stops only the commands that need it, and they print no readings.
 - A command waits while another is changing the store.
-- A store's files belong together, so copy or restore the whole folder, with any journal in it. One
-  file that's put back from an older copy isn't always noticed.
-- If the catalog doesn't list every page, or a journal is from before a later load or split, every
-  command reports that and changes nothing.
+- A store's files belong together, so copy or restore the whole folder, with any journal in it. If
+  one file is put back from an older copy:
+  - A catalog that lacks a later page is reported by every command, and nothing is changed. So is a
+    journal from before a later load or split.
+  - A catalog from before a load that only lengthened a tube's last page makes that page read as
+    damaged, and `tubes` shows the older count.
+  - A pages file is reported only where a page is gone, or has a different number of readings. So it
+    can undo corrections unnoticed, and so can a journal from before a later correction of its page.
+- A catalog that lists a page twice, or skips one, is damaged.

@@ -46,27 +46,61 @@ On one core, 50 million readings that vary by 4 bits load in about 15 s, and tak
 correction or a profile in that store takes a few milliseconds, plus the disk's syncs.
 
 src/page_image.stet describes a page's bytes, src/journal.stet the files, and src/store.stet is the
-engine's interface.
+engine's interface. src/draft.stet puts a change together. The claims about whole tubes are worded
+with src/snapshot.stet, which says what readings a catalog and its pages stand for.
 
 ## How sure it is
 
-**Proved,** of every call that returns:
+**Proved of pages,** for any readings:
 - Packing readings into pages keeps each one exactly and in order, and a missing one stays missing.
 - Correcting a page changes that reading and no other, whether it's done in place, by a repack or
   by a split.
-- When a page is packed, repacked or split, no other base or width would hold its differences and
-  outliers in fewer bytes.
-- No command changes a file's contents except by a commit or a recovery. Both save the journal
-  before they write a page, and remove it only after the pages are synced.
+- Every page that a load or a correction makes fits in 512 bytes, including both halves of a split.
+- A page's bytes read back as the same page. They're as many as it counts, and the rest are zeros.
+- When a page is packed, repacked or split, no other base or width would write its readings in
+  fewer bytes.
+- Packing, correcting and encoding a page never panic, and nor does decoding any 512 bytes.
+
+**Proved of tubes,** in the change that a load or a correction commits:
+- A correction replaces the reading at its position, and the rest of the tube stays as it was, in
+  order, even after a split.
+- A load adds its readings to the end of each of its tubes, in order, after those that were there.
+  Packing a survey in batches loses none of them.
+- Neither changes another tube's pages, or its place in the catalog.
+- Afterward the catalog lists each page once, and every new page is among those written.
+
+Also, the pages that a profile fetches cover its range, each with the readings of its own positions.
+And once the store is open, a position that exists or a load that starts at its tubes' ends is
+accepted, unless a page that it needs can't be read.
+
+**Proved of files:**
+- No command changes a file's contents except by a commit or a recovery. A command commits at most
+  once, after it has taken the exclusive lock, finished any earlier change and read the catalog.
+- The journal is saved before any page is written. It's removed only after all of its pages are
+  written and synced, and its catalog is saved.
+- Nothing is written to the pages file but the journal's pages, each where it's later read from.
+
+**Where the proofs stop:**
+- What's said of a tube's own readings supposes that none of its pages is damaged. That other tubes
+  are left alone doesn't.
+- The proofs about tubes end at the change in memory, and those about files at the calls that are
+  made. That the files then hold that change for the next command is only tested.
+- They begin once a row or a command line is parsed, and end before anything is printed.
+- Only the work on a page is proved never to panic, and not a whole command.
 
 **Checked as it runs:**
-- Before a page is written, it has to fit, and its bytes have to read back as the same page.
-- Each page, the catalog and the journal have to match their checksums when they're read.
+- Each page, the catalog and the journal have to match their checksums when they're read, and a page
+  has to have as many readings as the catalog says.
+- The catalog has to list each page of the file once, and a journal mustn't be from before a later
+  load or split. NOTES.md says which older files still go unnoticed.
+- No page is cut off the file unless the change that's being applied writes it again.
+- Before a page is written, its bytes are still read back, though that's proved.
 
 **Only tested:**
-- Reading CSV, printing, and finding the page that has a position.
-- That both halves of a split fit, and that a page's bytes are as many as it counts.
+- Reading CSV and the command line, and printing, which includes trimming a profile to its range.
+- That the catalog and the journal read back as they were saved, and that a checksum notices a
+  flipped bit.
 - That a load or a correction is all or nothing, with a simulated kill, power cut or disk fault at
   each file operation. This assumes that the disk keeps what it has synced, and that a torn write
   harms no bytes outside it.
-- That commands which run at once act as if they took turns.
+- That the lock is held to the end, so that commands which run at once act as if they took turns.
