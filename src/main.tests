@@ -1,6 +1,7 @@
 // These tests run the real main on a simulated machine.
 import server/scenarios {
-  CommandResult, check_all_or_nothing, check_concurrent, read_file_bytes, run_command, write_file,
+  CommandResult, check_all_or_nothing, check_concurrent, read_file_bytes, remove_file, run_command,
+  write_file,
 }
 import ./samples
 
@@ -218,5 +219,49 @@ test "a catalog from before a load is reported, and the load's readings are kept
 
     write_file("s/catalog", newer)
     expect output_of("profile s B") == wall_survey("B", 0, 3000)
+  })
+}
+
+const mixed_files = "the store's files aren't all from the same copy of it"
+
+test "a pages file from before a correction isn't shown as readings" with scenarios {
+  with_store(() => {
+    older = bytes_of("s/pages")
+    _ = output_of("correct s A 0 900")
+    write_file("s/pages", older)
+    expect run_command("profile s A") == failure(3, mixed_files)
+  })
+}
+
+test "another store's catalog doesn't give one tube's readings to another" with scenarios {
+  scenarios.run(main, autostart: false, () => {
+    _ = output_of("load s", "{survey.header}\nA,0,900\nB,0,2110\n")
+    _ = output_of("load t", "{survey.header}\nB,0,2110\nA,0,900\n")
+    write_file("s/catalog", bytes_of("t/catalog"))
+    expect run_command("profile s A") == failure(3, mixed_files)
+  })
+}
+
+test "nothing is loaded over a catalog from before a short load" with scenarios {
+  with_store(() => {
+    older = bytes_of("s/catalog")
+    _ = output_of("load s", wall_survey("A", 4, 5))
+    (newer, profile) = (bytes_of("s/catalog"), output_of("profile s A"))
+
+    write_file("s/catalog", older)
+    expect run_command("load s", input: wall_survey("C", 0, 1)) == failure(3, mixed_files)
+    expect run_command("tubes s") == failure(3, mixed_files)
+
+    write_file("s/catalog", newer)
+    expect output_of("profile s A") == profile
+  })
+}
+
+test "nothing is loaded while the pages file is missing" with scenarios {
+  with_store(() => {
+    remove_file("s/pages")
+    expect run_command("load s", input: wall_survey("C", 0, 1))
+      == failure(3, "the store's pages file is missing, or doesn't end with a stamp")
+    expect read_file_bytes("s/pages") is none
   })
 }

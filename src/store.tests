@@ -154,6 +154,17 @@ test "a journal from before a load is reported, and isn't applied" {
   expect (io.read("s/pages"), io.read("s/catalog")) == before
 }
 
+test "a journal from before a correction is reported, and doesn't undo it" {
+  load_one("A", 0, wall(8))
+  older = journal_of(false)
+  _ = correct("s", "A", 1, :measured(900))
+
+  io.save("s/journal", older)
+  expect correct("s", "A", 2, :missing) fails Damaged
+  io.remove("s/journal")
+  expect profile("A")[..3] == [:missing, :measured(900), :measured(2102)]
+}
+
 test "a catalog from before a split is reported, and the split's readings are kept" {
   load_one("A", 0, wall(3000))
   for position in 1200..1205 { _ = correct("s", "A", position, :measured(900)) }
