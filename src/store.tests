@@ -204,3 +204,94 @@ test "a journal that was written before journals had `readings_before` is still 
   expect correct("s", "B", 0, :missing).was == :measured(7)
   expect profile("A") == wall(4) and profile("B") == [:missing] and not io.exists("s/journal")
 }
+
+type Request = lengthen(Tube, Stretch) | remeasure(Tube, u16, Reading)
+
+// Makes one change to the store, and leaves its journal behind.
+fn leave_unfinished(request: Request) {
+  journal.recover("s")
+  Fs.remove.answer_next(:failed(:denied))
+  match request {
+    :lengthen(tube, stretch) => {
+      more = samples.expand([stretch]) + wall(1)
+      expect load_one(tube.name, profile(tube.name).size, more) fails journal.Unfinished(_)
+    }
+    :remeasure(tube, at, new) => {
+      position = Int(at) % profile(tube.name).size
+      expect correct("s", tube.name, position, new) fails journal.Unfinished(_)
+    }
+  }
+}
+
+fn files() -> Map<Text, List<u8>> {
+  Map.of(io.list_names("s"), name => (name, io.read("s/{name}")))
+}
+
+fn restore(backup: Map<Text, List<u8>>) {
+  for name in io.list_names("s") { io.remove("s/{name}") }
+  for name, contents in backup { Fs.files["s/{name}"] = contents }
+}
+
+// Builds a new store, and returns a backup of it from each change. Tube a begins as one full page,
+// so that an exception splits it, and tube b as the reading `first`.
+fn backups_of(first: Reading, requests: [Request]) -> List<Map<Text, List<u8>>> {
+  io.remove_tree("s")
+  load("s", Map.of_pairs([
+    (TubeName("a"), Run(0, [page.pack(wall(1320))])),
+    (TubeName("b"), run_of(0, [first])),
+  ]))
+  var backups: List<Map<Text, List<u8>>> = [files()]
+  for request in requests {
+    leave_unfinished(request)
+    backups.push(files())
+  }
+
+  backups
+}
+
+// Either every command reports damage and changes nothing, or the tubes still have these readings.
+fn expect_reported_or_harmless(a: [Reading], b: [Reading]) {
+  before = files()
+  load_one("c", 0, wall(1)) catch Damaged(_) {
+    expect tubes("s") fails Damaged
+    expect fetch("s", "b") fails Damaged
+    expect fetch_all("s") fails Damaged
+    expect correct("s", "b", 0, :missing) fails Damaged
+    expect files() == before
+    return
+  }
+
+  expect profile("a") == a and profile("b") == b and profile("c") == wall(1)
+}
+
+test "any one file that's older, another store's or gone is reported, or does no harm" (
+  requests: [Request; 3],
+  is_finished: Bool,
+) {
+  // The other store has had the same requests, so its files are as like this one's as can be.
+  others = backups_of(:measured(900), requests)
+  backups = others + backups_of(:measured(2110), requests)
+  if is_finished { journal.recover("s") }
+  (latest, a, b) = (files(), profile("a"), profile("b"))
+
+  for backup in backups {
+    for name, contents in backup {
+      restore(latest)
+      io.save("s/{name}", contents)
+      expect_reported_or_harmless(a, b)
+    }
+  }
+
+  for name, _ in latest {
+    restore(latest)
+    io.remove("s/{name}")
+    expect_reported_or_harmless(a, b)
+  }
+
+  // A whole backup can always be restored.
+  for backup in backups {
+    restore(backup)
+    load_one("c", 0, wall(1))
+    expect fetch_all("s").size == 3
+  }
+}
