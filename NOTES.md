@@ -14,7 +14,8 @@
 4. Correcting one reading changes no other, even if its page is repacked or split.
 5. After a kill or a power cut, my load or correction is all there or not there at all, and nothing
    else has changed. If the command said that it succeeded, it's there.
-6. A damaged file is reported. It's never shown to me as readings.
+6. A file that's damaged, or from another copy of the store, is reported. It's never shown to me as
+   readings.
 7. Loading or correcting one tube never overwrites or cuts off another tube's pages, even if I've
    put an older catalog back.
 
@@ -32,12 +33,12 @@
   never merge pages, and nothing removes a tube.
 - A damaged page stops only the commands that need it, and they print no readings.
 - A command waits while another is changing the store.
-- A store's files belong together, so copy or restore the whole folder, with any journal in it. If
-  one file is put back from an older copy:
-  - A catalog that lacks a later page is reported by every command, and nothing is changed. So is a
-    journal from before a later load or split.
-  - A catalog from before a load that only lengthened a tube's last page makes that page read as
-    damaged, and `tubes` shows the older count.
-  - A pages file is reported only where a page is gone, or has a different number of readings. So it
-    can undo corrections unnoticed, and so can a journal from before a later correction of its page.
+- A store's files belong together, so copy or restore the whole folder, with any journal in it, and
+  restore it into an empty folder. A file from an older copy or from another store is reported by
+  every command, and nothing is changed.
+- So is a pages file that's missing or cut short, and a damaged stamp. Removing the file `stamp` lets
+  me read what's left, but an older pages file can then undo corrections unnoticed.
+- A store from before stamps gets one from its next load or correction, and older versions refuse it
+  after that. Until then, a wrong file is noticed only if a count of pages or readings disagrees.
+  The same goes for a pages file with no stamp at its end, while there's a journal.
 - A catalog that lists a page twice, or skips one, is damaged.

@@ -42,8 +42,8 @@ The exit code is 1 if a request is refused, 2 for a wrong command line, and 3 if
 or can't be read or written. After a 3 or a kill, the change was made whole or not at all, and it's
 safe to run the command again.
 
-On one core, 50 million readings that vary by 4 bits load in about 15 s, and take 30 MB. A
-correction or a profile in that store takes a few milliseconds, plus the disk's syncs.
+On one core, 50 million readings that vary by 4 bits load in about 20 s, and take 30 MB. A
+correction or a profile in that store takes about 10 ms, plus the disk's syncs.
 
 src/page_image.stet describes a page's bytes, src/journal.stet the files, and src/store.stet is the
 engine's interface. src/draft.stet puts a change together. The claims about whole tubes are worded
@@ -77,8 +77,9 @@ accepted, unless a page that it needs can't be read.
 - No command changes a file's contents except by a commit or a recovery. A command commits at most
   once, after it has taken the exclusive lock, finished any earlier change and read the catalog.
 - The journal is saved before any page is written. It's removed only after all of its pages are
-  written and synced, and its catalog is saved.
-- Nothing is written to the pages file but the journal's pages, each where it's later read from.
+  written and synced, and its catalog and its stamp are saved.
+- Nothing is written to the pages file but the journal's pages, each where it's later read from, and
+  the stamp after the last page.
 
 **Where the proofs stop:**
 - What's said of a tube's own readings supposes that none of its pages is damaged. That other tubes
@@ -91,15 +92,17 @@ accepted, unless a page that it needs can't be read.
 **Checked as it runs:**
 - Each page, the catalog and the journal have to match their checksums when they're read, and a page
   has to have as many readings as the catalog says.
-- The catalog has to list each page of the file once, and a journal mustn't be from before a later
-  load or split. NOTES.md says which older files still go unnoticed.
+- The catalog has to list each page of the file once.
+- The files have to agree on the store's stamp, which is a checksum of its history and its catalog.
+  NOTES.md says when there's no stamp to go by.
 - No page is cut off the file unless the change that's being applied writes it again.
 - Before a page is written, its bytes are still read back, though that's proved.
 
 **Only tested:**
 - Reading CSV and the command line, and printing, which includes trimming a profile to its range.
-- That the catalog and the journal read back as they were saved, and that a checksum notices a
-  flipped bit.
+- That the catalog, the journal and the stamp read back as they were saved, and that a checksum
+  notices a flipped bit.
+- That any one file that's older, another store's or gone is reported, or does no harm.
 - That a load or a correction is all or nothing, with a simulated kill, power cut or disk fault at
   each file operation. This assumes that the disk keeps what it has synced, and that a torn write
   harms no bytes outside it.

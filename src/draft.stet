@@ -5,6 +5,7 @@ import ./page { Image, Page }
 import ./paging
 import ./reading { Reading }
 import ./snapshot { Snapshot }
+import ./stamp { Stamp, Stamps }
 
 part proofs/draft
 
@@ -166,8 +167,8 @@ fn write(edit images: Map<Size, Image>, number: Size, contents: Page) -> Extent 
   Extent { number, slots: u16(contents.slots()) }
 }
 
-// `before` is the catalog that the draft began with.
-pub fn Draft.into_change(take self, before: Catalog) -> Change {
+// `before` is the catalog that the draft began with, and `stamp` is the store's from then.
+pub fn Draft.into_change(take self, before: Catalog, stamp: Stamp) -> Change {
   proved require @pages_before == before.listed(), before.is_sound()
   claim result.follows(before)
   claim result.images == old @images
@@ -183,6 +184,7 @@ pub fn Draft.into_change(take self, before: Catalog) -> Change {
     pages_before: @pages_before,
     catalog: if @catalog == before { none } else { @catalog },
     readings_before: before.reading_count(),
+    stamps: Stamps { before: stamp, after: stamp.next(@images, @catalog) },
     images: take @images,
   }
 }

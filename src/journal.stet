@@ -1,8 +1,9 @@
-// A store's three files, and the only way that they change.
+// A store's four files, and the only way that they change.
 //
-//   pages    the pages' images, end to end, which are overwritten in place
+//   pages    the pages' images, end to end, which are overwritten in place, and then the stamp
 //   catalog  which pages hold each tube
-//   journal  a change that's committed, but may not have reached the other two yet
+//   stamp    the stamp again, which gives away an older pages file even if the catalog is the same
+//   journal  a change that's committed, but may not have reached the others yet
 //
 // Saving the journal, which is atomic, commits a change. The journal holds whole images, so
 // applying it mends a torn page, and applying it twice does no harm. The caller has to hold the
@@ -12,12 +13,14 @@ import crc
 import io
 import ./catalog { Catalog }
 import ./page { Image, page_bytes }
+import ./stamp { Stamp, Stamps }
 
 pub data Change {
   pages_before: Size = 0,  // Every page from this number on is new, and is among the images.
   images: Map<Size, Image> = Map(),  // by page number
   catalog: Catalog? = none,  // none if it doesn't change
   readings_before: Size? = none,  // in all the tubes, or none if an earlier version wrote this
+  stamps: Stamps? = none,  // none if an earlier version wrote this
 }
 
 Change is Bytes { is_saved = true }
@@ -32,12 +35,17 @@ pub spec fn Change.follows(self, listed: Catalog) -> Bool {
     and every number, _ in @images { number < next.listed() }
 }
 
+fn Change.pages_after(self) -> Size { @catalog?.page_count() else @pages_before }
+
 pub type Damaged =
   | in_journal
   | in_catalog
+  | in_stamp
   | no_catalog
+  | unstamped_pages
   | unlisted_pages
   | old_journal
+  | mixed_files
   | in_page(Size)
 
 pub Damaged is Shown {
@@ -45,9 +53,12 @@ pub Damaged is Shown {
     match self {
       :in_journal => "the store's journal is damaged"
       :in_catalog => "the store's catalog is damaged"
+      :in_stamp => "the store's stamp is damaged"
       :no_catalog => "the store's catalog is missing"
+      :unstamped_pages => "the store's pages file is missing, or doesn't end with a stamp"
       :unlisted_pages => "the store has pages that its catalog doesn't list"
       :old_journal => "the store's journal is older than its catalog"
+      :mixed_files => "the store's files aren't all from the same copy of it"
       :in_page(number) => "page {number} of the store is damaged"
     }
   }
@@ -95,6 +106,7 @@ pub fn recover(folder: Path) {
 
 fn journal_path(folder: Path) -> Path { "{folder}/journal" }
 fn catalog_path(folder: Path) -> Path { "{folder}/catalog" }
+fn stamp_path(folder: Path) -> Path { "{folder}/stamp" }
 
 fn save_journal(folder: Path, change: Change) {
   claim if succeeds { is_saved(journal_path(folder), bytes.encode(change)) }
@@ -129,24 +141,33 @@ fn apply(folder: Path, change: Change) {
     }
   }
 
-  // Nothing is written but the change's images, each in its own page's place.
+  // By then, both copies of the stamp are the new one.
+  claim before io.remove(_, _) {
+    if change.stamps is some(stamps) {
+      is_saved(stamp_path(folder), bytes.encode(stamps.after))
+        and any io.File.write_at(_, at, written) returned _ { is_stamp(change, at, written) }
+    }
+  }
+
+  // Nothing else is written but the change's images, each in its own page's place.
   claim before io.File.write_at(_, at, written) {
-    any number, image in change.images { at == number * 512 and written == image }
+    is_stamp(change, at, written)
+      or any number, image in change.images { at == number * 512 and written == image }
   }
 
   // No page is cut off the file unless the change has an image for it.
   claim before io.File.resize(_, kept) {
     last io.File.size returned size
-      and every number in kept / 512..size.ceil_div(512) { change.images.has(number) }
+      and every number in kept / 512..size / 512 { change.images.has(number) }
   }
 
   pages = io.open_to_write("{folder}/pages")
 
   // If a sync failed after the file grew, the disk may lose that space even if it's written again.
-  // So give back whatever an earlier try added.
-  found = pages.size().ceil_div(page_bytes)
-  if found > change.pages_before {
-    for number in change.pages_before..found {
+  // So give back whatever an earlier try added, along with the old stamp.
+  found = pages.size()
+  if found > change.pages_before * page_bytes {
+    for number in change.pages_before..found / page_bytes {
       if not change.images.has(number) { fail Damaged.unlisted_pages }
     }
 
@@ -154,14 +175,29 @@ fn apply(folder: Path, change: Change) {
   }
 
   for number, image in change.images { pages.write_at(number * page_bytes, image) }
+  new_stamp = change.stamps.map(stamps => seal(bytes.encode(stamps.after)))
+  if new_stamp is some(sealed) { pages.write_at(change.pages_after() * page_bytes, sealed) }
   pages.sync()
   if change.catalog is some(new) { save_catalog(folder, new) }
+  if new_stamp is some(sealed) { io.save(stamp_path(folder), sealed) }
   io.remove(journal_path(folder))
+}
+
+// These bytes are the change's new stamp, and go just past its last page.
+spec fn is_stamp(change: Change, at: Int, written: [u8]) -> Bool {
+  change.stamps is some(stamps)
+    and at == (change.catalog?.listed() else change.pages_before) * 512
+    and unseal(written) == bytes.encode(stamps.after)
 }
 
 // The store as of its last commit. It reads through the journal and doesn't apply it, so a store
 // can be read after a kill even if its disk is full.
-pub type View { pub readonly catalog: Catalog, journaled: Map<Size, Image>, pages: io.File? }
+pub type View {
+  pub readonly catalog: Catalog,
+  pub readonly stamp: Stamp,
+  journaled: Map<Size, Image>,
+  pages: io.File?,
+}
   claim @catalog.is_sound()
 
 // The catalog is empty if nothing has been committed in this folder.
@@ -181,11 +217,35 @@ fn view_through(folder: Path, pending: Change?) -> View {
   if not catalog.lists_each_page_once() { fail Damaged.in_catalog }
 
   // A catalog from an older copy of the store would have the next change cut off the later pages.
-  if pages is some(file) and file.size() > catalog.page_count() * page_bytes {
+  if pages is some(file) and file.size() / page_bytes > catalog.page_count() {
     fail Damaged.unlisted_pages
   }
 
-  View { catalog, journaled: pending?.images else Map(), pages }
+  current = agreed_stamp(folder, pages, pending) else stamp.first(catalog)
+  if not current.is_for(catalog) { fail Damaged.mixed_files }
+  View { catalog, stamp: current, journaled: pending?.images else Map(), pages }
+}
+
+// Returns the stamp as of the last commit, or none if the store doesn't carry one yet.
+fn agreed_stamp(folder: Path, pages: io.File?, pending: Change?) -> Stamp? {
+  saved = read_stamp(folder)
+  (size, carried) = if pages is some(file) { (file.size(), stamp_at_end(file)) } else { (0, none) }
+
+  // While a change is applied, the stamp is cut off the pages file, but the earlier pages aren't.
+  may_be_cut = pending is some(unfinished) and size / page_bytes >= unfinished.pages_before
+  if saved is not none and carried is none and not may_be_cut { fail Damaged.unstamped_pages }
+
+  (earlier, current) = if pending is some(change) {
+    (change.stamps?.before, change.stamps?.after)
+  } else {
+    (carried, carried)
+  }
+
+  for found in [saved, carried] {
+    if found is not none and found != earlier and found != current { fail Damaged.mixed_files }
+  }
+
+  current
 }
 
 fn catalog_after(folder: Path, change: Change) -> Catalog? {
@@ -195,7 +255,14 @@ fn catalog_after(folder: Path, change: Change) -> Catalog? {
     none
   }
 
-  if saved is some(found) and change.is_older_than(found) { fail Damaged.old_journal }
+  if saved is some(found) {
+    if change.is_older_than(found) { fail Damaged.old_journal }
+    if change.stamps is some(stamps)
+        and not (stamps.before.is_for(found) or stamps.after.is_for(found)) {
+      fail Damaged.mixed_files
+    }
+  }
+
   change.catalog else saved
 }
 
@@ -231,6 +298,20 @@ fn read_catalog(folder: Path) -> Catalog? {
   body = unseal(sealed) else fail Damaged.in_catalog
   bytes.try_decode<Catalog>(body) else fail Damaged.in_catalog
 }
+
+fn read_stamp(folder: Path) -> Stamp? {
+  sealed = io.read(stamp_path(folder)) catch io.Error { reason: :missing, .. } { return none }
+  decode_stamp(sealed) else fail Damaged.in_stamp
+}
+
+// Returns none if what follows the last whole page isn't a stamp.
+fn stamp_at_end(pages: io.File) -> Stamp? {
+  size = pages.size()
+  rest = size % page_bytes
+  decode_stamp(try pages.read_exact(size - rest, rest))
+}
+
+fn decode_stamp(sealed: [u8]) -> Stamp? { bytes.try_decode<Stamp>(try unseal(sealed)) }
 
 // The number is the version of the pages' format.
 const signature = "thickness 1\n"

@@ -1,4 +1,5 @@
 // These tests run the real main on a simulated machine.
+import codec
 import server/scenarios {
   CommandResult, check_all_or_nothing, check_concurrent, read_file_bytes, remove_file, run_command,
   write_file,
@@ -223,6 +224,7 @@ test "a catalog from before a load is reported, and the load's readings are kept
 }
 
 const mixed_files = "the store's files aren't all from the same copy of it"
+const unstamped_pages = "the store's pages file is missing, or doesn't end with a stamp"
 
 test "a pages file from before a correction isn't shown as readings" with scenarios {
   with_store(() => {
@@ -260,8 +262,38 @@ test "nothing is loaded over a catalog from before a short load" with scenarios 
 test "nothing is loaded while the pages file is missing" with scenarios {
   with_store(() => {
     remove_file("s/pages")
-    expect run_command("load s", input: wall_survey("C", 0, 1))
-      == failure(3, "the store's pages file is missing, or doesn't end with a stamp")
+    expect run_command("load s", input: wall_survey("C", 0, 1)) == failure(3, unstamped_pages)
     expect read_file_bytes("s/pages") is none
   })
+}
+
+fn from_hex(text: Str) -> List<u8> { codec.from_hex(text) else panic("it isn't hex") }
+
+// Runs a test on the files that a version from before stamps wrote for `wall_survey("A", 0, 4)`.
+fn with_unstamped_store(scene: fn()) {
+  scenarios.run(main, autostart: false, () => {
+    write_file(
+      "s/catalog",
+      from_hex("746869636b6e65737320310a691c8802819c45624141a102766bd8f40004"),
+    )
+    write_file(
+      "s/pages",
+      from_hex("18adef9c04003408000000000000020000e4") + List.filled(494, u8(0)),
+    )
+    expect output_of("profile s A") == wall_survey("A", 0, 4)
+    scene()
+  })
+}
+
+test "a store from before stamps gets one from its next change" with scenarios {
+  with_unstamped_store(() => {
+    older = bytes_of("s/pages")
+    _ = output_of("correct s A 0 900")
+    write_file("s/pages", older)
+    expect run_command("profile s A") == failure(3, unstamped_pages)
+  })
+}
+
+test "whatever fails, the change that first stamps a store is all or nothing" with scenarios {
+  with_unstamped_store(() => check_all_or_nothing("correct s A 0 900", reads: ["profile s A"]))
 }

@@ -136,7 +136,7 @@ fn plan_load(view: View, take runs: Map<TubeName, Run>) -> Change {
   }
 
   spec end = draft
-  change = draft.into_change(view.catalog)
+  change = draft.into_change(view.catalog, view.stamp)
   prove every file: List<Image> {
     every tube: TubeName {
       now = snapshot.after(view.catalog, file, change)
@@ -235,7 +235,7 @@ fn plan_correction(
   spec start = draft
   draft.replace_page(tube, index, correction.pages)
   spec end = draft
-  change = draft.into_change(view.catalog)
+  change = draft.into_change(view.catalog, view.stamp)
   prove every file: List<Image> {
     snapshot.after(view.catalog, file, change)
       .differs_only_in(snapshot.before(view.catalog, file), tube)

@@ -14,6 +14,13 @@ fn profile(tube: TubeName) -> List<Reading> {
   fetch("s", tube).flat_map(stored => stored.page.readings())
 }
 
+// Leaves the store as a version from before stamps would have written it.
+fn remove_stamps() {
+  pages = io.read("s/pages")
+  io.save("s/pages", pages[..pages.size / 512 * 512])
+  io.remove("s/stamp")
+}
+
 test "a later load continues a tube, in its last page if there's room" {
   load_one("A", 0, wall(8))
   load_one("B", 0, wall(3))
@@ -59,21 +66,53 @@ test "a pages file that's cut short, gone or from before a load is damage" {
   load_one("A", 0, wall(8))
   earlier = io.read("s/pages")
   load_one("A", 8, wall(8))
-  match each(0..3) {
+  harm = each(0..3)
+  match harm {
     0 => Fs.files["s/pages"].truncate(511)
     1 => io.remove("s/pages")
     else => io.save("s/pages", earlier)
   }
 
+  if harm == 2 {
+    expect fetch("s", "A") fails Damaged.mixed_files
+    remove_stamps()
+  } else {
+    expect fetch("s", "A") fails Damaged.unstamped_pages
+    io.remove("s/stamp")
+  }
+
   expect fetch("s", "A") fails Damaged.in_page(0)
 }
 
-test "a correction that fits changes only its own bits and its page's checksum" {
+test "once the stamp is removed, what's left of a pages file that was cut short can be read" {
+  load_one("A", 0, wall(8))
+  load_one("B", 0, wall(8))
+  io.save("s/pages", io.read("s/pages")[..each(512, 700, 1024, 1030)])
+  expect fetch("s", "A") fails Damaged.unstamped_pages
+
+  io.remove("s/stamp")
+  expect profile("A") == wall(8)
+}
+
+test "a flipped bit in either copy of the stamp is noticed" {
+  load_one("A", 0, wall(8))
+  for at in 0..io.read("s/stamp").size {
+    Fs.files["s/stamp"][at] ^= 1
+    expect tubes("s") fails Damaged.in_stamp
+    Fs.files["s/stamp"][at] ^= 1
+
+    Fs.files["s/pages"][512 + at] ^= 1
+    expect tubes("s") fails Damaged.unstamped_pages
+    Fs.files["s/pages"][512 + at] ^= 1
+  }
+}
+
+test "a correction that fits changes only its own bits, its page's checksum and the stamp" {
   load_one("A", 0, wall(3000))
   (pages, saved_catalog) = (io.read("s/pages"), io.read("s/catalog"))
   expect correct("s", "A", 1184 + 8, :measured(2105)).action == :overwrote_bits
 
-  var expected = pages
+  var expected = pages[..3 * 512] + io.read("s/stamp")
   expected[512 + 17 + 3] |= 5
   now = io.read("s/pages")
   expect now[..512] == expected[..512] and now[516..] == expected[516..]
@@ -182,9 +221,11 @@ test "a page that has grown since the catalog was copied is reported, and isn't 
   load_one("A", 0, wall(8))
   older = io.read("s/catalog")
   load_one("A", 8, wall(8))
-
-  pages = io.read("s/pages")
   io.save("s/catalog", older)
+  expect fetch("s", "A") fails Damaged.mixed_files
+
+  remove_stamps()
+  pages = io.read("s/pages")
   expect fetch("s", "A") fails Damaged.in_page(0)
   expect correct("s", "A", 0, :missing) fails Damaged.in_page(0)
   expect load_one("A", 8, wall(1)) fails Damaged.in_page(0)
@@ -195,6 +236,7 @@ fn from_hex(text: Str) -> List<u8> { codec.from_hex(text) else panic("it isn't h
 
 test "a journal that was written before journals had `readings_before` is still applied" {
   load_one("A", 0, wall(4))
+  remove_stamps()
 
   // This loads a reading of 7 into tube B.
   head = from_hex("746869636b6e65737320310acafe3e0783d6397c97eef801620159000286df5645010007")

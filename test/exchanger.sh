@@ -20,7 +20,8 @@ awk 'BEGIN {
 
 # The whole store takes under 6 bits for each reading.
 [ "$(cat store/* | wc -c)" -lt 3750000 ]
-[ $(( ($("$PROGRAM" pages store | wc -l) - 1) * 512 )) -eq "$(wc -c < store/pages)" ]
+[ $(( ($("$PROGRAM" pages store | wc -l) - 1) * 512 + $(wc -c < store/stamp) )) \
+  -eq "$(wc -c < store/pages)" ]
 
 for position in $(seq 2000 2019); do "$PROGRAM" correct store T500 "$position" 1200; done > actions
 grep -q 'split the page' actions
