@@ -94,6 +94,15 @@ pub fn recover(folder: Path) {
     any save_journal(_, saved) returned _ { identical(saved, applied) }
   }
 
+  claim if succeeds {
+    any read_journal(from) returned pending {
+      from == folder
+        and if pending is some(found) {
+          any apply(into, applied) returned _ { into == folder and identical(applied, found) }
+        }
+    }
+  }
+
   claim never uses files except [files.read, save_journal, apply]
 
   change = read_journal(folder) else return
@@ -128,6 +137,10 @@ spec fn is_saved(file: Path, body: [u8]) -> Bool {
 }
 
 fn apply(folder: Path, change: Change) {
+  // It never stops short of removing the journal, which is all that it removes.
+  claim if succeeds { io.remove returned _ }
+  claim before io.remove(path, _) { path == journal_path(folder) }
+
   // The journal stays until all of its pages are written and synced, and its catalog is saved.
   claim before io.remove(_, _) { io.File.sync returned _ }
   claim before io.File.write_at(_, _, _) { io.File.sync never called }
@@ -201,7 +214,20 @@ pub type View {
   claim @catalog.is_sound()
 
 // The catalog is empty if nothing has been committed in this folder.
-pub fn view(folder: Path) -> View { view_through(folder, read_journal(folder)) }
+pub fn view(folder: Path) -> View {
+  claim if succeeds {
+    any read_journal(from) returned pending {
+      from == folder and if pending is some(change) { result.shows(change) }
+    }
+  }
+
+  view_through(folder, read_journal(folder))
+}
+
+spec fn View.shows(self, change: Change) -> Bool {
+  identical(@journaled, change.images)
+    and if change.catalog is some(new) { identical(@catalog, new) }
+}
 
 fn view_through(folder: Path, pending: Change?) -> View {
   pages: io.File? = io.open("{folder}/pages") catch io.Error { reason: :missing, .. } { none }
@@ -288,6 +314,10 @@ pub fn View.image(self, number: Size) -> Image {
 }
 
 fn read_journal(folder: Path) -> Change? {
+  // A journal that's damaged or can't be read never passes for no journal.
+  claim before io.read(path, _) { path == journal_path(folder) }
+  claim if succeeds and result is none { io.read failed io.Error { reason: :missing, .. } }
+
   sealed = io.read(journal_path(folder)) catch io.Error { reason: :missing, .. } { return none }
   body = unseal(sealed) else fail Damaged.in_journal
   bytes.try_decode<Change>(body) else fail Damaged.in_journal
