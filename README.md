@@ -55,6 +55,7 @@ with src/snapshot.stet, which says what readings a catalog and its pages stand f
 - Packing readings into pages keeps each one exactly and in order, and a missing one stays missing.
 - Correcting a page changes that reading and no other, whether it's done in place, by a repack or
   by a split.
+- A correction splits its page just when no base and width would hold it in 512 bytes.
 - Every page that a load or a correction makes fits in 512 bytes, including both halves of a split.
 - A page's bytes read back as the same page. They're as many as it counts, and the rest are zeros.
 - When a page is packed, repacked or split, no other base or width would write its readings in

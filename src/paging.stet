@@ -90,8 +90,17 @@ pub fn correct(original: Page, slot: Size, new: Reading) -> Correction {
   claim 1 <= result.pages.size <= 2 and every each in result.pages { each.fits() }
   claim result.pages.flat_map(each => each.readings())
     == original.readings().with_item_at(slot, new)
+
+  // The page is split just when no layout would hold it.
+  claim (result.pages.size == 2) == every other: Layout {
+    bytes_in(other, original.readings().with_item_at(slot, new)) > 512
+  }
+
+  claim (result.action is :split) == (result.pages.size == 2)
   claim if result.action is :repacked | :split {
     every each in result.pages { is_smallest(each, each.readings()) }
+  } else {
+    result.pages[0].layout == original.layout
   }
 
   var edited = original
