@@ -398,6 +398,15 @@ fn read_page(view: View, extent: Extent) -> Page {
     }
   }
 
+  // A page that has its readings is never called damaged.
+  claim if fails {
+    View.image(_, extent.number) failed _
+      or any View.image(_, number) returned image {
+        number == extent.number
+          and (extent.slots == 0 or snapshot.readings_in(image, number).size != extent.slots)
+      }
+  }
+
   found =
     page.decode(view.image(extent.number), extent.number) else fail Damaged.in_page(extent.number)
   if found.slots() != extent.slots { fail Damaged.in_page(extent.number) }
