@@ -297,3 +297,19 @@ test "a store from before stamps gets one from its next change" with scenarios {
 test "whatever fails, the change that first stamps a store is all or nothing" with scenarios {
   with_unstamped_store(() => check_all_or_nothing("correct s A 0 900", reads: ["profile s A"]))
 }
+
+test "a profile is trimmed to its range, on either side of a page's end" with scenarios {
+  scenarios.run(main, autostart: false, () => {
+    whole = wall_survey("A", 0, 3000)
+    _ = output_of("load s", whole)
+    rows = whole.lines()
+    edges = [0, 1, 1183, 1184, 2367, 2368, 2999]
+    for index, from in edges {
+      expect output_of("profile s A --from {from}").lines()[1..] == rows[1 + from..]
+      for to in edges[index..] {
+        expect output_of("profile s A --from {from} --to {to}").lines()[1..]
+          == rows[1 + from..2 + to]
+      }
+    }
+  })
+}

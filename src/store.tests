@@ -337,3 +337,22 @@ test "any one file that's older, another store's or gone is reported, or does no
     expect fetch_all("s").size == 3
   }
 }
+
+test "a power cut that garbles a page or the stamp leaves a correction whole or undone" {
+  load_one("A", 0, wall(3000))
+  load_one("B", 0, wall(5))
+
+  // After five outliers, the next one splits the page.
+  for position in 0..each(0, 5) { _ = correct("s", "A", position, :measured(900)) }
+  was = profile("A")
+
+  Disk.garbles_torn_writes = true
+  Disk.power_loss_after = each(0..32)
+  _ = correct("s", "A", 5, :measured(900)) catch _ {}
+  Disk.restart(each(0..10))
+
+  kept = profile("A")
+  expect kept == was or kept == was[..5] + [:measured(900)] + was[6..]
+  journal.recover("s")
+  expect profile("A") == kept and profile("B") == wall(5)
+}
