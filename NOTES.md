@@ -1,6 +1,14 @@
 # Notes
 
 ## Open questions
+- Should a survey have to end with a line break? CSV doesn't require one, so it needn't. But then a
+  file or a pipe that's cut off inside `T1,7,2110` stores 21, or a missing reading, with no warning.
+- Does a neighbor have to survive a power cut that ruins a whole 4 KB disk sector? SPEC.md only
+  speaks of a kill. The journal mends the page that was being written, but up to seven others in its
+  sector, or in the stamp's, would be reported as damaged. Journaling whole sectors would save them,
+  but a change would then rewrite other tubes' pages, which rule 7 forbids.
+- Should a tube's name be refused if it has a no-break or zero-width space? It's accepted, so a
+  survey can create a second tube that looks just like an existing one.
 - SPEC.md gives no range for a reading. Any signed 64-bit whole number is stored, even a negative
   one, and a number outside that range is refused. Should a thickness below zero be refused too?
 - SPEC.md doesn't say which widths are supported. Every width from 0 to 64 bits is.
@@ -13,7 +21,8 @@
 3. When a page is packed or repacked, no other base or width would make it smaller.
 4. Correcting one reading changes no other, even if its page is repacked or split.
 5. After a kill or a power cut, my load or correction is all there or not there at all, and nothing
-   else has changed. If the command said that it succeeded, it's there.
+   else has changed. If the command said that it succeeded, it's there. This supposes that a torn
+   write harms no bytes outside it.
 6. A file that's damaged, or from another copy of the store, is reported. It's never shown to me as
    readings.
 7. Loading or correcting one tube never overwrites or cuts off another tube's pages, even if I've
@@ -22,7 +31,7 @@
 ## Other rules
 - In a survey, an empty cell is a missing reading too. A position that's skipped or repeated is
   refused, so a lost row can't shift a tube. Rows of different tubes may be mixed.
-- A load with any mistake, or with no readings, stores nothing.
+- A load with any mistake, or with no readings, stores nothing. It may leave an empty folder.
 - A load never overwrites a reading, so the same survey is refused the second time.
 - A correction can't lengthen a tube, and a profile's range can't go past its end.
 - A tube's name is case-sensitive. It can't be empty, begin or end with a space, or have a comma, a

@@ -40,7 +40,8 @@ has no room for that, it's repacked, and if it still doesn't fit, it's split in 
 
 The exit code is 1 if a request is refused, 2 for a wrong command line, and 3 if a file is damaged
 or can't be read or written. After a 3 or a kill, the change was made whole or not at all, and it's
-safe to run the command again.
+safe to run the command again. It's 101 if the output can't be written, or 141 for a closed pipe,
+and a load or a correction has then still been made.
 
 On one core, 50 million readings that vary by 4 bits load in about 20 s, and take 30 MB. A
 correction or a profile in that store takes about 10 ms, plus the disk's syncs.
@@ -72,11 +73,13 @@ with src/snapshot.stet, which says what readings a catalog and its pages stand f
 
 Also, the pages that a profile fetches cover its range, each with the readings of its own positions.
 And once the store is open, a position that exists or a load that starts at its tubes' ends is
-accepted, unless a page that it needs can't be read.
+accepted, unless a page that it needs can't be read, doesn't decode or has the wrong count.
 
 **Proved of files:**
 - No command changes a file's contents except by a commit or a recovery. A command commits at most
   once, after it has taken the exclusive lock, finished any earlier change and read the catalog.
+- A journal that's there is never passed over. A command fails unless it applies that change, or
+  takes those pages and any new catalog from the journal.
 - The journal is saved before any page is written. It's removed only after all of its pages are
   written and synced, and its catalog and its stamp are saved.
 - Nothing is written to the pages file but the journal's pages, each where it's later read from, and
@@ -86,7 +89,8 @@ accepted, unless a page that it needs can't be read.
 - What's said of a tube's own readings supposes that none of its pages is damaged. That other tubes
   are left alone doesn't.
 - The proofs about tubes end at the change in memory, and those about files at the calls that are
-  made. That the files then hold that change for the next command is only tested.
+  made, without saying which file an open one is. That the files then hold that change for the next
+  command is only tested.
 - They begin once a row or a command line is parsed, and end before anything is printed.
 - Only the work on a page is proved never to panic, and not a whole command.
 
