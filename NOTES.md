@@ -3,17 +3,8 @@
 ## Open questions
 - Should a survey have to end with a line break? CSV doesn't require one, so it needn't. But then a
   file or a pipe that's cut off inside `T1,7,2110` stores 21, or a missing reading, with no warning.
-- Does a neighbor have to survive a power cut that ruins a whole 4 KB disk sector? SPEC.md only
-  speaks of a kill. The journal mends the page that was being written, but up to seven others in its
-  sector, or in the stamp's, would be reported as damaged. Journaling whole sectors would save them,
-  but a change would then rewrite other tubes' pages, which rule 7 forbids.
 - Should a tube's name be refused if it has a no-break or zero-width space? It's accepted, so a
   survey can create a second tube that looks just like an existing one.
-- SPEC.md gives no range for a reading. Any signed 64-bit whole number is stored, even a negative
-  one, and a number outside that range is refused. Should a thickness below zero be refused too?
-- SPEC.md doesn't say which widths are supported. Every width from 0 to 64 bits is.
-- SPEC.md doesn't say how points are numbered. A position is an index along the tube that counts
-  from 0, and not a distance.
 
 ## Rules that must always hold
 1. Every reading comes back as the exact whole number that I entered.
@@ -29,6 +20,11 @@
    put an older catalog back.
 
 ## Other rules
+- Any signed 64-bit whole number is a reading, even a negative one. Any other number is refused.
+- The supported widths are 0 to 64 bits.
+- A position is an index along the tube, counted from 0.
+- A power cut that ruins bytes outside the write, such as a whole disk sector, needn't be survived.
+  The pages that it ruins are reported as damaged. Journaling whole sectors would break rule 7.
 - In a survey, an empty cell is a missing reading too. A position that's skipped or repeated is
   refused, so a lost row can't shift a tube. Rows of different tubes may be mixed.
 - A load with any mistake, or with no readings, stores nothing. It may leave an empty folder.
