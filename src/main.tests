@@ -313,3 +313,25 @@ test "a profile is trimmed to its range, on either side of a page's end" with sc
     }
   })
 }
+
+fn cut_off_at(line: Int) -> CommandResult {
+  failure(1, "line {line}: this line has no line break, so the survey may be cut off")
+}
+
+test "a survey that's cut off in its last row stores nothing" with scenarios {
+  cut = each(
+    "{survey.header}\nA,0,2110\nA,1,21",
+    "{survey.header}\nA,0,2110\nA,1,",
+    "{survey.header}\nA,0,2110\nA,1,2110",
+    "{survey.header}\r\nA,0,2110\r\nA,1,2110\r",
+  )
+  scenarios.run(main, autostart: false, () => {
+    write_file("cut.csv", cut)
+    expect run_command("load s cut.csv") == cut_off_at(3)
+    expect run_command("load s", input: cut) == cut_off_at(3)
+
+    whole = "\u{feff}{survey.header}\r\nA,0,2110\r\nA,1,\r\nRöhre 7,0,-3\r\n"
+    expect output_of("load s", whole) == "loaded 3 readings into 2 tubes\n"
+    expect output_of("profile s A") == "{survey.header}\nA,0,2110\nA,1,missing\n"
+  })
+}
