@@ -335,3 +335,59 @@ test "a survey that's cut off in its last row stores nothing" with scenarios {
     expect output_of("profile s A") == "{survey.header}\nA,0,2110\nA,1,missing\n"
   })
 }
+
+type Spelling = plain | quoted | crlf | blank_line_after
+data Row { is_tube_a: Bool, reading: Reading, spelling: Spelling }
+
+fn Row.tube(self) -> Str {
+  if @is_tube_a { "A" } else { "Rö" }
+}
+
+fn Row.line(self, position: Int) -> Text {
+  match @spelling {
+    :plain => "{@tube()},{position},{@reading}\n"
+    :quoted => "\"{@tube()}\",{position},\"{@reading}\"\n"
+    :crlf => "{@tube()},{position},{@reading}\r\n"
+    :blank_line_after => "{@tube()},{position},{@reading}\n\r\n"
+  }
+}
+
+// Expects a load into a new store to store just these rows.
+fn expect_loaded(ended: CommandResult, folder: Str, rows: [Row]) {
+  expect ended.exit_code == 0 and ended.stdout.starts_with("loaded {rows.size} reading")
+  for tube, own in rows.group_by(row => "{row.tube()}") {
+    lines = List.filled_by(own.size, position => "{tube},{position},{own[position].reading}\n")
+    expect output_of("profile {folder} {tube}") == "{survey.header}\n{lines.join("")}"
+  }
+}
+
+test "wherever a survey is cut off, a load stores nothing or its first rows exactly" (
+  rows: [Row; 3],
+  has_byte_order_mark: Bool,
+  is_piped: Bool,
+) with scenarios {
+  var whole = "{if has_byte_order_mark { "\u{feff}" } else { "" }}{survey.header}\n"
+  var starts = List<Int>()
+  for index, row in rows {
+    starts.push(whole.size)
+    whole.add(row.line(rows[..index].count(earlier => earlier.tube() == row.tube())))
+  }
+
+  scenarios.run(main, autostart: false, () => {
+    for size in reverse 0..=whole.size {
+      (cut, folder) = (whole.bytes[..size], "s{size}")
+      write_file("cut.csv", cut)
+      ended = run_command("load {folder} {if is_piped { "-" } else { "cut.csv" }}", input: cut)
+      begun = rows[..starts.count(start => start < size)]
+      if read_file_bytes("{folder}/pages") is not none { expect_loaded(ended, folder, begun) }
+
+      if size > 0 and not cut.ends_with("\n") {
+        expect ended == cut_off_at(1 + cut.count(byte => byte == '\n'))
+      } else if begun.is_empty() {
+        expect ended == failure(1, "the input has no readings")
+      } else {
+        expect read_file_bytes("{folder}/pages") is not none
+      }
+    }
+  })
+}
