@@ -1,8 +1,6 @@
 # Notes
 
 ## Open questions
-- Should a survey have to end with a line break? CSV doesn't require one, so it needn't. But then a
-  file or a pipe that's cut off inside `T1,7,2110` stores 21, or a missing reading, with no warning.
 - Should a tube's name be refused if it has a no-break or zero-width space? It's accepted, so a
   survey can create a second tube that looks just like an existing one.
 
@@ -18,6 +16,8 @@
    readings.
 7. Loading or correcting one tube never overwrites or cuts off another tube's pages, even if I've
    put an older catalog back.
+8. Wherever my survey is cut off, a load stores either nothing or only readings that the whole
+   survey has, exactly and at their own positions.
 
 ## Other rules
 - Any signed 64-bit whole number is a reading, even a negative one. Any other number is refused.
@@ -28,6 +28,9 @@
 - In a survey, an empty cell is a missing reading too. A position that's skipped or repeated is
   refused, so a lost row can't shift a tube. Rows of different tubes may be mixed.
 - A load with any mistake, or with no readings, stores nothing. It may leave an empty folder.
+- A load reports the first line that has a mistake. Whether each tube begins where the stored one
+  ends is checked only after the whole survey is read, so a cut-off is reported ahead of that.
+- Input that's only a byte order mark isn't empty, so it's reported as cut off.
 - A load never overwrites a reading, so the same survey is refused the second time.
 - A correction can't lengthen a tube, and a profile's range can't go past its end.
 - A tube's name is case-sensitive. It can't be empty, begin or end with a space, or have a comma, a

@@ -35,6 +35,10 @@ T1    0-3        0     2110  2      1         1     1        32/512
 | `pages STORE [TUBE]` | Shows each page's packing. With no tube, it reads and checks every page. |
 | `tubes STORE` | Lists the tubes. |
 
+A survey has to end with a line break, LF or CR LF. Otherwise it may be cut off, so it's refused and
+nothing is stored. A survey that's cut exactly between two rows loads as a shorter one, so check the
+count that's printed.
+
 A correction overwrites the reading's bits if it can, and otherwise adds an exception. If the page
 has no room for that, it's repacked, and if it still doesn't fit, it's split in two.
 
@@ -105,6 +109,7 @@ accepted, unless a page that it needs can't be read, doesn't decode or has the w
 
 **Only tested:**
 - Reading CSV and the command line, and printing, which includes trimming a profile to its range.
+- That a survey that's cut off at any byte stores nothing, or just its first rows.
 - That the catalog, the journal and the stamp read back as they were saved, and that a checksum
   notices a flipped bit.
 - That any one file that's older, another store's or gone is reported, or does no harm.

@@ -73,9 +73,8 @@ fn run(command: Command) {
 
 // All of the input is read before the store is locked, since it may be piped from that same store.
 fn load(folder: Path, file: Path?) {
-  var reader = survey.Reader.new()
-  io.reader_or_stdin(file).each_line(line => reader.add_line(line))
-  runs = reader.into_runs()
+  var input = io.reader_or_stdin(file)
+  runs = survey.read(() => input.next())
   summary = report.loaded(runs)
   store.load(folder, runs)
   Console.print(summary)

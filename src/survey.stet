@@ -1,5 +1,8 @@
 // Reads a survey, which is CSV with a row for each reading, and packs it into pages as it goes.
 import csv
+import io
+import streams
+import system
 import ./catalog { TubeName }
 import ./draft { all_fit }
 import ./page { Page }
@@ -8,8 +11,10 @@ import ./reading { Reading }
 import ./store { Run }
 
 pub const header = "tube,position,reading"
+const byte_order_mark = "\u{feff}"
 
 pub type Problem =
+  | cut_off
   | not_csv(csv.ErrorKind)
   | wrong_header
   | bad_tube
@@ -23,6 +28,7 @@ pub data Invalid { line: Int, problem: Problem }
 pub Invalid is Shown {
   fn text(self) -> Text {
     reason = match @problem {
+      :cut_off => "this line has no line break, so the survey may be cut off"
       :not_csv(kind) => "{kind.message()}"
       :wrong_header => "the header has to be {header}"
       :bad_tube => "a tube's name can't be empty, begin or end with a space, or have a comma, a quote or a control character"
@@ -36,7 +42,29 @@ pub Invalid is Shown {
   }
 }
 
-pub type Reader {
+// `source` gives the survey's bytes, a chunk at a time. Readings are packed after every
+// `batch_lines` lines, so a large survey is never in memory unpacked.
+pub fn read(
+  source: fn() -> List<u8>? fails io.Error,
+  batch_lines: Int = 1_000_000,
+) -> Map<TubeName, Run> {
+  var lines = streams.LineReader.new(system.no_limit)
+  var reader = Reader { rows: csv.line_reader(','), batch_lines }
+  while lines.next(() => source()) catch streams.LineTooLong(_) { panic("lines have no limit") } {
+    // What's left of a row may still parse, as 21 does of 2110.
+    if not lines.line_with_ending().ends_with("\n") {
+      fail Invalid { line: lines.number, problem: :cut_off }
+    }
+
+    var line = lines.line()
+    if lines.number == 1 { line = line.strip_prefix(byte_order_mark) else line }
+    reader.add_line(line)
+  }
+
+  reader.into_runs()
+}
+
+type Reader {
   rows: csv.LineReader,
   batch_lines: Int,
   has_header: Bool = false,
@@ -44,24 +72,18 @@ pub type Reader {
 } where batch_lines > 0
 
 // A tube's readings so far, whether or not they're packed yet.
-pub spec fn Reader.readings(self, tube: Text) -> [Reading] {
+spec fn Reader.readings(self, tube: Text) -> [Reading] {
   if @tubes.get(tube) is some(partial) { partial.readings() } else { [] }
 }
 
 // The position of a tube's first row.
-pub spec fn Reader.first(self, tube: Text) -> Size? { @tubes.get(tube)?.first }
+spec fn Reader.first(self, tube: Text) -> Size? { @tubes.get(tube)?.first }
 
 spec fn Reader.has_same(self, earlier: Reader, tube: Text) -> Bool {
   @first(tube) == earlier.first(tube) and @readings(tube) == earlier.readings(tube)
 }
 
-// Readings are packed after every `batch_lines` lines, so a large survey is never in memory
-// unpacked.
-pub fn Reader.new(batch_lines: Int = 1_000_000) -> Reader {
-  Reader { rows: csv.line_reader(','), batch_lines }
-}
-
-pub fn Reader.add_line(edit self, line: [u8]) {
+fn Reader.add_line(edit self, line: [u8]) {
   @accept(@rows.add_line(line))
 
   // No cell may have a line break, so a quote that's still open is a mistake.
@@ -69,7 +91,7 @@ pub fn Reader.add_line(edit self, line: [u8]) {
   if @rows.line % @batch_lines == 0 { @pack() }
 }
 
-pub fn Reader.into_runs(take self) -> Map<TubeName, Run> {
+fn Reader.into_runs(take self) -> Map<TubeName, Run> {
   claim every tube: TubeName {
     if succeeds and result.get(tube) is some(run) {
       run.first == (old self).first(tube) and run.readings() == (old self).readings(tube)

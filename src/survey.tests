@@ -1,9 +1,8 @@
 import ./samples { Stretch }
 
-fn read_survey(text: Str, batch_lines: Int = 1000) -> Map<TubeName, Run> {
-  var reader = Reader.new(batch_lines)
-  for line in text.lines() { reader.add_line(line) }
-  reader.into_runs()
+fn read_survey(text: [u8], batch_lines: Int = 1000) -> Map<TubeName, Run> {
+  var at: Size = 0
+  read(() => streams.next_from(text, edit at), batch_lines)
 }
 
 fn readings_of(run: Run) -> List<Reading> { run.pages.flat_map(each => each.readings()) }
@@ -31,7 +30,32 @@ test "a mistake is refused with its line" {
 
 test "a survey needs its header, and a reading" {
   expect read_survey("A,0,5\n") fails Invalid { line: 1, problem: :wrong_header }
-  expect read_survey(each("", header)) fails Invalid { problem: :no_readings, .. }
+  expect read_survey(each("", "{header}\n")) fails Invalid { problem: :no_readings, .. }
+}
+
+test "a last line with no line break is cut off, whatever else is wrong with it" {
+  last = each("A,1,5", "A,1,5\r", "\r", " ", "A", "A,1,\"5", "A,7,5", ",0,5", "A,1,x")
+  expect read_survey("{header}\nA,0,5\n\n{last}") fails Invalid { line: 4, problem: :cut_off }
+  expect read_survey(last) fails Invalid { line: 1, problem: :cut_off }
+}
+
+test "a mistake before the cut is reported first" {
+  expect read_survey("{header}\nA,0,x\nA,1,21") fails Invalid { line: 2, problem: :bad_reading }
+  expect read_survey("{header}\nA,0,\"5\n1") fails Invalid {
+    line: 2,
+    problem: :not_csv(:unclosed_quote),
+  }
+}
+
+test "a survey that arrives a byte at a time isn't cut off" {
+  var rest = "\u{feff}{header}\r\nÖ,0,2110\r\n".bytes.reversed()
+  runs = read(() => rest.pop().map(byte => List.filled(1, byte)))
+  expect readings_of(runs["Ö"]) == [:measured(2110)]
+}
+
+test "a byte order mark may come before the header, even twice" {
+  marks = "\u{feff}".repeat(each(1, 2))
+  expect read_survey("{marks}{header}\nA,0,5\n").keys() == ["A"]
 }
 
 test "batches lose no reading" (a: [Stretch; 2], b: [Stretch; 2], batch: u8) {

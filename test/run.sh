@@ -23,6 +23,11 @@ expect_exit 0 "$PROGRAM" load stores/e101 survey.csv
 expect_exit 0 "$PROGRAM" profile stores/e101 A
 diff survey.csv out
 
+printf 'tube,position,reading\nA,3,2110\nA,4,21' | expect_exit 1 "$PROGRAM" load stores/e101
+expect_text err 'line 3: this line has no line break'
+expect_exit 0 "$PROGRAM" profile stores/e101 A
+diff survey.csv out
+
 expect_exit 1 "$PROGRAM" profile nowhere A
 expect_text err 'no store'
 
