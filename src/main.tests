@@ -391,3 +391,39 @@ test "wherever a survey is cut off, a load stores nothing or its first rows exac
     }
   })
 }
+
+test "a stored tube with a no-break space in its name can be read and corrected" with scenarios {
+  scenarios.run(main, autostart: false, () => {
+    // A version that accepted such names wrote these files.
+    stamp =
+      from_hex("746869636b6e65737320310a6706fb8b82aecbeef81fc4dcb9e4f5c3bbd31f486049ed16732dd7")
+    write_file(
+      "s/catalog",
+      from_hex("746869636b6e65737320310a29ebd2fe819c45624341c2a0a102766bd8f40001"),
+    )
+    write_file("s/pages", from_hex("d26c6ccd01008403") + List.filled(504, u8(0)) + stamp)
+    write_file("s/stamp", stamp)
+
+    tube = "A\u{a0}"
+    expect output_of("load s", wall_survey("A", 0, 2)) == "loaded 2 readings into 1 tube\n"
+    expect output_of("tubes s").lines()[1..] == ["{tube}    1         1", "A     2         1"]
+    expect output_of("pages s '{tube}'").lines()[1].starts_with("{tube}    0-0        0     900 ")
+    expect output_of("correct s '{tube}' 0 901").starts_with("{tube} at 0: 900 -> 901,")
+    expect output_of("profile s '{tube}'") == "{survey.header}\n{tube},0,901\n"
+    expect output_of("profile s A") == wall_survey("A", 0, 2)
+  })
+}
+
+test "a character that can't be seen doesn't make a second tube" with scenarios {
+  (rows, line, code) = each(
+    ("A,2,2111\nA\u{a0},0,900\n", 3, "U+00A0"),
+    ("R\u{200b}1\u{a0}T2,0,900\nA,2,21", 2, "U+200B"),
+  )
+  scenarios.run(main, autostart: false, () => {
+    _ = output_of("load s", "{survey.header}\nA,0,2110\nA,1,\n")
+    expect run_command("load s", input: "{survey.header}\n{rows}")
+      == failure(1, "line {line}: a tube's name can't have the invisible character {code}")
+    expect output_of("tubes s").lines()[1..] == ["A     2         1"]
+    expect output_of("profile s A") == "{survey.header}\nA,0,2110\nA,1,missing\n"
+  })
+}
