@@ -12,6 +12,21 @@ fn is_tube_name(name: Str) -> Bool {
   not name.is_empty() and name == name.trim()
 }
 
+// These would make two names look alike, so a load refuses them. TubeName has to allow them, since
+// an older store may have one.
+pub table is_invisible(c: Char) -> Bool {
+  '\u{a0}' or '\u{ad}' or '\u{1680}' => true
+  '\u{2000}'..='\u{200f}'            => true
+  '\u{2028}'..='\u{202f}'            => true
+  '\u{205f}'..='\u{206f}'            => true
+  '\u{3000}' or '\u{feff}'           => true
+  else                               => false
+}
+
+pub spec fn is_visible(name: Str) -> Bool {
+  every c in name.char_list() { not is_invisible(c) }
+}
+
 // A page's number in the file, and how many readings it has.
 pub data Extent { number: Size, slots: u16 }
 

@@ -53,6 +53,11 @@ claim before journal.commit(_, change) {
   any journal.view returned view { change.follows(view.catalog) }
 }
 
+// No tube is loaded under a name with a character that can't be seen.
+claim before store.load(_, runs) {
+  every tube, _ in runs { catalog.is_visible(tube) }
+}
+
 fn run(command: Command) {
   match command {
     :load(folder, file) => load(folder.path(), file?.path())

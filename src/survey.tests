@@ -58,6 +58,33 @@ test "a byte order mark may come before the header, even twice" {
   expect read_survey("{marks}{header}\nA,0,5\n").keys() == ["A"]
 }
 
+fn refusal_of(row: Str) -> Text? {
+  _ = read_survey("{header}\nA,0,5\n{row}\n") catch failure { return "{failure}" }
+  none
+}
+
+fn invisible_on_line_3(code: Int) -> Text {
+  "line 3: a tube's name can't have the invisible character U+{code.hex(4).upper_ascii()}"
+}
+
+fn is_listed(code: Int) -> Bool {
+  code is 0xa0 | 0xad | 0x1680 | 0x2000..=0x200f | 0x2028..=0x202f | 0x205f..=0x206f | 0x3000
+    | 0xfeff
+}
+
+test "each listed character is refused anywhere in a name, and any other is judged as before" {
+  for code in 0..0x11000 {
+    c = Char.of(u32(code)) else continue
+    if is_listed(code) {
+      for name in ["{c}", "{c}A", "A{c}", "Ö{c}7", "\"A{c}\""] {
+        expect refusal_of("{name},0,5") == invisible_on_line_3(code)
+      }
+    } else {
+      expect (refusal_of("Ö{c}7,0,5") is none) == (TubeName.of("Ö{c}7") is not none)
+    }
+  }
+}
+
 test "batches lose no reading" (a: [Stretch; 2], b: [Stretch; 2], batch: u8) {
   tubes = [a, b].map(stretches => samples.wall(1) + samples.expand(stretches))
   var text = "{header}\n"
