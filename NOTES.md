@@ -1,8 +1,7 @@
 # Notes
 
 ## Open questions
-- Should a tube's name be refused if it has a no-break or zero-width space? It's accepted, so a
-  survey can create a second tube that looks just like an existing one.
+None.
 
 ## Rules that must always hold
 1. Every reading comes back as the exact whole number that I entered.
@@ -18,6 +17,7 @@
    put an older catalog back.
 8. Wherever my survey is cut off, a load stores either nothing or only readings that the whole
    survey has, exactly and at their own positions.
+9. Every reading that I could read or correct before loads refused invisible characters, I still can.
 
 ## Other rules
 - Any signed 64-bit whole number is a reading, even a negative one. Any other number is refused.
@@ -35,6 +35,8 @@
 - A correction can't lengthen a tube, and a profile's range can't go past its end.
 - A tube's name is case-sensitive. It can't be empty, begin or end with a space, or have a comma, a
   double quote or a control character.
+- A name's invisible character is reported ahead of its row's other mistakes, unless that line is
+  cut off or isn't three cells of CSV.
 - A page holds at most 4,096 readings. A load leaves room in each for four more outliers.
 - Of two layouts that are equally small, the narrower is chosen.
 - A correction that fits keeps the page's layout, even if another has become smaller. Corrections

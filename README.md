@@ -39,6 +39,11 @@ A survey has to end with a line break, LF or CR LF. Otherwise it may be cut off,
 nothing is stored. A survey that's cut exactly between two rows loads as a shorter one, so check the
 count that's printed.
 
+A load also refuses a tube's name that has an invisible character: U+00A0, U+00AD, U+1680, U+2000 to
+U+200F, U+2028 to U+202F, U+205F to U+206F, U+3000 or U+FEFF. Other look-alikes, such as a Cyrillic А
+and a Latin A, are different tubes. If a store already has a name with one of those characters, that
+tube can still be listed, read and corrected, but a load refuses its rows, even from its own profile.
+
 A correction overwrites the reading's bits if it can, and otherwise adds an exception. If the page
 has no room for that, it's repacked, and if it still doesn't fit, it's split in two.
 
@@ -74,6 +79,8 @@ with src/snapshot.stet, which says what readings a catalog and its pages stand f
   Packing a survey in batches loses none of them.
 - Neither changes another tube's pages, or its place in the catalog.
 - Afterward the catalog lists each page once, and every new page is among those written.
+- No tube is loaded under a name with a character from the program's list of invisible ones. That
+  this list is the one above is only tested.
 
 Also, the pages that a profile fetches cover its range, each with the readings of its own positions.
 And once the store is open, a position that exists or a load that starts at its tubes' ends is
@@ -110,6 +117,7 @@ accepted, unless a page that it needs can't be read, doesn't decode or has the w
 **Only tested:**
 - Reading CSV and the command line, and printing, which includes trimming a profile to its range.
 - That a survey that's cut off at any byte stores nothing, or just its first rows.
+- That a stored tube with an invisible character in its name can still be read and corrected.
 - That the catalog, the journal and the stamp read back as they were saved, and that a checksum
   notices a flipped bit.
 - That any one file that's older, another store's or gone is reported, or does no harm.

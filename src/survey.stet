@@ -3,7 +3,7 @@ import csv
 import io
 import streams
 import system
-import ./catalog { TubeName }
+import ./catalog { TubeName, is_visible }
 import ./draft { all_fit }
 import ./page { Page }
 import ./paging
@@ -18,6 +18,7 @@ pub type Problem =
   | not_csv(csv.ErrorKind)
   | wrong_header
   | bad_tube
+  | invisible(Char)
   | bad_position
   | bad_reading
   | out_of_order(expected: Int)
@@ -32,6 +33,8 @@ pub Invalid is Shown {
       :not_csv(kind) => "{kind.message()}"
       :wrong_header => "the header has to be {header}"
       :bad_tube => "a tube's name can't be empty, begin or end with a space, or have a comma, a quote or a control character"
+      :invisible(c) =>
+        "a tube's name can't have the invisible character U+{Int(c).hex(4).upper_ascii()}"
       :bad_position => "a position has to be a whole number, counted from 0"
       :bad_reading => "a reading has to be a 64-bit whole number, or the word missing"
       :out_of_order(expected) => "this tube's next position is {expected}"
@@ -48,6 +51,10 @@ pub fn read(
   source: fn() -> List<u8>? fails io.Error,
   batch_lines: Int = 1_000_000,
 ) -> Map<TubeName, Run> {
+  claim if succeeds {
+    every tube, _ in result { is_visible(tube) }
+  }
+
   var lines = streams.LineReader.new(system.no_limit)
   var reader = Reader { rows: csv.line_reader(','), batch_lines }
   while lines.next(() => source()) catch streams.LineTooLong(_) { panic("lines have no limit") } {
@@ -70,6 +77,7 @@ type Reader {
   has_header: Bool = false,
   tubes: Map<Text, Partial> = Map(),
 } where batch_lines > 0
+  claim every tube, _ in @tubes { is_visible(tube) }
 
 // A tube's readings so far, whether or not they're packed yet.
 spec fn Reader.readings(self, tube: Text) -> [Reading] {
@@ -145,6 +153,16 @@ fn Reader.add_row(edit self) {
   }
 
   [tube, position_cell, reading_cell] = @rows.row else fail Problem.not_csv(:wrong_cell_count)
+  (position, new) = parse_point(position_cell, reading_cell) catch problem {
+    // An invisible character is reported first, but looking for one in every row would be slower.
+    check_visible(tube)
+    fail problem
+  }
+
+  @add(tube, position, new)
+}
+
+fn parse_point(position_cell: Str, reading_cell: Str) -> (Size, Reading) {
   number = position_cell.parse_digits(10) else fail Problem.bad_position
   position = Size.of(number) else fail Problem.bad_position
   new = if reading_cell.is_empty() {
@@ -153,7 +171,15 @@ fn Reader.add_row(edit self) {
     Reading.read(reading_cell) else fail Problem.bad_reading
   }
 
-  @add(tube, position, new)
+  (position, new)
+}
+
+fn check_visible(tube: Str) {
+  claim succeeds == is_visible(tube)
+
+  for c in tube.chars {
+    if catalog.is_invisible(c) { fail Problem.invisible(c) }
+  }
 }
 
 fn Reader.add(edit self, tube: Text, position: Size, new: Reading) {
@@ -168,6 +194,7 @@ fn Reader.add(edit self, tube: Text, position: Size, new: Reading) {
   if edit @tubes.get(tube) is some(partial) {
     partial.add(position, new)
   } else {
+    check_visible(tube)
     name = TubeName.of(tube) else fail Problem.bad_tube
     @tubes[name] = Partial { first: position, next: position + 1, unpacked: [new] }
   }

@@ -85,6 +85,21 @@ test "each listed character is refused anywhere in a name, and any other is judg
   }
 }
 
+test "the first invisible character is reported, ahead of the row's other mistakes" {
+  row = each(
+    "R\u{200e}1\u{a0},0,5",
+    " A\u{200e},0,5",
+    "A\t\u{200e},0,5",
+    "A\u{200e},x,5",
+    "A\u{200e},0,x",
+  )
+  expect refusal_of(row) == invisible_on_line_3(0x200e)
+}
+
+test "a name may have plain spaces inside it, and letters of any alphabet" {
+  expect refusal_of("{each("Röhre 7", "А", "Труба 1", "管 7", "أنبوب", "𐐀")},0,5") is none
+}
+
 test "batches lose no reading" (a: [Stretch; 2], b: [Stretch; 2], batch: u8) {
   tubes = [a, b].map(stretches => samples.wall(1) + samples.expand(stretches))
   var text = "{header}\n"
