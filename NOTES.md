@@ -1,7 +1,9 @@
 # Notes
 
 ## Open questions
-None.
+- Should a rescan mend a page whose checksum is right but whose count isn't the catalog's, in a store
+  with no stamp? For now it exits with 3, by rule 6. That count is the only sign there of a file from
+  another copy, and under an older catalog, mending would cut off the page's later readings.
 
 ## Rules that must always hold
 1. Every reading comes back as the exact whole number that I entered.
@@ -18,6 +20,9 @@ None.
 8. Wherever my survey is cut off, a load stores either nothing or only readings that the whole
    survey has, exactly and at their own positions.
 9. Every reading that I could read or correct before loads refused invisible characters, I still can.
+10. After a rescan, each position in it holds exactly its row's reading, or the one that I asked to
+    keep, and every other reading is as it was.
+11. After a kill or a power cut, my rescan is there in all of its tubes or in none.
 
 ## Other rules
 - Any signed 64-bit whole number is a reading, even a negative one. Any other number is refused.
@@ -25,8 +30,8 @@ None.
 - A position is an index along the tube, counted from 0.
 - A power cut that ruins bytes outside the write, such as a whole disk sector, needn't be survived.
   The pages that it ruins are reported as damaged. Journaling whole sectors would break rule 7.
-- In a survey, an empty cell is a missing reading too. A position that's skipped or repeated is
-  refused, so a lost row can't shift a tube. Rows of different tubes may be mixed.
+- In a survey, an empty cell is a missing reading too. A load refuses a position that's skipped or
+  repeated, so a lost row can't shift a tube. Rows of different tubes may be mixed.
 - A load with any mistake, or with no readings, stores nothing. It may leave an empty folder.
 - A load reports the first line that has a mistake. Whether each tube begins where the stored one
   ends is checked only after the whole survey is read, so a cut-off is reported ahead of that.
@@ -42,13 +47,21 @@ None.
 - A correction that fits keeps the page's layout, even if another has become smaller. Corrections
   never merge pages, and nothing removes a tube.
 - A damaged page stops only the commands that need it, and they print no readings.
+- A rescan reports the survey's mistakes first, then an unknown tube or a hole, and then a damaged
+  page. Of several, it names the first, taking the tubes in the survey's order.
+- A rescan splits a page into the fewest that hold it, filling each in turn, with no room set aside.
+  It never merges pages.
+- With `--keep-measured`, a missing row past a tube's end adds a missing reading.
+- A page that the disk fails to read isn't taken for damaged, so it stops a rescan that needs it.
+- A rescan that changes nothing writes nothing of its own. Even so, and even if the store refuses it,
+  it first finishes a change that a kill left in the journal. A dry run only reads that journal.
 - A command waits while another is changing the store.
 - A store's files belong together, so copy or restore the whole folder, with any journal in it, and
   restore it into an empty folder. A file from an older copy or from another store is reported by
   every command, and nothing is changed.
 - So is a pages file that's missing or cut short, and a damaged stamp. Removing the file `stamp` lets
   me read what's left, but an older pages file can then undo corrections unnoticed.
-- A store from before stamps gets one from its next load or correction, and older versions refuse it
+- A store from before stamps gets one from its next change, and older versions refuse it
   after that. Until then, a wrong file is noticed only if a count of pages or readings disagrees.
   The same goes for a pages file with no stamp at its end, while there's a journal.
 - A catalog that lists a page twice, or skips one, is damaged.
