@@ -1,5 +1,5 @@
 // Decides where pages begin and end: how loaded readings are cut into pages, and what a correction
-// does to the page that it falls in.
+// or a rescan does to the page that it falls in.
 import ./layout { Layout }
 import ./page { Page, bytes_in, is_smallest, max_slots, pack, page_bytes }
 import ./reading { Reading }
@@ -161,4 +161,52 @@ fn is_left_smaller(readings: [Reading], middle: Size) -> Bool {
   require 0 < middle < readings.size <= max_slots
 
   pack(readings[..middle]).used_bytes() < pack(readings[middle..]).used_bytes()
+}
+
+// Packs a rescanned page's readings, any number of which may have changed. They stay in one page if
+// they fit, and otherwise each page is filled in turn, which takes the fewest.
+pub fn repack(readings: [Reading]) -> List<Page> {
+  require 1 <= readings.size <= max_slots
+  claim never panics
+  claim terminates
+  claim result.size > 0 and result.flat_map(each => each.readings()) == readings
+  claim every each in result { each.fits() and is_smallest(each, each.readings()) }
+
+  // The page is split just when no layout would hold it.
+  claim (result.size > 1) == every other: Layout { bytes_in(other, readings) > 512 }
+
+  whole = pack(readings)
+  if whole.fits() { return [whole] }
+
+  var pages = List<Page>(), done = 0
+  while done < readings.size {
+    next = fullest_page(readings[done..])
+    done += next.slots()
+    pages.push(next)
+  }
+
+  proof page.takes_what_it_needs(pages[0])
+  pages
+}
+
+// Returns a page with as many of the first readings as fit. Unlike `first_page`, it leaves no room.
+fn fullest_page(readings: [Reading]) -> Page {
+  require 1 <= readings.size <= max_slots
+  claim result.fits()
+  claim is_smallest(result, result.readings())
+  claim result.slots() <= readings.size and result.readings() == readings[..result.slots()]
+
+  var count = fewest_slots
+  proof page.few_readings_are_small(readings.first_items(count))
+  while count < readings.size and pack(readings.first_items(2 * count)).fits() {
+    invariant pack(readings.first_items(count)).fits()
+
+    count *= 2
+  }
+
+  if count >= readings.size { return pack(readings) }
+
+  untried = min(count, readings.size - count) - 1
+  more = untried.partition_point(tried => pack(readings[..count + tried + 1]).fits())
+  pack(readings[..count + more])
 }

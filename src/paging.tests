@@ -73,3 +73,19 @@ test "pages act like one list, and always fit" (tube: [Stretch; 3], bursts: [(u1
     expect pages.all(each => page.decode(each.encode(0), 0) == each)
   }
 }
+
+test "a rescanned page may fill all of its bytes, and is split into as many pages as it takes" {
+  expect repack(wall(1320)).map(each => each.used_bytes()) == [512]
+  expect repack(wall(1321)).map(each => each.slots()) == [1320, 1]
+  expect repack(wall(2640)).map(each => each.slots()) == [1320, 1320]
+  expect repack(noise(4096)).map(each => each.slots()) == List.filled(67, 61) + [9]
+}
+
+test "no page of a split has room for the next reading" (stretches: [Stretch; 3]) {
+  readings = wall(1) + samples.expand(stretches)
+  pages = repack(readings)
+  expect pages.flat_map(each => each.readings()) == readings
+  for index in 1..pages.size {
+    expect not pack(pages[index - 1].readings() + [pages[index].get(0)]).fits()
+  }
+}
