@@ -45,18 +45,11 @@ pub Invalid is Shown {
   }
 }
 
-// `source` gives the survey's bytes, a chunk at a time. Readings are packed after every
-// `batch_lines` lines, so a large survey is never in memory unpacked.
-pub fn read(
-  source: fn() -> List<u8>? fails io.Error,
-  batch_lines: Int = 1_000_000,
-) -> Map<TubeName, Run> {
-  claim if succeeds {
-    every tube, _ in result { is_visible(tube) }
-  }
-
+// Passes each row's tube, position and reading to `add`, and fails at the first mistake. `source`
+// gives the survey's bytes, a chunk at a time.
+fn each_row(source: fn() -> List<u8>? fails io.Error, add: fn(Text, Size, Reading) fails Problem) {
   var lines = streams.LineReader.new(system.no_limit)
-  var reader = Reader { rows: csv.line_reader(','), batch_lines }
+  var parser = Parser { rows: csv.line_reader(',') }
   while lines.next(() => source()) catch streams.LineTooLong(_) { panic("lines have no limit") } {
     // What's left of a row may still parse, as 21 does of 2110.
     if not lines.line_with_ending().ends_with("\n") {
@@ -65,18 +58,98 @@ pub fn read(
 
     var line = lines.line()
     if lines.number == 1 { line = line.strip_prefix(byte_order_mark) else line }
-    reader.add_line(line)
+    parser.add_line(line, add)
   }
+
+  if not parser.has_readings {
+    fail Invalid { line: parser.rows.line, problem: :no_readings }
+  }
+}
+
+type Parser { rows: csv.LineReader, has_header: Bool = false, has_readings: Bool = false }
+
+fn Parser.add_line(edit self, line: [u8], add: fn(Text, Size, Reading) fails Problem) {
+  @accept(@rows.add_line(line), add)
+
+  // No cell may have a line break, so a quote that's still open is a mistake.
+  if @rows.is_mid_row() { @accept(@rows.end(), add) }
+}
+
+fn Parser.accept(edit self, parsed: csv.LineResult, add: fn(Text, Size, Reading) fails Problem) {
+  match parsed {
+    :need_input => {}
+    :invalid(kind) => fail Invalid { line: @rows.error_line(), problem: :not_csv(kind) }
+    :row => @add_row(add) catch problem { fail Invalid { line: @rows.line, problem } }
+  }
+}
+
+fn Parser.add_row(edit self, add: fn(Text, Size, Reading) fails Problem) {
+  if not @has_header {
+    if not @rows.row.join(",").equals_no_case_ascii(header) { fail Problem.wrong_header }
+    @has_header = true
+    return
+  }
+
+  [tube, position_cell, reading_cell] = @rows.row else fail Problem.not_csv(:wrong_cell_count)
+  (position, new) = parse_point(position_cell, reading_cell) catch problem {
+    // An invisible character is reported first, but looking for one in every row would be slower.
+    check_visible(tube)
+    fail problem
+  }
+
+  add(tube, position, new)
+  @has_readings = true
+}
+
+fn parse_point(position_cell: Str, reading_cell: Str) -> (Size, Reading) {
+  number = position_cell.parse_digits(10) else fail Problem.bad_position
+  position = Size.of(number) else fail Problem.bad_position
+  new = if reading_cell.is_empty() {
+    :missing
+  } else {
+    Reading.read(reading_cell) else fail Problem.bad_reading
+  }
+
+  (position, new)
+}
+
+fn check_visible(tube: Str) {
+  claim succeeds == is_visible(tube)
+
+  for c in tube.chars {
+    if catalog.is_invisible(c) { fail Problem.invisible(c) }
+  }
+}
+
+fn parse_name(tube: Text) -> TubeName {
+  claim if succeeds { result == tube and is_visible(result) }
+
+  check_visible(tube)
+  TubeName.of(tube) else fail Problem.bad_tube
+}
+
+// Reads a survey for a load. Readings are packed after every `batch_rows` rows, so a large survey
+// is never in memory unpacked.
+pub fn read(
+  source: fn() -> List<u8>? fails io.Error,
+  batch_rows: Int = 1_000_000,
+) -> Map<TubeName, Run> {
+  require batch_rows > 0
+  claim if succeeds {
+    every tube, _ in result { is_visible(tube) }
+  }
+
+  var reader = Reader {}, count = 0
+  each_row(source, (tube, position, new) => {
+    reader.add(tube, position, new)
+    count += 1
+    if count % batch_rows == 0 { reader.pack() }
+  })
 
   reader.into_runs()
 }
 
-type Reader {
-  rows: csv.LineReader,
-  batch_lines: Int,
-  has_header: Bool = false,
-  tubes: Map<Text, Partial> = Map(),
-} where batch_lines > 0
+type Reader { tubes: Map<Text, Partial> = Map() }
   claim every tube, _ in @tubes { is_visible(tube) }
 
 // A tube's readings so far, whether or not they're packed yet.
@@ -91,24 +164,15 @@ spec fn Reader.has_same(self, earlier: Reader, tube: Text) -> Bool {
   @first(tube) == earlier.first(tube) and @readings(tube) == earlier.readings(tube)
 }
 
-fn Reader.add_line(edit self, line: [u8]) {
-  @accept(@rows.add_line(line))
-
-  // No cell may have a line break, so a quote that's still open is a mistake.
-  if @rows.is_mid_row() { @accept(@rows.end()) }
-  if @rows.line % @batch_lines == 0 { @pack() }
-}
-
 fn Reader.into_runs(take self) -> Map<TubeName, Run> {
   claim every tube: TubeName {
-    if succeeds and result.get(tube) is some(run) {
+    if result.get(tube) is some(run) {
       run.first == (old self).first(tube) and run.readings() == (old self).readings(tube)
     } else {
-      fails or not (old @tubes).has(tube)
+      not (old @tubes).has(tube)
     }
   }
 
-  if @tubes.is_empty() { fail Invalid { line: @rows.line, problem: :no_readings } }
   @pack()
   var runs = Map<TubeName, Run>()
   spec packed = @tubes
@@ -137,51 +201,6 @@ fn Reader.pack(edit self) {
   for _, edit partial in @tubes { partial.pack() }
 }
 
-fn Reader.accept(edit self, parsed: csv.LineResult) {
-  match parsed {
-    :need_input => {}
-    :invalid(kind) => fail Invalid { line: @rows.error_line(), problem: :not_csv(kind) }
-    :row => @add_row() catch problem { fail Invalid { line: @rows.line, problem } }
-  }
-}
-
-fn Reader.add_row(edit self) {
-  if not @has_header {
-    if not @rows.row.join(",").equals_no_case_ascii(header) { fail Problem.wrong_header }
-    @has_header = true
-    return
-  }
-
-  [tube, position_cell, reading_cell] = @rows.row else fail Problem.not_csv(:wrong_cell_count)
-  (position, new) = parse_point(position_cell, reading_cell) catch problem {
-    // An invisible character is reported first, but looking for one in every row would be slower.
-    check_visible(tube)
-    fail problem
-  }
-
-  @add(tube, position, new)
-}
-
-fn parse_point(position_cell: Str, reading_cell: Str) -> (Size, Reading) {
-  number = position_cell.parse_digits(10) else fail Problem.bad_position
-  position = Size.of(number) else fail Problem.bad_position
-  new = if reading_cell.is_empty() {
-    :missing
-  } else {
-    Reading.read(reading_cell) else fail Problem.bad_reading
-  }
-
-  (position, new)
-}
-
-fn check_visible(tube: Str) {
-  claim succeeds == is_visible(tube)
-
-  for c in tube.chars {
-    if catalog.is_invisible(c) { fail Problem.invisible(c) }
-  }
-}
-
 fn Reader.add(edit self, tube: Text, position: Size, new: Reading) {
   claim if succeeds {
     @readings(tube) == (old self).readings(tube) + [new]
@@ -194,9 +213,7 @@ fn Reader.add(edit self, tube: Text, position: Size, new: Reading) {
   if edit @tubes.get(tube) is some(partial) {
     partial.add(position, new)
   } else {
-    check_visible(tube)
-    name = TubeName.of(tube) else fail Problem.bad_tube
-    @tubes[name] = Partial { first: position, next: position + 1, unpacked: [new] }
+    @tubes[parse_name(tube)] = Partial { first: position, next: position + 1, unpacked: [new] }
   }
 }
 
