@@ -8,6 +8,7 @@ import ./draft { all_fit }
 import ./page { Page }
 import ./paging
 import ./reading { Reading }
+import ./scan { Scan }
 import ./store { Run }
 
 pub const header = "tube,position,reading"
@@ -22,6 +23,7 @@ pub type Problem =
   | bad_position
   | bad_reading
   | out_of_order(expected: Int)
+  | not_rising(previous: Int)
   | no_readings
 
 pub data Invalid { line: Int, problem: Problem }
@@ -38,6 +40,7 @@ pub Invalid is Shown {
       :bad_position => "a position has to be a whole number, counted from 0"
       :bad_reading => "a reading has to be a 64-bit whole number, or the word missing"
       :out_of_order(expected) => "this tube's next position is {expected}"
+      :not_rising(previous) => "this tube's next position has to be above {previous}"
       :no_readings => return "the input has no readings"
     }
 
@@ -243,4 +246,33 @@ fn Partial.pack(edit self) {
   var readings = @pages.pop()?.readings() else []
   readings.append(replace(edit @unpacked, []))
   @pages.append(paging.paginate(readings))
+}
+
+// Reads a survey for a rescan, and packs it in batches as `read` does.
+pub fn read_scans(
+  source: fn() -> List<u8>? fails io.Error,
+  batch_rows: Int = 1_000_000,
+) -> Map<TubeName, Scan> {
+  require batch_rows > 0
+
+  var scans = Map<Text, Scan>(), count = 0
+  each_row(source, (tube, position, new) => {
+    add_to_scan(edit scans, tube, position, new)
+    count += 1
+    if count % batch_rows == 0 {
+      for _, edit scan in scans { scan.pack() }
+    }
+  })
+
+  // The keys were plain text so that a name wasn't checked again for each of its rows.
+  var named = Map<TubeName, Scan>()
+  for (tube, scan) in take scans.into_list() { named[tube] = scan }
+  named
+}
+
+fn add_to_scan(edit scans: Map<Text, Scan>, tube: Text, position: Size, new: Reading) {
+  edit scan = scans.get_or_insert_by(tube, () => Scan())
+  if scan.end == 0 { _ = parse_name(tube) }
+  if position < scan.end { fail Problem.not_rising(scan.end - 1) }
+  scan.add(position, new)
 }

@@ -1,8 +1,8 @@
 import ./samples { Stretch }
 
-fn read_survey(text: [u8], batch_lines: Int = 1000) -> Map<TubeName, Run> {
+fn read_survey(text: [u8], batch_rows: Int = 1000) -> Map<TubeName, Run> {
   var at: Size = 0
-  read(() => streams.next_from(text, edit at), batch_lines)
+  read(() => streams.next_from(text, edit at), batch_rows)
 }
 
 fn readings_of(run: Run) -> List<Reading> { run.pages.flat_map(each => each.readings()) }
@@ -110,4 +110,35 @@ test "batches lose no reading" (a: [Stretch; 2], b: [Stretch; 2], batch: u8) {
   }
 
   expect read_survey(text, Int(batch) + 20).values().map(run => readings_of(run)) == tubes
+}
+
+fn read_rescan(text: [u8], batch_rows: Int = 1000) -> Map<TubeName, Scan> {
+  var at: Size = 0
+  read_scans(() => streams.next_from(text, edit at), batch_rows)
+}
+
+test "a rescan's positions may start anywhere and skip" {
+  far = 1 << 56
+  scans = read_rescan("{header}\nA,2,0\nB,0,-5\nA,3,\nB,{far},1\nA,5,7\n", each(1..7))
+  expect scans["A"].rows(1, 6) == [none, :measured(0), :missing, none, :measured(7), none]
+  expect scans["B"].rows(0, 2) == [:measured(-5), none]
+  expect scans["B"].unbroken_from(far) == [:measured(1)]
+}
+
+test "a rescan's repeat or step back is refused with its line" {
+  expect read_rescan("{header}\nA,0,5\nA,4,5\nB,9,5\nA,{each(0..5)},5\n") fails Invalid {
+    line: 5,
+    problem: :not_rising(4),
+  }
+}
+
+test "a rescan has a load's other refusals" {
+  row = each("A,1", "A,1,\"2", ",0,5", " B,3,5", "A,-1,5", "A,1,2.5", "A\u{a0},0,5", "A\u{a0},x,5")
+  text = each("{header}\nA,0,5\n{row}\n", "{header}\nA,0,5", "A,0,5\n", "{header}\n", "")
+  _ = read_survey(text) catch Invalid(refusal) {
+    expect read_rescan(text) fails Invalid { line: refusal.line, problem: refusal.problem }
+    return
+  }
+
+  panic("a load refuses each of these")
 }
