@@ -35,6 +35,8 @@ pub spec fn Change.follows(self, listed: Catalog) -> Bool {
     and every number, _ in @images { number < next.listed() }
 }
 
+pub fn Change.is_empty(self) -> Bool { @images.is_empty() and @catalog is none }
+
 fn Change.pages_after(self) -> Size { @catalog?.page_count() else @pages_before }
 
 pub type Damaged =

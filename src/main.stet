@@ -14,9 +14,15 @@ type Command =
   | load(store: cli.File, file: cli.FileOrDash?)  // add readings from CSV: tube,position,reading
   // change one reading
   | correct(store: cli.File, tube: TubeName, position: Size, reading: Reading)
+  // replace readings with those in CSV, as one change
+  | rescan(store: cli.File, file: cli.FileOrDash?, Rescan)
   | profile(store: cli.File, tube: TubeName, Positions)  // print a tube's readings as CSV
   | pages(store: cli.File, tube: TubeName?)              // show how each page is packed
   | tubes(store: cli.File)                               // list the tubes
+
+data Rescan {
+  keep_measured: Bool,  // let a missing row leave the stored reading as it is
+}
 
 data Positions {
   from: Size = 0,  // the first position to print
@@ -65,6 +71,7 @@ fn run(command: Command) {
       corrected = store.correct(folder.path(), tube, position, new)
       Console.print("{tube} at {position}: {report.corrected(corrected, new)}")
     }
+    :rescan(folder, file, options) => rescan(folder.path(), file?.path(), options)
     :profile(folder, tube, range) => {
       pages = store.fetch(folder.path(), tube, range.from, range.to)
       report.print_profile(tube, pages, range.from, range.to)
@@ -83,6 +90,12 @@ fn load(folder: Path, file: Path?) {
   summary = report.loaded(runs)
   store.load(folder, runs)
   Console.print(summary)
+}
+
+fn rescan(folder: Path, file: Path?, options: Rescan) {
+  var input = io.reader_or_stdin(file)
+  scans = survey.read_scans(() => input.next())
+  report.print_rescan(store.rescan(folder, scans, options.keep_measured))
 }
 
 fn main() -> u8 {

@@ -427,3 +427,60 @@ test "a character that can't be seen doesn't make a second tube" with scenarios 
     expect output_of("profile s A") == "{survey.header}\nA,0,2110\nA,1,missing\n"
   })
 }
+
+// A survey of rows that are written with spaces between them.
+fn survey_of(rows: Str) -> Text { "{survey.header}\n{rows.replace(" ", "\n")}\n" }
+
+const rescan_header = "tube  same  changed  filled  lost  added  mended"
+
+test "a rescan replaces and adds readings, and counts each row once" with scenarios {
+  first =
+    survey_of("T2,0,2110 T2,1,missing T2,2,2112 T2,3,940 T2,4,2111 T2,5,missing T1,0,2100 T1,1,0")
+  again =
+    survey_of("T1,1,missing T2,0,2110 T2,1,0 T1,2,2098 T2,3, T2,4,1990 T1,3,missing T2,5,missing")
+  scenarios.run(main, autostart: false, files: [("again.csv", again)], () => {
+    expect output_of("load s", first) == "loaded 8 readings into 2 tubes\n"
+    expect output_of("rescan s again.csv --keep-measured") == """
+      {rescan_header}
+      T2    3     1        1       0     0      0
+      T1    1     0        0       0     2      0
+      rescanned 8 readings in 2 tubes
+
+      """
+    expect run_command("rescan s", input: survey_of("T2,2,1 T1,4,2097 T1,6,2096"))
+      == failure(1, "tube T1 would have a hole, as position 5 has no row")
+    expect run_command("rescan s", input: survey_of("T2,2,1 T1,0,2 T2,2,3"))
+      == failure(1, "line 4: this tube's next position has to be above 2")
+    expect run_command("rescan s", input: survey_of("T2,2,1 T3,0,2"))
+      == failure(1, "there's no tube T3")
+    expect output_of("rescan s", survey_of("T2,0,missing T2,6,2109")) == """
+      {rescan_header}
+      T2    0     0        0       1     1      0
+      rescanned 2 readings in 1 tube
+
+      """
+    expect output_of("profile s T2")
+      == survey_of("T2,0,missing T2,1,0 T2,2,2112 T2,3,940 T2,4,1990 T2,5,missing T2,6,2109")
+    expect output_of("profile s T1") == survey_of("T1,0,2100 T1,1,0 T1,2,2098 T1,3,missing")
+  })
+}
+
+fn store_files() -> List<List<u8>?> {
+  ["pages", "catalog", "stamp", "journal"].map(name => read_file_bytes("s/{name}"))
+}
+
+test "a rescan that's refused changes and creates nothing" with scenarios {
+  (folder, rows, message) = each(
+    ("t", "A,0,1", "there's no store in that folder"),
+    ("s", "A,0,1 C,0,1", "there's no tube C"),
+    ("s", "A,0,1 B,3,1", "tube B would have a hole, as position 2 has no row"),
+    ("s", "A,4,1 A,72057594037927936,1", "tube A would have a hole, as position 5 has no row"),
+    ("t", "A,1,1 A,0,1", "line 3: this tube's next position has to be above 1"),
+    ("s", "C,0,1 A,9,1 A,9,1", "line 4: this tube's next position has to be above 9"),
+  )
+  with_store(() => {
+    before = store_files()
+    expect run_command("rescan {folder}", input: survey_of(rows)) == failure(1, message)
+    expect store_files() == before and read_file_bytes("t/pages") is none
+  })
+}

@@ -1,6 +1,7 @@
 // What the commands print.
 import unicode
 import ./catalog { Catalog, TubeName }
+import ./merge { Outcome, Tally }
 import ./page { page_bytes }
 import ./reading { Reading }
 import ./store { Corrected, Run, Stored }
@@ -62,6 +63,19 @@ pub fn print_tubes(listed: Catalog) {
   }
 
   print_table(rows)
+}
+
+pub fn print_rescan(tallies: Map<TubeName, Tally>) {
+  var rows: List<List<Text>> = [["tube"] + Outcome.all.map(outcome => "{outcome.name}")]
+  var count = 0
+  for tube, tally in tallies {
+    rows.push(["{tube}"] + Outcome.all.map(outcome => "{tally.count(outcome)}"))
+    count += tally.total()
+  }
+
+  print_table(rows)
+  tubes = tallies.size.with_noun("tube", "tubes")
+  Console.print("rescanned {count.with_noun("reading", "readings")} in {tubes}")
 }
 
 fn print_table(rows: [List<Text>]) { Console.print(unicode.format_table(rows, []).trim_end()) }

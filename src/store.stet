@@ -4,18 +4,21 @@ import io
 import ./catalog { Catalog, Extent, Span, TubeName }
 import ./draft { Draft, all_fit }
 import ./journal { Change, Damaged, View }
+import ./merge { Tally }
 import ./page { Image, Page }
 import ./paging
 import ./reading { Reading }
+import ./scan { Scan }
 import ./snapshot { Snapshot }
 
-part proofs/store
+part store_rescan, proofs/store
 
 pub type Refusal =
   | no_store
   | no_tube(TubeName)
   | no_position(tube: TubeName, position: Int, count: Size)
   | not_next(tube: TubeName, position: Int, next: Int)
+  | hole(tube: TubeName, position: Int)
 
 pub Refusal is Shown {
   fn text(self) -> Text {
@@ -26,6 +29,7 @@ pub Refusal is Shown {
         "tube {tube} has positions 0 to {count - 1}, and no {position}"
       :not_next(tube, position, next) =>
         "the next position of tube {tube} is {next}, not {position}"
+      :hole(tube, position) => "tube {tube} would have a hole, as position {position} has no row"
     }
   }
 }
