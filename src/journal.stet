@@ -11,7 +11,7 @@
 import bytes { Bytes }
 import crc
 import io
-import ./catalog { Catalog }
+import ./catalog { Catalog, Span, TubeName }
 import ./page { Image, page_bytes }
 import ./stamp { Stamp, Stamps }
 
@@ -49,6 +49,7 @@ pub type Damaged =
   | old_journal
   | mixed_files
   | in_page(Size)
+  | unmended(TubeName, Span)
 
 pub Damaged is Shown {
   fn text(self) -> Text {
@@ -62,6 +63,7 @@ pub Damaged is Shown {
       :old_journal => "the store's journal is older than its catalog"
       :mixed_files => "the store's files aren't all from the same copy of it"
       :in_page(number) => "page {number} of the store is damaged"
+      :unmended(tube, span) => "tube {tube} has a damaged page at positions {span.first}-{span.end() - 1}: to mend it, give a row for each, and no missing one with --keep-measured"
     }
   }
 }
@@ -210,6 +212,7 @@ spec fn is_stamp(change: Change, at: Int, written: [u8]) -> Bool {
 pub type View {
   pub readonly catalog: Catalog,
   pub readonly stamp: Stamp,
+  pub readonly is_stamped: Bool,  // false if the files don't carry that stamp yet
   journaled: Map<Size, Image>,
   pages: io.File?,
 }
@@ -249,9 +252,11 @@ fn view_through(folder: Path, pending: Change?) -> View {
     fail Damaged.unlisted_pages
   }
 
-  current = agreed_stamp(folder, pages, pending) else stamp.first(catalog)
+  agreed = agreed_stamp(folder, pages, pending)
+  current = agreed else stamp.first(catalog)
   if not current.is_for(catalog) { fail Damaged.mixed_files }
-  View { catalog, stamp: current, journaled: pending?.images else Map(), pages }
+  is_stamped = agreed is not none
+  View { catalog, stamp: current, is_stamped, journaled: pending?.images else Map(), pages }
 }
 
 // Returns the stamp as of the last commit, or none if the store doesn't carry one yet.

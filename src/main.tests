@@ -484,3 +484,44 @@ test "a rescan that's refused changes and creates nothing" with scenarios {
     expect store_files() == before and read_file_bytes("t/pages") is none
   })
 }
+
+fn damage_page(number: Size) {
+  var pages = bytes_of("s/pages")
+  pages[512 * number + 17] ^= 1
+  write_file("s/pages", pages)
+}
+
+fn unmended(tube: Str, positions: Str) -> CommandResult {
+  advice = "to mend it, give a row for each, and no missing one with --keep-measured"
+  failure(3, "tube {tube} has a damaged page at positions {positions}: {advice}")
+}
+
+test "a rescan of all of a damaged page mends it, and other damage doesn't stop it" with scenarios {
+  with_store(() => {
+    damage_page(0)
+    damage_page(1)
+    expect output_of("rescan s", survey_of("B,0,5 B,1, B,2,7")).lines()[1..]
+      == ["B     0     0        0       0     1      2", "rescanned 3 readings in 1 tube"]
+    expect output_of("profile s B") == survey_of("B,0,5 B,1,missing B,2,7")
+    expect run_command("profile s A") == failure(3, "page 0 of the store is damaged")
+  })
+}
+
+test "a rescan that needs a damaged page says what to scan, and stores nothing" with scenarios {
+  (option, rows, positions) = each(
+    ("", wall_survey("C", 0, 2367), "1184-2367"),
+    ("", wall_survey("C", 1185, 2368), "1184-2367"),
+    ("--keep-measured", wall_survey("C", 1184, 2367) + "C,2367,\n", "1184-2367"),
+    ("", wall_survey("C", 3000, 3001), "2368-2999"),
+  )
+  with_store(() => {
+    _ = output_of("load s", wall_survey("C", 0, 3000))
+    damage_page(3)
+    damage_page(4)
+    before = store_files()
+    expect run_command("rescan s {option}", input: "{rows}A,0,1\n") == unmended("C", positions)
+    expect run_command("rescan s {option}", input: "{rows}D,0,1\n")
+      == failure(1, "there's no tube D")
+    expect store_files() == before
+  })
+}

@@ -356,3 +356,53 @@ test "a power cut that garbles a page or the stamp leaves a correction whole or 
   journal.recover("s")
   expect profile("A") == kept and profile("B") == wall(5)
 }
+
+fn scan_of(first: Size, readings: [Reading]) -> Scan {
+  var scan = Scan()
+  for offset, new in readings { scan.add(first + offset, new) }
+  scan
+}
+
+fn rescan_one(tube: TubeName, first: Size, readings: [Reading]) -> Tally {
+  rescan("s", Map.of_pairs([(tube, scan_of(first, readings))]), false)[tube]
+}
+
+test "a rescan under an older catalog doesn't take a page that has grown for damaged" {
+  load_one("A", 0, wall(8))
+  older = io.read("s/catalog")
+  load_one("A", 8, wall(8))
+  io.save("s/catalog", older)
+  if each(true, false) { remove_stamps() }
+
+  before = files()
+  expect rescan_one("A", 0, wall(8)) fails Damaged.mixed_files
+  expect files() == before
+}
+
+test "a rescan mends a page with the wrong count, if the stamp vouches for the catalog" {
+  load_one("A", 0, wall(8))
+  older = io.read("s/pages")
+  load_one("A", 8, wall(8))
+  io.save("s/pages", older[..512] + io.read("s/pages")[512..])
+
+  expect fetch("s", "A") fails Damaged.in_page(0)
+  expect rescan_one("A", 0, wall(16)).count(:mended) == 16 and profile("A") == wall(16)
+}
+
+test "once the stamp is removed, a rescan mends pages that were cut off the file" {
+  for tube in ["A", "B", "C"] { load_one(tube, 0, wall(8)) }
+  kept = each(512, 530, 700)
+  io.save("s/pages", io.read("s/pages")[..kept])
+  expect rescan_one("C", 0, wall(8)) fails Damaged.unstamped_pages
+
+  io.remove("s/stamp")
+  expect rescan_one("C", 0, wall(8)).count(:mended) == 8
+  expect profile("A") == wall(8) and profile("C") == wall(8)
+
+  // If B's page lost only its zeros, it gets them back when the file grows.
+  if kept == 700 {
+    expect profile("B") == wall(8)
+  } else {
+    expect fetch("s", "B") fails Damaged.in_page(1)
+  }
+}

@@ -84,13 +84,24 @@ fn rescan_page(
   keep_measured: Bool,
   edit tally: Tally,
 ) -> List<Page> {
-  original = read_page(view, span.extent)
-  stored = original.readings().map(each => some(each))
-  merged = merge.all(stored, rows, keep_measured) else fail Damaged.in_page(span.extent.number)
+  original = read_unless_damaged(view, span.extent)
+  stored = List.filled_by(span.extent.slots, slot => original?.get(slot))
+  merged = merge.all(stored, rows, keep_measured) else fail Damaged.unmended(tube, span)
   tally.add_page(stored, rows, merged)
-  if original.readings() == merged { return [original] }
+  if original is some(sound) and sound.readings() == merged { return [sound] }
 
   pages = paging.repack(merged)
   draft.replace_page(tube, place, pages)
   pages
+}
+
+// Returns none for a damaged page, which a rescan may replace.
+fn read_unless_damaged(view: View, extent: Extent) -> Page? {
+  image = view.image(extent.number) catch Damaged(_) { return none }
+  found = try page.decode(image, extent.number)
+  if found.slots() == extent.slots { return found }
+
+  // With no stamp to vouch for the catalog, it may be an older one, and the page may be right.
+  if not view.is_stamped { fail Damaged.mixed_files }
+  none
 }
