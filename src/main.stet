@@ -22,6 +22,7 @@ type Command =
 
 data Rescan {
   keep_measured: Bool,  // let a missing row leave the stored reading as it is
+  dry_run: Bool,        // print the report, but change nothing
 }
 
 data Positions {
@@ -93,9 +94,19 @@ fn load(folder: Path, file: Path?) {
 }
 
 fn rescan(folder: Path, file: Path?, options: Rescan) {
+  // Only the journal changes a file here, and never in a dry run.
+  claim never uses files except [files.read, io.lock, journal.commit, journal.recover]
+  claim if options.dry_run { journal.commit never called and journal.recover never called }
+
   var input = io.reader_or_stdin(file)
   scans = survey.read_scans(() => input.next())
-  report.print_rescan(store.rescan(folder, scans, options.keep_measured))
+  tallies = if options.dry_run {
+    store.preview_rescan(folder, scans, options.keep_measured)
+  } else {
+    store.rescan(folder, scans, options.keep_measured)
+  }
+
+  report.print_rescan(tallies, options.dry_run)
 }
 
 fn main() -> u8 {

@@ -440,6 +440,13 @@ test "a rescan replaces and adds readings, and counts each row once" with scenar
     survey_of("T1,1,missing T2,0,2110 T2,1,0 T1,2,2098 T2,3, T2,4,1990 T1,3,missing T2,5,missing")
   scenarios.run(main, autostart: false, files: [("again.csv", again)], () => {
     expect output_of("load s", first) == "loaded 8 readings into 2 tubes\n"
+    expect output_of("rescan s again.csv --dry-run") == """
+      {rescan_header}
+      T2    2     1        1       1     0      0
+      T1    0     0        0       1     2      0
+      would rescan 8 readings in 2 tubes
+
+      """
     expect output_of("rescan s again.csv --keep-measured") == """
       {rescan_header}
       T2    3     1        1       0     0      0
@@ -480,7 +487,10 @@ test "a rescan that's refused changes and creates nothing" with scenarios {
   )
   with_store(() => {
     before = store_files()
-    expect run_command("rescan {folder}", input: survey_of(rows)) == failure(1, message)
+    for command in ["rescan {folder}", "rescan {folder} --dry-run"] {
+      expect run_command(command, input: survey_of(rows)) == failure(1, message)
+    }
+
     expect store_files() == before and read_file_bytes("t/pages") is none
   })
 }
@@ -519,9 +529,11 @@ test "a rescan that needs a damaged page says what to scan, and stores nothing" 
     damage_page(3)
     damage_page(4)
     before = store_files()
-    expect run_command("rescan s {option}", input: "{rows}A,0,1\n") == unmended("C", positions)
-    expect run_command("rescan s {option}", input: "{rows}D,0,1\n")
-      == failure(1, "there's no tube D")
+    for command in ["rescan s {option}", "rescan s {option} --dry-run"] {
+      expect run_command(command, input: "{rows}A,0,1\n") == unmended("C", positions)
+      expect run_command(command, input: "{rows}D,0,1\n") == failure(1, "there's no tube D")
+    }
+
     expect store_files() == before
   })
 }

@@ -65,7 +65,7 @@ pub fn print_tubes(listed: Catalog) {
   print_table(rows)
 }
 
-pub fn print_rescan(tallies: Map<TubeName, Tally>) {
+pub fn print_rescan(tallies: Map<TubeName, Tally>, is_dry_run: Bool) {
   var rows: List<List<Text>> = [["tube"] + Outcome.all.map(outcome => "{outcome.name}")]
   var count = 0
   for tube, tally in tallies {
@@ -75,7 +75,8 @@ pub fn print_rescan(tallies: Map<TubeName, Tally>) {
 
   print_table(rows)
   tubes = tallies.size.with_noun("tube", "tubes")
-  Console.print("rescanned {count.with_noun("reading", "readings")} in {tubes}")
+  verb = if is_dry_run { "would rescan" } else { "rescanned" }
+  Console.print("{verb} {count.with_noun("reading", "readings")} in {tubes}")
 }
 
 fn print_table(rows: [List<Text>]) { Console.print(unicode.format_table(rows, []).trim_end()) }

@@ -406,3 +406,14 @@ test "once the stamp is removed, a rescan mends pages that were cut off the file
     expect fetch("s", "B") fails Damaged.in_page(1)
   }
 }
+
+test "a dry run reads an unfinished change, and leaves it for the rescan to finish" {
+  load_one("A", 0, wall(8))
+  _ = journal_of(true)
+  before = files()
+  scans = Map.of_pairs([(TubeName("A"), scan_of(8, wall(9)))])
+
+  previewed = preview_rescan("s", scans, false)
+  expect previewed["A"].count(:same) == 8 and files() == before
+  expect rescan("s", scans, false) == previewed and profile("A") == wall(17)
+}

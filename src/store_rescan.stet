@@ -15,6 +15,17 @@ pub fn rescan(
   tallies
 }
 
+// Returns what `rescan` would, or fails as it would, and changes no file.
+pub fn preview_rescan(
+  folder: Path,
+  scans: Map<TubeName, Scan>,
+  keep_measured: Bool,
+) -> Map<TubeName, Tally> {
+  _lock = lock(folder, shared: true)
+  (_, tallies) = plan_rescan(existing_view(folder), scans, keep_measured)
+  tallies
+}
+
 fn plan_rescan(
   view: View,
   scans: Map<TubeName, Scan>,
