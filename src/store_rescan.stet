@@ -5,7 +5,7 @@ part of store
 // tube's rows, in the catalog's order.
 pub fn rescan(
   folder: Path,
-  scans: Map<TubeName, Scan>,
+  take scans: Map<TubeName, Scan>,
   keep_measured: Bool,
 ) -> Map<TubeName, Tally> {
   _lock = lock(folder, shared: false)
@@ -18,7 +18,7 @@ pub fn rescan(
 // Returns what `rescan` would, or fails as it would, and changes no file.
 pub fn preview_rescan(
   folder: Path,
-  scans: Map<TubeName, Scan>,
+  take scans: Map<TubeName, Scan>,
   keep_measured: Bool,
 ) -> Map<TubeName, Tally> {
   _lock = lock(folder, shared: true)
@@ -26,16 +26,17 @@ pub fn preview_rescan(
   tallies
 }
 
+// It takes the scans so that each is freed once its images are made.
 fn plan_rescan(
   view: View,
-  scans: Map<TubeName, Scan>,
+  take scans: Map<TubeName, Scan>,
   keep_measured: Bool,
 ) -> (Change, Map<TubeName, Tally>) {
   for tube, scan in scans { check_scan(view.catalog, tube, scan) }
 
   // New pages are numbered in the survey's order, as a load's are.
   var draft = Draft.new(view.catalog), tallies = Map<TubeName, Tally>()
-  for tube, scan in scans {
+  for (tube, scan) in take scans.into_list() {
     tallies[tube] = rescan_tube(view, edit draft, tube, scan, keep_measured)
   }
 

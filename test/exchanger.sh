@@ -34,3 +34,23 @@ done
 # A store can be piped into itself.
 "$PROGRAM" profile store T1000 | sed 's/^T1000,/copy,/' | "$PROGRAM" load store > /dev/null
 "$PROGRAM" profile store copy | sed 's/^copy,/T1000,/' | cmp - expected
+
+# Every tube is scanned again, with two positions in three, and enough noise to split its pages.
+awk -F, -v OFS=, '
+  NR > 1 && $2 % 3 { $3 = 2050 + int(rand() * 60) }
+  NR == 1 || $2 % 3 { print > "again.csv" }
+  NR == 1 || $1 ~ /^T(1|499|1000)$/
+' survey.csv > merged.csv
+
+"$PROGRAM" rescan --dry-run store again.csv > preview
+"$PROGRAM" rescan store again.csv > report
+[ "$(tail -n 1 report)" = "rescanned 3,333,000 readings in 1,000 tubes" ]
+sed 's/^would rescan/rescanned/' preview | cmp - report
+
+for tube in T1 T499 T1000; do
+  grep -e '^tube,' -e "^$tube," merged.csv > expected
+  "$PROGRAM" profile store "$tube" | cmp - expected
+done
+
+"$PROGRAM" profile store T1 | "$PROGRAM" rescan store > report
+grep -q '^T1    5000  0 ' report
