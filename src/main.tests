@@ -174,6 +174,8 @@ table Concurrent   | arguments: Str {
   load             | "load s more.csv"
   correct          | "correct s A 0 2111"
   correct_neighbor | "correct s A 1 900"
+  rescan           | "rescan s again.csv"
+  dry_run          | "rescan s again.csv --dry-run"
   profile          | "profile s A"
   pages            | "pages s"
 }
@@ -184,6 +186,7 @@ test "two commands at once act as if one ran after the other" (
 ) with scenarios {
   with_store(() => {
     write_file("more.csv", more)
+    write_file("again.csv", survey_of("A,0,2111 A,4,900 B,1,missing"))
     check_concurrent(first.arguments, second.arguments, reads: state)
   })
 }
@@ -535,5 +538,23 @@ test "a rescan that needs a damaged page says what to scan, and stores nothing" 
     }
 
     expect store_files() == before
+  })
+}
+
+test "whatever fails, a rescan in place is in all of its tubes or none" with scenarios {
+  with_store(() => check_all_or_nothing("rescan s", input: survey_of("A,1,5 B,0,"), reads: state))
+}
+
+test "whatever fails, a rescan that lengthens, mends and splits is all or nothing" with scenarios {
+  with_store(() => {
+    add_full_tube(splitting_count)
+    damage_page(1)
+    check_all_or_nothing("rescan s", input: survey_of("A,4,5 B,0,1 B,1,2 F,49,900"), reads: state)
+  })
+}
+
+test "whatever fails, a rescan of a store from before stamps is all or nothing" with scenarios {
+  with_unstamped_store(() => {
+    check_all_or_nothing("rescan s", input: survey_of("A,0,900 A,4,5"), reads: ["profile s A"])
   })
 }

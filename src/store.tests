@@ -299,6 +299,7 @@ fn expect_reported_or_harmless(a: [Reading], b: [Reading]) {
     expect fetch("s", "b") fails Damaged
     expect fetch_all("s") fails Damaged
     expect correct("s", "b", 0, :missing) fails Damaged
+    expect rescan_one("b", 0, wall(b.size)) fails Damaged
     expect files() == before
     return
   }
@@ -457,4 +458,21 @@ test "readings past the end are packed as a load packs them" (had: Stretch, more
   restore(before)
   _ = rescan("s", Map.of(names, tube => (tube, scan_of(first.size, added))), true)
   expect files() == loaded
+}
+
+test "a power cut that garbles pages leaves a rescan in both of its tubes or neither" {
+  load_one("A", 0, wall(1500))
+  load_one("B", 0, wall(5))
+  new = samples.noise(70)
+  scans = Map.of([TubeName("A"), TubeName("B")], tube => (tube, scan_of(0, new)))
+
+  Disk.garbles_torn_writes = true
+  Disk.power_loss_after = each(0..36)
+  _ = rescan("s", scans, false) catch _ {}
+  Disk.restart(each(0..10))
+
+  kept = (profile("A"), profile("B"))
+  expect kept == (wall(1500), wall(5)) or kept == (new + wall(1500)[70..], new)
+  journal.recover("s")
+  expect (profile("A"), profile("B")) == kept
 }
