@@ -134,10 +134,7 @@ fn Tube.expect_pages(self, readings: [Reading], file: [u8]) {
   }
 }
 
-test "a rescan does what the model says, or is refused as it says" (
-  drawn: [Drawn; 2],
-  keep_measured: Bool,
-) {
+fn expect_as_modeled(drawn: [Drawn; 2], keep_measured: Bool) {
   // The survey has the tubes in the opposite order to the store.
   tubes = [load_tube("A", drawn[0]), load_tube("B", drawn[1])].reversed()
   scans = Map.of(tubes, tube => (tube.name, tube.scan()))
@@ -173,4 +170,25 @@ test "a rescan does what the model says, or is refused as it says" (
   after = Fs.files
   again = store.rescan("s", scans, keep_measured)
   expect Fs.files == after and tubes.all(tube => again[tube.name].count(:same) == tube.rows.size)
+}
+
+test "a rescan does what the model says" (drawn: [Drawn; 2], keep_measured: Bool) {
+  expect_as_modeled(drawn, keep_measured)
+}
+
+// Few drawn rescans cover a damaged page, or miss it by one row. These pages are 0-55 and 56-79.
+test "a rescan does what the model says around a damaged page" {
+  expect paging.paginate(samples.wall(1) + samples.noise(79))[0].slots() == 56
+  drawn = Drawn {
+    stored: [:noisy(79), :gap(0), :gap(0)],
+    damaged_page: each(3, 4),
+    passes: [
+      :skip(each(0, 1, 56, 57, 80)),
+      :measure(:gap(each(0, 1))),
+      each(Pass.repeat(23), Pass.repeat(55), Pass.repeat_to_end),
+      :measure(:patchy(each(0, 1))),
+    ],
+  }
+
+  expect_as_modeled([drawn, Drawn { ..drawn, damaged_page: 0 }], each(true, false))
 }
