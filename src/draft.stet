@@ -4,7 +4,7 @@ import ./journal { Change }
 import ./page { Image, Page }
 import ./paging
 import ./reading { Reading }
-import ./snapshot { Snapshot }
+import ./snapshot { Snapshot, all_known }
 import ./stamp { Stamp, Stamps }
 
 part proofs/draft
@@ -50,6 +50,24 @@ pub spec fn Draft.splices(
   }
 }
 
+// The same, by position, for a tube that may have damaged pages.
+pub spec fn Draft.splices_known(
+  self,
+  earlier: Draft,
+  tube: TubeName,
+  first: Int,
+  end: Int,
+  pages: [Page],
+) -> Bool {
+  require 0 <= first <= end <= earlier.catalog.extents(tube).size
+
+  every file: List<Image> {
+    was = earlier.over(file).known_by_page(tube)
+    @over(file).known_by_page(tube)
+      == was[..first] + pages.map(each => all_known(each.readings())) + was[end..]
+  }
+}
+
 // Every other tube has the pages that it had, and none of them has been written since.
 pub spec fn Draft.changes_only(self, earlier: Draft, tube: TubeName) -> Bool {
   @pages_before == earlier.pages_before and every other: TubeName {
@@ -74,6 +92,14 @@ pub fn Draft.append(edit self, tube: TubeName, last: Page?, pages: [Page]) {
     }
   }
 
+  claim every file: List<Image> {
+    was = (old self).over(file)
+    if was.ends_with(tube, last) {
+      @over(file).known(tube)
+        == was.known(tube) + all_known(pages.flat_map(each => each.readings()))
+    }
+  }
+
   count = @catalog.tubes.get(tube)?.size else 0
 
   // A tube that's loaded a little at a time shouldn't take a page for each load.
@@ -93,6 +119,22 @@ pub fn Draft.append(edit self, tube: TubeName, last: Page?, pages: [Page]) {
         pages,
       )
     }
+
+    prove every file: List<Image> {
+      was = (old self).over(file)
+      if was.known_by_page(tube).last() == all_known(partial.readings()) {
+        @over(file).known(tube)
+          == was.known(tube) + all_known(pages.flat_map(each => each.readings()))
+      }
+    } by {
+      joining_appends_known(
+        (old self).over(file).known_by_page(tube),
+        @over(file).known_by_page(tube),
+        partial.readings(),
+        joined.readings(),
+        pages,
+      )
+    }
   } else {
     @insert_pages(tube, count, pages)
     prove every file: List<Image> {
@@ -100,6 +142,13 @@ pub fn Draft.append(edit self, tube: TubeName, last: Page?, pages: [Page]) {
         == (old self).over(file).readings(tube) + pages.flat_map(each => each.readings())
     } by {
       inserting_appends((old self).over(file).pages(tube), @over(file).pages(tube), pages)
+    }
+
+    prove every file: List<Image> {
+      @over(file).known(tube)
+        == (old self).over(file).known(tube) + all_known(pages.flat_map(each => each.readings()))
+    } by {
+      snapshot.known_after((old self).over(file).known_by_page(tube), pages)
     }
   }
 }
@@ -113,6 +162,8 @@ pub fn Draft.replace_page(edit self, tube: TubeName, index: Size, pages: [Page])
   proved require index < @catalog.extents(tube).size, pages.size > 0, all_fit(pages)
   claim @changes_only(old self, tube)
   claim @splices(old self, tube, index, index + 1, pages)
+  claim @splices_known(old self, tube, index, index + 1, pages)
+  claim @catalog.extents(tube).size == (old @catalog).extents(tube).size + pages.size - 1
 
   @overwrite(tube, index, pages[0])
   @insert_pages(tube, index + 1, pages[1..])
@@ -122,9 +173,12 @@ fn Draft.insert_pages(edit self, tube: TubeName, index: Size, pages: [Page]) {
   proved require index <= @catalog.extents(tube).size, all_fit(pages)
   claim @changes_only(old self, tube)
   claim @splices(old self, tube, index, index, pages)
+  claim @splices_known(old self, tube, index, index, pages)
+  claim @catalog.extents(tube).size == (old @catalog).extents(tube).size + pages.size
 
   for offset, new in pages {
     invariant @splices(old self, tube, index, index, pages[..offset])
+    invariant @splices_known(old self, tube, index, index, pages[..offset])
 
     @insert(tube, index + offset, new)
   }
@@ -135,6 +189,7 @@ fn Draft.overwrite(edit self, tube: TubeName, index: Size, new: Page) {
   claim @changes_only(old self, tube)
   claim @catalog.extents(tube).size == (old @catalog).extents(tube).size
   claim @splices(old self, tube, index, index + 1, [new])
+  claim @splices_known(old self, tube, index, index + 1, [new])
 
   extent = write(edit @images, @catalog.tubes[tube][index].number, new)
   @catalog.tubes[tube][index] = extent
@@ -145,6 +200,7 @@ fn Draft.insert(edit self, tube: TubeName, index: Size, new: Page) {
   claim @changes_only(old self, tube)
   claim @catalog.extents(tube).size == (old @catalog).extents(tube).size + 1
   claim @splices(old self, tube, index, index, [new])
+  claim @splices_known(old self, tube, index, index, [new])
 
   extent = write(edit @images, @page_count, new)
   @page_count += 1

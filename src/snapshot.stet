@@ -1,7 +1,7 @@
 // What a store's files mean. Only claims use this.
 import ./catalog { Catalog, Extent, TubeName }
 import ./journal { Change }
-import ./page { Image }
+import ./page { Image, Page }
 import ./reading { Reading }
 
 part proofs/snapshot
@@ -44,6 +44,37 @@ pub spec fn readings_in(image: Image, number: Size) -> List<Reading> {
 // Each of the tube's pages has as many readings as the catalog says.
 pub spec fn Snapshot.is_intact(self, tube: TubeName) -> Bool {
   every extent in @catalog.extents(tube) { @page(extent.number).size == extent.slots }
+}
+
+// A tube's readings by position, whether or not it's intact. Those of a damaged page are none.
+pub spec fn Snapshot.known(self, tube: TubeName) -> [Reading?] {
+  @known_by_page(tube).flat_map(each => each)
+}
+
+pub spec fn Snapshot.known_by_page(self, tube: TubeName) -> [List<Reading?>] {
+  @catalog.extents(tube).map(extent => known_in(@page(extent.number), extent.slots))
+}
+
+// The tube's last page is sound and has the readings of this one, if one is given.
+pub spec fn Snapshot.ends_with(self, tube: TubeName, last: Page?) -> Bool {
+  if last is some(final) { @known_by_page(tube).last() == all_known(final.readings()) }
+}
+
+// What's known of a page that reads as `found`, and should have `slots` readings.
+pub spec fn known_in(found: [Reading], slots: u16) -> List<Reading?> {
+  opaque
+
+  claim result.size == slots and if found.size == slots { result == all_known(found) }
+
+  if found.size == slots { all_known(found) } else { range_list(0, slots).map(_ => none) }
+}
+
+pub spec fn all_known(readings: [Reading]) -> List<Reading?> {
+  opaque
+
+  claim result.size == readings.size and every slot, each in readings { result[slot] == each }
+
+  readings.map(each => some(each))
 }
 
 // The tube is intact, and has just these readings.

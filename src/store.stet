@@ -9,9 +9,9 @@ import ./page { Image, Page }
 import ./paging
 import ./reading { Reading }
 import ./scan { Scan }
-import ./snapshot { Snapshot }
+import ./snapshot { Snapshot, all_known }
 
-part store_rescan, proofs/store
+part store_rescan, proofs/store, proofs/store_rescan
 
 pub type Refusal =
   | no_store

@@ -259,18 +259,59 @@ pub fn read_scans(
   each_row(source, (tube, position, new) => {
     add_to_scan(edit scans, tube, position, new)
     count += 1
-    if count % batch_rows == 0 {
-      for _, edit scan in scans { scan.pack() }
-    }
+    if count % batch_rows == 0 { pack_scans(edit scans) }
   })
 
-  // The keys were plain text so that a name wasn't checked again for each of its rows.
+  by_name(scans)
+}
+
+spec fn row_in(scans: Map<Text, Scan>, tube: Text, position: Int) -> Reading? {
+  if scans.get(tube) is some(scan) { scan.row(position) } else { none }
+}
+
+fn pack_scans(edit scans: Map<Text, Scan>) {
+  claim every tube: Text {
+    every position: Int {
+      row_in(scans, tube, position) == row_in(old scans, tube, position)
+    }
+  }
+
+  for _, edit scan in scans { scan.pack() }
+}
+
+// The keys are plain text at first, so that a name isn't checked again for each of its rows.
+fn by_name(take scans: Map<Text, Scan>) -> Map<TubeName, Scan> {
+  claim every tube: TubeName { identical(result.get(tube), (old scans).get(tube)) }
+
   var named = Map<TubeName, Scan>()
-  for (tube, scan) in take scans.into_list() { named[tube] = scan }
+  spec all = scans
+  pending = scans.into_list()
+  for index, (tube, scan) in take pending {
+    invariant every done: TubeName {
+      if all.position(done) is some(at) and at < index {
+        identical(named.get(done), all.get(done))
+      } else {
+        not named.has(done)
+      }
+    }
+
+    named[tube] = scan
+  }
+
   named
 }
 
 fn add_to_scan(edit scans: Map<Text, Scan>, tube: Text, position: Size, new: Reading) {
+  claim if succeeds {
+    row_in(scans, tube, position) == new and row_in(old scans, tube, position) is none
+  }
+
+  claim every other: Text {
+    every at: Int {
+      (other == tube and at == position) or row_in(scans, other, at) == row_in(old scans, other, at)
+    }
+  }
+
   edit scan = scans.get_or_insert_by(tube, () => Scan())
   if scan.end == 0 { _ = parse_name(tube) }
   if position < scan.end { fail Problem.not_rising(scan.end - 1) }

@@ -21,3 +21,26 @@ proof fn inserting_appends(was: [List<Reading>], now: [List<Reading>], pages: [P
   claim now.flat_map(each => each)
     == was.flat_map(each => each) + pages.flat_map(each => each.readings())
 }
+
+proof fn joining_appends_known(
+  was: [List<Reading?>],
+  now: [List<Reading?>],
+  partial: [Reading],
+  joined: [Reading],
+  pages: [Page],
+) {
+  require was.last() == all_known(partial), pages.size > 0, joined == partial + pages[0].readings()
+  require now
+    == was[..was.size - 1]
+      + [all_known(joined)]
+      + pages[1..].map(each => all_known(each.readings()))
+  claim now.flat_map(each => each)
+    == was.flat_map(each => each) + all_known(pages.flat_map(each => each.readings()))
+
+  prove was == was[..was.size - 1] + [was[was.size - 1]]
+  prove pages == [pages[0]] + pages[1..]
+
+  snapshot.known_after(was[..was.size - 1] + [all_known(joined)], pages[1..])
+  snapshot.known_joined(partial, pages[0].readings())
+  snapshot.known_joined(pages[0].readings(), pages[1..].flat_map(each => each.readings()))
+}

@@ -33,3 +33,36 @@ pub proof fn same_readings(a: Snapshot, b: Snapshot, tube: TubeName) {
 
   if a.is_intact(tube) { sizes_add_up(a.pages(tube), a.catalog.extents(tube)) }
 }
+
+pub proof fn known_joined(front: [Reading], back: [Reading]) {
+  claim all_known(front + back) == all_known(front) + all_known(back)
+}
+
+pub proof fn known_after(front: [List<Reading?>], pages: [Page]) {
+  claim (front + pages.map(each => all_known(each.readings()))).flat_map(each => each)
+    == front.flat_map(each => each) + all_known(pages.flat_map(each => each.readings()))
+
+  if pages.last() is some(last) {
+    known_after(front, pages[..pages.size - 1])
+    known_joined(pages[..pages.size - 1].flat_map(each => each.readings()), last.readings())
+  }
+}
+
+pub proof fn same_known(a: Snapshot, b: Snapshot, tube: TubeName) {
+  require a.has_same(b, tube)
+  claim a.known_by_page(tube) == b.known_by_page(tube)
+
+  prove every index, extent in a.catalog.extents(tube) {
+    a.page(extent.number) == a.pages(tube)[index] and b.page(extent.number) == b.pages(tube)[index]
+  }
+}
+
+pub proof fn known_size(pages: [List<Reading?>], extents: [Extent]) {
+  require pages.size == extents.size,
+    every index, extent in extents { pages[index].size == extent.slots }
+  claim pages.flat_map(each => each).size == catalog.slot_count(extents)
+
+  if pages.size > 0 {
+    known_size(pages[..pages.size - 1], extents[..pages.size - 1])
+  }
+}
