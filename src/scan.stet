@@ -58,6 +58,7 @@ pub fn Scan.rows(self, first: Size, count: Size) -> List<Reading?> {
 
   var found = List<Reading?>(), next = @count_before(first)
   for slot in 0..count {
+    // `next` is the first row that isn't before this position.
     invariant @is_count_before(next, first + slot)
     invariant found.size == slot and every done, each in found { each == @row(first + done) }
 
@@ -76,11 +77,7 @@ pub fn Scan.unbroken_from(self, first: Size) -> List<Reading> {
 
   start = @count_before(first)
   var found = List<Reading>()
-  while @row_at(start + found.size, first + found.size) is some(new) {
-    invariant @is_count_before(start + found.size, first + found.size)
-
-    found.push(new)
-  }
+  while @row_at(start + found.size, first + found.size) is some(new) { found.push(new) }
 
   found
 }

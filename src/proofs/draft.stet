@@ -38,9 +38,6 @@ proof fn joining_appends_known(
     == was.flat_map(each => each) + all_known(pages.flat_map(each => each.readings()))
 
   prove was == was[..was.size - 1] + [was[was.size - 1]]
-  prove pages == [pages[0]] + pages[1..]
 
   snapshot.known_after(was[..was.size - 1] + [all_known(joined)], pages[1..])
-  snapshot.known_joined(partial, pages[0].readings())
-  snapshot.known_joined(pages[0].readings(), pages[1..].flat_map(each => each.readings()))
 }

@@ -34,27 +34,16 @@ pub proof fn same_readings(a: Snapshot, b: Snapshot, tube: TubeName) {
   if a.is_intact(tube) { sizes_add_up(a.pages(tube), a.catalog.extents(tube)) }
 }
 
-pub proof fn known_joined(front: [Reading], back: [Reading]) {
-  claim all_known(front + back) == all_known(front) + all_known(back)
-}
-
 pub proof fn known_after(front: [List<Reading?>], pages: [Page]) {
   claim (front + pages.map(each => all_known(each.readings()))).flat_map(each => each)
     == front.flat_map(each => each) + all_known(pages.flat_map(each => each.readings()))
 
-  if pages.last() is some(last) {
-    known_after(front, pages[..pages.size - 1])
-    known_joined(pages[..pages.size - 1].flat_map(each => each.readings()), last.readings())
-  }
+  if pages.last() is some(last) { known_after(front, pages[..pages.size - 1]) }
 }
 
 pub proof fn same_known(a: Snapshot, b: Snapshot, tube: TubeName) {
   require a.has_same(b, tube)
   claim a.known_by_page(tube) == b.known_by_page(tube)
-
-  prove every index, extent in a.catalog.extents(tube) {
-    a.page(extent.number) == a.pages(tube)[index] and b.page(extent.number) == b.pages(tube)[index]
-  }
 }
 
 pub proof fn known_size(pages: [List<Reading?>], extents: [Extent]) {

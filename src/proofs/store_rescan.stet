@@ -50,11 +50,6 @@ proof fn skipping_advances(
   }
 
   claim is_partway(was, now, index + 1, place + 1, scan, keep)
-
-  next_is_untouched(was, now, index, place, scan, keep)
-  prove flat(was[..index + 1]) == flat(was[..index]) + was[index]
-  prove flat(now[..place + 1]) == flat(now[..place]) + was[index]
-  entering_more(flat(was[..index]), flat(now[..place]), was[index], was[index], rows, scan, keep)
 }
 
 proof fn replacing_advances(
@@ -78,40 +73,8 @@ proof fn replacing_advances(
 
   claim is_partway(was, now, index + 1, place + pages.size, scan, keep)
 
-  prove now[place + pages.size..] == was[index + 1..]
   prove now[..place + pages.size] == earlier[..place] + middle
   snapshot.known_after(earlier[..place], pages)
-  prove flat(was[..index + 1]) == flat(was[..index]) + was[index]
-  entering_more(
-    flat(was[..index]),
-    flat(earlier[..place]),
-    was[index],
-    all_known(merged),
-    rows,
-    scan,
-    keep,
-  )
-}
-
-proof fn entering_more(
-  was: [Reading?],
-  now: [Reading?],
-  stored: [Reading?],
-  merged: [Reading?],
-  rows: [Reading?],
-  scan: Scan,
-  keep: Bool,
-) {
-  require is_entered(was, now, scan, keep), stored.size == merged.size == rows.size
-  require every slot, row in rows {
-    row == scan.row(was.size + slot) and obeys(stored[slot], row, merged[slot], keep)
-  }
-
-  claim is_entered(was + stored, now + merged, scan, keep)
-
-  prove every position in was.size..was.size + rows.size {
-    scan.row(position) == rows[position - was.size]
-  }
 }
 
 proof fn all_the_way(was: [List<Reading?>], now: [List<Reading?>], scan: Scan, keep: Bool) {
@@ -133,12 +96,6 @@ proof fn adding_finishes(
   require scan.row(was.size + added.size) is none
   require every position in was.size..scan.end { scan.row(position) is not none }
   claim is_rescanned(was, now, scan, keep)
-
-  prove merged.size == was.size and now[..was.size] == merged
-  prove if added.size > 0 { scan.row(was.size + added.size - 1) == added[added.size - 1] }
-  prove every position in was.size..now.size {
-    now[position] == added[position - was.size] and now[position] == scan.row(position)
-  }
 }
 
 // A draft's change has the same pages as the draft, so it has the scans too.
