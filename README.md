@@ -25,12 +25,17 @@ T1,3,940
 $ thickness pages e101
 tube  positions  page  base  width  outliers  gaps  missing  bytes
 T1    0-3        0     2110  2      1         1     1        32/512
+$ printf 'tube,position,reading\nT1,0,2110\nT1,2,2109\nT1,4,2111\n' | thickness rescan e101
+tube  same  changed  filled  lost  added  mended
+T1    1     0        1       0     1      0
+rescanned 3 readings in 1 tube
 ```
 
 | Command | What it does |
 |-|-|
 | `load STORE [FILE]` | Adds the readings in a CSV file, or in standard input, to the folder STORE. Each tube's positions go up by one, from 0 or from where the stored tube ends. |
 | `correct STORE TUBE POSITION READING` | Changes one reading to a whole number, or to `missing`. |
+| `rescan STORE [FILE] [--keep-measured] [--dry-run]` | Replaces readings with a survey's, as one change. Each tube's positions go up, but may start anywhere and skip. |
 | `profile STORE TUBE [--from N] [--to N]` | Prints a tube's readings, as CSV that `load` reads. Both ends are included. |
 | `pages STORE [TUBE]` | Shows each page's packing. With no tube, it reads and checks every page. |
 | `tubes STORE` | Lists the tubes. |
@@ -42,22 +47,45 @@ count that's printed.
 A load also refuses a tube's name that has an invisible character: U+00A0, U+00AD, U+1680, U+2000 to
 U+200F, U+2028 to U+202F, U+205F to U+206F, U+3000 or U+FEFF. Other look-alikes, such as a Cyrillic А
 and a Latin A, are different tubes. If a store already has a name with one of those characters, that
-tube can still be listed, read and corrected, but a load refuses its rows, even from its own profile.
+tube can still be listed, read and corrected, but a load or a rescan refuses its rows, even from its
+own profile.
 
 A correction overwrites the reading's bits if it can, and otherwise adds an exception. If the page
 has no room for that, it's repacked, and if it still doesn't fit, it's split in two.
 
+A rescan may lengthen a stored tube, but can't leave a hole or add a tube. With `--keep-measured`, a
+missing row leaves the stored reading as it is, and `--dry-run` only prints the report. A page that
+changes is repacked, and split if it has to be. The report counts each row once:
+
+| Column | The row |
+|-|-|
+| `same` | leaves the stored reading as it was, even a missing or a kept one |
+| `changed` | turns a number into another |
+| `filled` | turns a missing reading into a number |
+| `lost` | turns a number into a missing reading |
+| `added` | is past the tube's old end |
+| `mended` | is on a damaged page |
+
+To mend a damaged page, rescan all of its positions. A rescan exits with 3 and names those positions
+if it has only some of them, would keep one of their readings, or would lengthen the tube from that
+page without mending it.
+
 The exit code is 1 if a request is refused, 2 for a wrong command line, and 3 if a file is damaged
 or can't be read or written. After a 3 or a kill, the change was made whole or not at all, and it's
 safe to run the command again. It's 101 if the output can't be written, or 141 for a closed pipe,
-and a load or a correction has then still been made.
+and the change has then still been made.
 
 On one core, 50 million readings that vary by 4 bits load in about 20 s, and take 30 MB. A
 correction or a profile in that store takes about 10 ms, plus the disk's syncs.
 
+Of 5,000 tubes with 6,000 readings each, which load in 13 s and 80 MB, one is rescanned in 10 ms, and
+all in 7 s and 115 MB, or in 25 s and 140 MB if every page splits. Readings that a rescan adds are
+unpacked a tube at a time, so adding 30 million to a single tube takes about 430 MB.
+
 src/page_image.stet describes a page's bytes, src/journal.stet the files, and src/store.stet is the
-engine's interface. src/draft.stet puts a change together. The claims about whole tubes are worded
-with src/snapshot.stet, which says what readings a catalog and its pages stand for.
+engine's interface. src/draft.stet puts a change together, and src/store_rescan.stet plans a rescan.
+The claims about whole tubes are worded with src/snapshot.stet, which says what readings a catalog
+and its pages stand for.
 
 ## How sure it is
 
@@ -65,30 +93,38 @@ with src/snapshot.stet, which says what readings a catalog and its pages stand f
 - Packing readings into pages keeps each one exactly and in order, and a missing one stays missing.
 - Correcting a page changes that reading and no other, whether it's done in place, by a repack or
   by a split.
-- A correction splits its page just when no base and width would hold it in 512 bytes.
-- Every page that a load or a correction makes fits in 512 bytes, including both halves of a split.
+- A correction, or a rescan's repack, splits a page just when no base and width would hold it in 512
+  bytes.
+- Every page that's stored fits in 512 bytes, including each part of a split.
 - A page's bytes read back as the same page. They're as many as it counts, and the rest are zeros.
 - When a page is packed, repacked or split, no other base or width would write its readings in
   fewer bytes.
 - Packing, correcting and encoding a page never panic, and nor does decoding any 512 bytes.
 
-**Proved of tubes,** in the change that a load or a correction commits:
+**Proved of tubes,** in the change that a load, a correction or a rescan commits:
 - A correction replaces the reading at its position, and the rest of the tube stays as it was, in
   order, even after a split.
 - A load adds its readings to the end of each of its tubes, in order, after those that were there.
   Packing a survey in batches loses none of them.
-- Neither changes another tube's pages, or its place in the catalog.
+- After a rescan, each position with a row holds that row's reading, or the stored one if the row is
+  missing and `--keep-measured` is given. Every other reading is as it was, at its own position, and
+  the tube grows by just the rows past its end. This holds even if some of its pages are damaged, and
+  no row is left on a damaged page. Each row is recorded at its position, and packing a batch of
+  rows changes none.
+- None of them changes another tube's pages, or its place in the catalog.
 - Afterward the catalog lists each page once, and every new page is among those written.
 - No tube is loaded under a name with a character from the program's list of invisible ones. That
   this list is the one above is only tested.
 
 Also, the pages that a profile fetches cover its range, each with the readings of its own positions.
 And once the store is open, a position that exists or a load that starts at its tubes' ends is
-accepted, unless a page that it needs can't be read, doesn't decode or has the wrong count.
+accepted, unless a page that it needs can't be read, doesn't decode or has the wrong count. A rescan's
+check of its tubes fails just when one is unknown or would have a hole.
 
 **Proved of files:**
 - No command changes a file's contents except by a commit or a recovery. A command commits at most
   once, after it has taken the exclusive lock, finished any earlier change and read the catalog.
+- A dry run makes no commit, no recovery and no folder.
 - A journal that's there is never passed over. A command fails unless it applies that change, or
   takes those pages and any new catalog from the journal.
 - The journal is saved before any page is written. It's removed only after all of its pages are
@@ -97,8 +133,8 @@ accepted, unless a page that it needs can't be read, doesn't decode or has the w
   the stamp after the last page.
 
 **Where the proofs stop:**
-- What's said of a tube's own readings supposes that none of its pages is damaged. That other tubes
-  are left alone doesn't.
+- What's said of a tube's own readings supposes that none of its pages is damaged, except for a
+  rescan. That other tubes are left alone doesn't.
 - The proofs about tubes end at the change in memory, and those about files at the calls that are
   made, without saying which file an open one is. That the files then hold that change for the next
   command is only tested.
@@ -118,10 +154,13 @@ accepted, unless a page that it needs can't be read, doesn't decode or has the w
 - Reading CSV and the command line, and printing, which includes trimming a profile to its range.
 - That a survey that's cut off at any byte stores nothing, or just its first rows.
 - That a stored tube with an invisible character in its name can still be read and corrected.
+- A rescan's counts, which damaged pages stop it, and that a dry run reports the same.
+- That a rescan leaves an unchanged page's bytes alone, fills each page of a split, and packs added
+  readings as a load does.
 - That the catalog, the journal and the stamp read back as they were saved, and that a checksum
   notices a flipped bit.
 - That any one file that's older, another store's or gone is reported, or does no harm.
-- That a load or a correction is all or nothing, with a simulated kill, power cut or disk fault at
-  each file operation. This assumes that the disk keeps what it has synced, and that a torn write
-  harms no bytes outside it.
+- That a load, a correction or a rescan is all or nothing, with a simulated kill, power cut or disk
+  fault at each file operation. This assumes that the disk keeps what it has synced, and that a torn
+  write harms no bytes outside it.
 - That the lock is held to the end, so that commands which run at once act as if they took turns.
