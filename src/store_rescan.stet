@@ -273,33 +273,20 @@ fn rescan_pages(
 
   // A split moves the later pages along, so this is the page's index in the draft.
   var place: Size = 0
-  prove every file: List<Image> {
-    is_partway(
-      snapshot.before(view.catalog, file).known_by_page(tube),
-      draft.over(file).known_by_page(tube),
-      0,
-      0,
-      scan,
-      keep_measured,
-    )
-  } by {
-    snapshot.same_known(draft.over(file), snapshot.before(view.catalog, file), tube)
+  spec job = Job { listed: view.catalog, tube, scan, keep_measured }
+  prove every file: List<Image> { job.is_partway(draft, file, 0, 0) } by {
+    nothing_done(job, draft, file)
   }
 
   for index, span in spans {
     invariant draft.changes_only(old draft, tube)
     invariant index <= place and draft.catalog.extents(tube).size - place == spans.size - index
-    invariant if index == 0 {
-      place == 0 and last is none
-    } else if is_continued and index == spans.size {
-      last is not none
-    }
-
+    invariant if index == 0 { place == 0 and last is none }
+    invariant if is_continued and 0 < index == spans.size { last is not none }
     invariant every file: List<Image> {
-      was = snapshot.before(view.catalog, file).known_by_page(tube)
       now = draft.over(file).known_by_page(tube)
       if was_read(file) {
-        is_partway(was, now, index, place, scan, keep_measured)
+        job.is_partway(draft, file, index, place)
           and if last is some(final) { now[place - 1] == all_known(final.readings()) }
       }
     }
@@ -309,57 +296,23 @@ fn rescan_pages(
     if rows.any(row => row is not none) or (is_continued and index == spans.size - 1) {
       var pages = rescan_page(view, edit draft, tube, place, span, rows, keep_measured, edit tally)
       prove every file: List<Image> {
-        was = snapshot.before(view.catalog, file).known_by_page(tube)
         now = draft.over(file).known_by_page(tube)
         if was_read(file) {
-          is_partway(was, now, index + 1, place + pages.size, scan, keep_measured)
+          job.is_partway(draft, file, index + 1, place + pages.size)
             and now[place + pages.size - 1] == all_known(pages[pages.size - 1].readings())
         }
       } by {
-        was = snapshot.before(view.catalog, file).known_by_page(tube)
-        snapshot.known_size(was[..index], view.catalog.extents(tube)[..index])
-        next_is_untouched(
-          was,
-          earlier.over(file).known_by_page(tube),
-          index,
-          place,
-          scan,
-          keep_measured,
-        )
-        replacing_advances(
-          was,
-          earlier.over(file).known_by_page(tube),
-          draft.over(file).known_by_page(tube),
-          index,
-          place,
-          pages,
-          rows,
-          scan,
-          keep_measured,
-        )
+        next_is_untouched(job, earlier, file, index, place)
+        replacing_advances(job, earlier, draft, file, index, place, pages, rows)
       }
 
       place += pages.size
       last = pages.pop()
     } else {
       prove every file: List<Image> {
-        was = snapshot.before(view.catalog, file).known_by_page(tube)
-        now = draft.over(file).known_by_page(tube)
-        if was_read(file) {
-          is_partway(was, now, index + 1, place + 1, scan, keep_measured)
-        }
+        if was_read(file) { job.is_partway(draft, file, index + 1, place + 1) }
       } by {
-        was = snapshot.before(view.catalog, file).known_by_page(tube)
-        snapshot.known_size(was[..index], view.catalog.extents(tube)[..index])
-        skipping_advances(
-          was,
-          draft.over(file).known_by_page(tube),
-          index,
-          place,
-          rows,
-          scan,
-          keep_measured,
-        )
+        skipping_advances(job, draft, file, index, place, rows)
       }
 
       place += 1
@@ -373,12 +326,7 @@ fn rescan_pages(
       is_entered(was.known(tube), draft.over(file).known(tube), scan, keep_measured)
     }
   } by {
-    all_the_way(
-      snapshot.before(view.catalog, file).known_by_page(tube),
-      draft.over(file).known_by_page(tube),
-      scan,
-      keep_measured,
-    )
+    all_done(job, draft, file, place)
   }
 
   last
