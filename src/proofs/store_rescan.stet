@@ -47,8 +47,6 @@ spec fn are_partway(
 proof fn nothing_done(job: Job, draft: Draft, file: [Image]) {
   require draft.over(file).has_same(snapshot.before(job.listed, file), job.tube)
   claim job.is_partway(draft, file, 0, 0)
-
-  snapshot.same_known(draft.over(file), snapshot.before(job.listed, file), job.tube)
 }
 
 proof fn next_is_untouched(job: Job, draft: Draft, file: [Image], index: Int, place: Int) {
