@@ -1,9 +1,9 @@
 # Notes
 
 ## Open questions
-- Should a rescan mend a page whose checksum is right but whose count isn't the catalog's, in a store
-  with no stamp? For now it exits with 3, by rule 6. That count is the only sign there of a file from
-  another copy, and under an older catalog, mending would cut off the page's later readings.
+- How should `thinnest` show a tube whose readings are all missing? It has no lowest reading, but the
+  ticket asks for a line for each tube. For now it comes last, as `missing` at position 0, which is
+  what its profile has there. `--below` leaves it out, though nothing says that its wall is sound.
 
 ## Rules that must always hold
 1. Every reading comes back as the exact whole number that I entered.
@@ -23,6 +23,9 @@
 10. After a rescan, each position in it holds exactly its row's reading, or the one that I asked to
     keep, and every other reading is as it was.
 11. After a kill or a power cut, my rescan is there in all of its tubes or in none.
+12. The reading that `thinnest` shows for a tube is the one that its profile has at that position,
+    and the profile has none lower.
+13. With `--below`, no tube that has a reading under my limit is left off the list.
 
 ## Other rules
 - Any signed 64-bit whole number is a reading, even a negative one. Any other number is refused.
@@ -46,12 +49,15 @@
 - Of two layouts that are equally small, the narrower is chosen.
 - A correction that fits keeps the page's layout, even if another has become smaller. Corrections
   never merge pages, and nothing removes a tube.
-- A damaged page stops only the commands that need it, and they print no readings.
+- A damaged page stops only the commands that need it, and they print no readings. `thinnest` needs
+  every page, even with `--below`, since a damaged one may have held a lower reading.
 - A rescan reports the survey's mistakes first, then an unknown tube or a hole, and then a damaged
   page. Of several, it names the first, taking the tubes in the survey's order.
 - A rescan splits a page into the fewest that hold it, filling each in turn, with no room set aside.
   It never merges pages.
 - With `--keep-measured`, a missing row past a tube's end adds a missing reading.
+- In a store with no stamp, a rescan doesn't mend a page whose checksum is right but whose count is
+  wrong. It exits with 3.
 - A page that the disk fails to read isn't taken for damaged, so it stops a rescan that needs it.
 - A rescan that changes nothing writes nothing of its own. Even so, and even if the store refuses it,
   it first finishes a change that a kill left in the journal. A dry run only reads that journal.
