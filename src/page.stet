@@ -111,6 +111,18 @@ pub fn Page.readings(self) -> List<Reading> {
   List.filled_by(@slots(), slot => @get(slot))
 }
 
+// Returns the first slot that has the lowest reading, or slot 0 if they're all missing.
+pub fn Page.thinnest_slot(self) -> Size {
+  var found: Size = 0
+  var thinnest = Reading.missing
+  for slot in 0..@slots() {
+    each = @get(slot)
+    if each.is_thinner_than(thinnest) { (found, thinnest) = (slot, each) }
+  }
+
+  found
+}
+
 // Changes one reading and keeps the layout, after which the page may no longer fit.
 pub fn Page.set(edit self, slot: Size, new: Reading) {
   require slot < @slots()

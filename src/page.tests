@@ -39,6 +39,22 @@ test "a page acts like a list" (stretches: List<Stretch>, changes: List<(u16, Re
   }
 }
 
+test "the thinnest slot goes by the readings, and not by the base or the outliers' order" {
+  var page = pack(wall(16))
+  expect page.thinnest_slot() == 0
+
+  // The fields of these exceptions are 0, but no reading is at the base any more.
+  page.set(0, :missing)
+  page.set(8, :measured(3000))
+  expect page.thinnest_slot() == 1
+
+  for slot in [12, 5] { page.set(slot, :measured(900)) }
+  expect page.thinnest_slot() == 5
+}
+
+expect pack([:missing, :measured(Int.max_value())]).thinnest_slot() == 1
+expect pack([:missing, :missing]).thinnest_slot() == 0
+
 fn small_page() -> Page {
   pack([:measured(7), :measured(9), :missing, :measured(-1 << 40), :measured(10)])
 }

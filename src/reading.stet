@@ -18,6 +18,16 @@ pub fn Reading.value(self) -> Int? {
   }
 }
 
+// A missing reading says nothing about the wall, so it ranks after every number.
+pub fn Reading.is_thinner_than(self, other: Reading) -> Bool {
+  match other {
+    :measured(limit) => @is_below(limit)
+    :missing => self is :measured(_)
+  }
+}
+
+pub fn Reading.is_below(self, limit: Int) -> Bool { self is :measured(value) and value < limit }
+
 pub Reading is FromText {
   misfit = "has to be a 64-bit whole number, or the word missing"
 
