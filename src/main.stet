@@ -19,6 +19,7 @@ type Command =
   | profile(store: cli.File, tube: TubeName, Positions)  // print a tube's readings as CSV
   | pages(store: cli.File, tube: TubeName?)              // show how each page is packed
   | tubes(store: cli.File)                               // list the tubes
+  | thinnest(store: cli.File, Limit)                     // list the tubes by their lowest readings
 
 data Rescan {
   keep_measured: Bool,  // let a missing row leave the stored reading as it is
@@ -30,7 +31,12 @@ data Positions {
   to: Size?,       // the last position to print
 } where from <= (to else from), "--from is after --to"
 
+data Limit {
+  below: Int?,  // list only the tubes that have a reading less than LIMIT
+}
+
 Command is cli.Cli
+Limit is cli.Cli { below as "--below LIMIT" }
 
 // No command changes a file except through the journal.
 claim never uses files except [
@@ -81,6 +87,7 @@ fn run(command: Command) {
       report.print_packing(Map.of_pairs([(tube, store.fetch(folder.path(), tube))]))
     :pages(folder, none) => report.print_packing(store.fetch_all(folder.path()))
     :tubes(folder) => report.print_tubes(store.tubes(folder.path()))
+    :thinnest(folder, limit) => report.print_thinnest(store.thinnest(folder.path(), limit.below))
   }
 }
 

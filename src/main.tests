@@ -178,6 +178,7 @@ table Concurrent   | arguments: Str {
   dry_run          | "rescan s again.csv --dry-run"
   profile          | "profile s A"
   pages            | "pages s"
+  thinnest         | "thinnest s"
 }
 
 test "two commands at once act as if one ran after the other" (
@@ -556,5 +557,104 @@ test "whatever fails, a rescan that lengthens, mends and splits is all or nothin
 test "whatever fails, a rescan of a store from before stamps is all or nothing" with scenarios {
   with_unstamped_store(() => {
     check_all_or_nothing("rescan s", input: survey_of("A,0,900 A,4,5"), reads: ["profile s A"])
+  })
+}
+
+const thinnest_header = "tube  thinnest  position"
+
+test "the thinnest tubes come first, as their readings are now" with scenarios {
+  rows = [
+    "R2-C14,0,2110 R2-C14,1,1480 R2-C14,2,2112 R2-C14,3,1480",
+    "R1-C3,0,2108 R1-C3,1,2109 R1-C3,2,2107 R1-C3,3,2111",
+    "R10-C101,0,2113 R10-C101,1,2110 R10-C101,2,2111 R10-C101,3,940",
+    "R1-C1,0,1480 R1-C1,1,2110 R1-C1,2,2109",
+  ]
+  scenarios.run(main, autostart: false, files: [("survey.csv", survey_of(rows.join(" ")))], () => {
+    expect output_of("load s survey.csv") == "loaded 15 readings into 4 tubes\n"
+    expect output_of("thinnest s") == """
+      tube      thinnest  position
+      R10-C101  940       3
+      R2-C14    1480      1
+      R1-C1     1480      0
+      R1-C3     2107      2
+
+      """
+    expect output_of("thinnest s --below 1480") == """
+      tube      thinnest  position
+      R10-C101  940       3
+
+      """
+    expect output_of("thinnest s --below -5") == "{thinnest_header}\n"
+    expect output_of("rescan s", survey_of("R10-C101,3,2112 R2-C14,1,2111")) == """
+      tube      same  changed  filled  lost  added  mended
+      R2-C14    0     1        0       0     0      0
+      R10-C101  0     1        0       0     0      0
+      rescanned 2 readings in 2 tubes
+
+      """
+    expect output_of("thinnest s --below 2108") == """
+      tube    thinnest  position
+      R2-C14  1480      3
+      R1-C1   1480      0
+      R1-C3   2107      2
+
+      """
+    expect run_command("thinnest nowhere") == failure(1, "there's no store in that folder")
+  })
+}
+
+test "a limit is any number that a reading can be, and nothing else" with scenarios {
+  with_store(() => {
+    expect output_of("thinnest s --below -9223372036854775808") == "{thinnest_header}\n"
+    for limit in ["-9223372036854775807", "0"] {
+      expect output_of("thinnest s --below {limit}").lines()[1..]
+        == ["B     -9223372036854775808  0"]
+    }
+
+    for limit in ["+1", "007", "9223372036854775807"] {
+      expect output_of("thinnest s --below {limit}").lines()[1..]
+        == ["B     -9223372036854775808  0", "A     0                     2"]
+    }
+
+    too_large: List<Text> = ["9223372036854775808", "-9223372036854775809"]
+    for bad in ["1.5", "missing", "", "''", "1e3", "1,480", "1_480", "0x10"] + too_large {
+      ended = run_command("thinnest s --below {bad}")
+      expect ended.exit_code == 2 and ended.stdout == "" and ended.stderr.contains("--below")
+    }
+  })
+}
+
+test "a missing reading is never thin, and a tube with no other comes last" with scenarios {
+  scenarios.run(main, autostart: false, () => {
+    _ = output_of("load s", survey_of("D,0, D,1, C,0, C,1,9223372036854775807 B,0,2110 B,1, A,0,"))
+    expect output_of("thinnest s") == """
+      tube  thinnest             position
+      B     2110                 0
+      C     9223372036854775807  1
+      D     missing              0
+      A     missing              0
+
+      """
+    expect output_of("thinnest s --below 9223372036854775807")
+      == "{thinnest_header}\nB     2110      0\n"
+  })
+}
+
+test "a damaged page stops the list of thinnest tubes, whatever the limit" with scenarios {
+  with_store(() => {
+    _ = output_of("load s", wall_survey("C", 0, 3000))
+    damage_page(4)
+    for command in ["thinnest s", "thinnest s --below 1"] {
+      expect run_command(command) == failure(3, "page 4 of the store is damaged")
+    }
+  })
+}
+
+test "the thinnest tubes of a store from before stamps are listed, and it gets none"
+    with scenarios {
+  with_unstamped_store(() => {
+    before = store_files()
+    expect output_of("thinnest s") == "{thinnest_header}\nA     2100      0\n"
+    expect store_files() == before
   })
 }

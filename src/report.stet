@@ -4,7 +4,7 @@ import ./catalog { Catalog, TubeName }
 import ./merge { Outcome, Tally }
 import ./page { page_bytes }
 import ./reading { Reading }
-import ./store { Corrected, Run, Stored }
+import ./store { Corrected, Run, Stored, Thinnest }
 import ./survey
 
 pub fn loaded(runs: Map<TubeName, Run>) -> Text {
@@ -62,6 +62,12 @@ pub fn print_tubes(listed: Catalog) {
     rows.push([tube, "{catalog.reading_count(extents)}", "{extents.size}"])
   }
 
+  print_table(rows)
+}
+
+pub fn print_thinnest(lines: [Thinnest]) {
+  var rows: List<List<Text>> = [["tube", "thinnest", "position"]]
+  for line in lines { rows.push([line.tube, "{line.reading}", "{line.position}"]) }
   print_table(rows)
 }
 
