@@ -55,6 +55,7 @@ test "what isn't there is refused" {
   expect tubes("s") fails Refusal.no_store
   io.make_folders("s")
   expect tubes("s") fails Refusal.no_store
+  expect thinnest("s") fails Refusal.no_store
 
   load_one("A", 0, wall(8))
   expect fetch("s", "B") fails Refusal.no_tube(_)
@@ -298,6 +299,7 @@ fn expect_reported_or_harmless(a: [Reading], b: [Reading]) {
     expect tubes("s") fails Damaged
     expect fetch("s", "b") fails Damaged
     expect fetch_all("s") fails Damaged
+    expect thinnest("s") fails Damaged
     expect correct("s", "b", 0, :missing) fails Damaged
     expect rescan_one("b", 0, wall(b.size)) fails Damaged
     expect files() == before
@@ -475,4 +477,16 @@ test "a power cut that garbles pages leaves a rescan in both of its tubes or nei
   expect kept == (wall(1500), wall(5)) or kept == (new + wall(1500)[70..], new)
   journal.recover("s")
   expect (profile("A"), profile("B")) == kept
+}
+
+test "the thinnest tubes include a change that's only in the journal, which is left there" {
+  load_one("A", 0, wall(8))
+  unchanged = files()
+  pending = journal_of(false)
+  restore(unchanged)
+  io.save("s/journal", pending)
+
+  before = files()
+  expect thinnest("s") == [Thinnest { tube: "A", reading: :measured(2101), position: 1 }]
+  expect files() == before
 }

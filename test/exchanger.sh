@@ -23,6 +23,15 @@ awk 'BEGIN {
 [ $(( ($("$PROGRAM" pages store | wc -l) - 1) * 512 + $(wc -c < store/stamp) )) \
   -eq "$(wc -c < store/pages)" ]
 
+# The thinnest tubes are those that awk finds in the survey, with ties in the survey's order.
+awk -F, '
+  NR > 1 && $3 != "missing" && (!($1 in at) || $3 < low[$1]) { low[$1] = $3 + 0; at[$1] = $2 }
+  END { for (tube = 1; tube <= 1000; tube++) print "T" tube, low["T" tube], at["T" tube] }
+' survey.csv | sort -s -n -k 2,2 > ranked
+"$PROGRAM" thinnest store | tail -n +2 | tr -s ' ' | cmp - ranked
+awk '$2 < 950' ranked > expected
+"$PROGRAM" thinnest store --below 950 | tail -n +2 | tr -s ' ' | cmp - expected
+
 for position in $(seq 2000 2019); do "$PROGRAM" correct store T500 "$position" 1200; done > actions
 grep -q 'split the page' actions
 
