@@ -113,9 +113,13 @@ pub fn Page.readings(self) -> List<Reading> {
 
 // Returns the first slot that has the lowest reading, or slot 0 if they're all missing.
 pub fn Page.thinnest_slot(self) -> Size {
+  claim result < @slots() and reading.is_thinnest(@get(result), result, @readings())
+
   var found: Size = 0
   var thinnest = Reading.missing
   for slot in 0..@slots() {
+    invariant found < @slots() and reading.is_thinnest(thinnest, found, @readings()[..slot])
+
     each = @get(slot)
     if each.is_thinner_than(thinnest) { (found, thinnest) = (slot, each) }
   }

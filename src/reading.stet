@@ -28,6 +28,17 @@ pub fn Reading.is_thinner_than(self, other: Reading) -> Bool {
 
 pub fn Reading.is_below(self, limit: Int) -> Bool { self is :measured(value) and value < limit }
 
+// `shown` is the lowest number among the readings, and `position` is the first that has it. If
+// they have no number, it's missing, at position 0.
+pub spec fn is_thinnest(shown: Reading, position: Int, readings: [Reading]) -> Bool {
+  match shown {
+    :measured(lowest) => readings.get(position) == shown and every at, each in readings {
+      if each is :measured(value) { lowest < value or (lowest == value and position <= at) }
+    }
+    :missing => position == 0 and every each in readings { each is :missing }
+  }
+}
+
 pub Reading is FromText {
   misfit = "has to be a 64-bit whole number, or the word missing"
 

@@ -11,7 +11,7 @@ import ./reading { Reading }
 import ./scan { Scan }
 import ./snapshot { Snapshot, all_known }
 
-part store_rescan, store_thinnest, proofs/store, proofs/store_rescan
+part store_rescan, store_thinnest, proofs/store, proofs/store_rescan, proofs/store_thinnest
 
 pub type Refusal =
   | no_store

@@ -6,19 +6,134 @@ pub data Thinnest { tube: TubeName, reading: Reading, position: Size }
 
 // Lists the tubes from the thinnest on, or just those with a reading that's less than `below`.
 pub fn thinnest(folder: Path, below: Int? = none) -> List<Thinnest> {
+  claim if succeeds {
+    any journal.view returned view {
+      is_thinnest_list(result, view.catalog, below) and is_ranked(result, view.catalog)
+    }
+  }
+
+  claim never uses files except [files.read, io.lock]
+
   _lock = lock(folder, shared: true)
-  view = existing_view(folder)
-  rank(view.catalog.tubes.keys().map(tube => read_thinnest(view, tube)), below)
+  list_thinnest(existing_view(folder), below)
+}
+
+spec fn is_thinnest_list(lines: [Thinnest], listed: Catalog, below: Int?) -> Bool {
+  every file: List<Image> {
+    if was_read(file) { is_list_of(lines, snapshot.before(listed, file), below) }
+  }
+}
+
+// Each line is true of its tube, no tube is damaged, and just those that were asked for have a
+// line.
+spec fn is_list_of(lines: [Thinnest], stored: Snapshot, below: Int?) -> Bool {
+  every line in lines {
+    stored.catalog.tubes.has(line.tube) and line.is_true_of(stored)
+  }
+    and every tube, _ in stored.catalog.tubes {
+      has_line = any line in lines { line.tube == tube }
+      stored.is_intact(tube) and has_line == is_asked_for(stored.readings(tube), below)
+    }
+}
+
+spec fn Thinnest.is_true_of(self, stored: Snapshot) -> Bool {
+  stored.is_intact(@tube) and reading.is_thinnest(@reading, @position, stored.readings(@tube))
+}
+
+spec fn is_asked_for(readings: [Reading], below: Int?) -> Bool {
+  if below is some(limit) {
+    any each in readings { each is :measured(value) and value < limit }
+  }
+}
+
+spec fn is_ranked(lines: [Thinnest], listed: Catalog) -> Bool {
+  every later in 0..lines.size {
+    every earlier in 0..later { lines[earlier].comes_before(lines[later], listed) }
+  }
+}
+
+spec fn Thinnest.comes_before(self, other: Thinnest, listed: Catalog) -> Bool {
+  if @reading == other.reading {
+    (listed.tubes.position(@tube) else -1) < (listed.tubes.position(other.tube) else -1)
+  } else {
+    @reading is :measured(value) and if other.reading is :measured(next) { value < next }
+  }
+}
+
+fn list_thinnest(view: View, below: Int?) -> List<Thinnest> {
+  claim if succeeds { is_thinnest_list(result, view.catalog, below) }
+  claim if succeeds { is_ranked(result, view.catalog) }
+  claim succeeds or read_page failed _
+
+  var lines = List<Thinnest>()
+  for index, tube in view.catalog.tubes.keys() {
+    invariant lines.size == index
+    invariant every at, line in lines { view.catalog.tubes.position(line.tube) == at }
+    invariant every file: List<Image> {
+      if was_read(file) {
+        every line in lines { line.is_true_of(snapshot.before(view.catalog, file)) }
+      }
+    }
+
+    lines.push(read_thinnest(view, tube))
+  }
+
+  prove has_each_tube(lines, view.catalog)
+  ranked = rank(lines, below)
+  prove every file: List<Image> {
+    if was_read(file) {
+      is_list_of(ranked, snapshot.before(view.catalog, file), below)
+    }
+  } by {
+    lists_those_asked_for(lines, ranked, snapshot.before(view.catalog, file), below)
+  }
+
+  ranked
+}
+
+spec fn has_each_tube(lines: [Thinnest], listed: Catalog) -> Bool {
+  lines.size == listed.tubes.size
+    and every index, line in lines { listed.tubes.position(line.tube) == index }
 }
 
 fn read_thinnest(view: View, tube: TubeName) -> Thinnest {
+  claim if succeeds { result.tube == tube }
+  claim every file: List<Image> {
+    if succeeds and was_read(file) { result.is_true_of(snapshot.before(view.catalog, file)) }
+  }
+
+  claim if view.catalog.tubes.has(tube) { succeeds or read_page failed _ }
+
   var found = Thinnest { tube, reading: :missing, position: 0 }
-  for span in spans_of(view, tube) {
+  for index, span in spans_of(view, tube) {
+    invariant found.tube == tube
+    invariant every file: List<Image> {
+      if was_read(file) {
+        found.is_true_so_far(snapshot.before(view.catalog, file), index)
+      }
+    }
+
     stored = read_page(view, span.extent)
     slot = stored.thinnest_slot()
+    spec earlier = found
     if stored.get(slot).is_thinner_than(found.reading) {
       found.reading = stored.get(slot)
       found.position = span.first + slot
+    }
+
+    prove every file: List<Image> {
+      if was_read(file) {
+        found.is_true_so_far(snapshot.before(view.catalog, file), index + 1)
+      }
+    } by {
+      one_more_page(
+        snapshot.before(view.catalog, file),
+        index,
+        earlier,
+        stored.get(slot),
+        slot,
+        found,
+      )
     }
   }
 
@@ -27,9 +142,17 @@ fn read_thinnest(view: View, tube: TubeName) -> Thinnest {
 
 // The sort is stable, so tubes that tie stay in the catalog's order.
 fn rank(lines: [Thinnest], below: Int?) -> List<Thinnest> {
-  var listed = lines.filter(line => line.is_listed(below))
-  listed.sort_with((a, b) => a.reading.is_thinner_than(b.reading))
-  listed
+  claim every line: Thinnest {
+    result.has(line) == (lines.has(line) and line.is_listed(below))
+  }
+
+  claim every listed: Catalog {
+    if has_each_tube(lines, listed) { is_ranked(result, listed) }
+  }
+
+  var ranked = lines.filter(line => line.is_listed(below))
+  ranked.sort_with((a, b) => a.reading.is_thinner_than(b.reading))
+  ranked
 }
 
 fn Thinnest.is_listed(self, below: Int?) -> Bool {
