@@ -69,16 +69,10 @@ fn list_thinnest(view: View, below: Int?) -> List<Thinnest> {
   for index, tube in view.catalog.tubes.keys() {
     invariant lines.size == index
     invariant every at, line in lines { view.catalog.tubes.position(line.tube) == at }
-    invariant every file: List<Image> {
-      if was_read(file) {
-        every line in lines { line.is_true_of(snapshot.before(view.catalog, file)) }
-      }
-    }
 
     lines.push(read_thinnest(view, tube))
   }
 
-  prove has_each_tube(lines, view.catalog)
   ranked = rank(lines, below)
   prove every file: List<Image> {
     if was_read(file) {

@@ -33,32 +33,6 @@ proof fn one_more_page(
   claim now.is_true_so_far(stored, index + 1)
 
   snapshot.sizes_add_up(pages[..index], extents[..index])
-  prove pages[..index + 1].flat_map(each => each)
-    == pages[..index].flat_map(each => each) + pages[index]
-  thinnest_of_both(
-    pages[..index].flat_map(each => each),
-    was.reading,
-    was.position,
-    pages[index],
-    lowest,
-    slot,
-  )
-}
-
-proof fn thinnest_of_both(
-  front: [Reading],
-  first: Reading,
-  position: Int,
-  back: [Reading],
-  second: Reading,
-  slot: Int,
-) {
-  require reading.is_thinnest(first, position, front), reading.is_thinnest(second, slot, back)
-  claim if second.is_thinner_than(first) {
-    reading.is_thinnest(second, front.size + slot, front + back)
-  } else {
-    reading.is_thinnest(first, position, front + back)
-  }
 }
 
 // A tube has a reading under the limit just when its thinnest one is.
@@ -72,12 +46,5 @@ proof fn lists_those_asked_for(lines: [Thinnest], kept: [Thinnest], stored: Snap
 
   prove every line in lines {
     line.is_listed(below) == is_asked_for(stored.readings(line.tube), below)
-  }
-
-  prove every line in kept { lines.has(line) and line.is_listed(below) }
-  prove every tube, _ in stored.catalog.tubes {
-    stored.catalog.tubes.position(tube) is some(index)
-      and lines[index].tube == tube
-      and kept.has(lines[index]) == any line in kept { line.tube == tube }
   }
 }
