@@ -29,6 +29,9 @@ $ printf 'tube,position,reading\nT1,0,2110\nT1,2,2109\nT1,4,2111\n' | thickness 
 tube  same  changed  filled  lost  added  mended
 T1    1     0        1       0     1      0
 rescanned 3 readings in 1 tube
+$ thickness thinnest e101 --below 1500
+tube  thinnest  position
+T1    940       3
 ```
 
 | Command | What it does |
@@ -39,6 +42,7 @@ rescanned 3 readings in 1 tube
 | `profile STORE TUBE [--from N] [--to N]` | Prints a tube's readings, as CSV that `load` reads. Both ends are included. |
 | `pages STORE [TUBE]` | Shows each page's packing. With no tube, it reads and checks every page. |
 | `tubes STORE` | Lists the tubes. |
+| `thinnest STORE [--below LIMIT]` | Lists each tube's lowest reading and the first position that has it, thinnest tube first. Tubes that tie are in the order of `tubes`. |
 
 A survey has to end with a line break, LF or CR LF. Otherwise it may be cut off, so it's refused and
 nothing is stored. A survey that's cut exactly between two rows loads as a shorter one, so check the
@@ -70,6 +74,10 @@ To mend a damaged page, rescan all of its positions. A rescan exits with 3 and n
 if it has only some of them, would keep one of their readings, or would lengthen the tube from that
 page without mending it.
 
+With `--below`, `thinnest` lists only the tubes that have a reading less than LIMIT. It passes over
+missing readings. A tube that has no others comes last, as `missing` at position 0, and `--below`
+leaves it out. If any page is damaged, it prints no list and exits with 3.
+
 The exit code is 1 if a request is refused, 2 for a wrong command line, and 3 if a file is damaged
 or can't be read or written. After a 3 or a kill, the change was made whole or not at all, and it's
 safe to run the command again. It's 101 if the output can't be written, or 141 for a closed pipe,
@@ -81,6 +89,9 @@ correction or a profile in that store takes about 10 ms, plus the disk's syncs.
 Of 5,000 tubes with 6,000 readings each, which load in 13 s and 80 MB, one is rescanned in 10 ms, and
 all in 7 s and 115 MB, or in 25 s and 140 MB if every page splits. Readings that a rescan adds are
 unpacked a tube at a time, so adding 30 million to a single tube takes about 430 MB.
+
+`thinnest` reads every page. For those 5,000 tubes that takes about 0.2 s, or 0.7 s if the readings
+vary by all 64 bits, when the system has the file cached.
 
 src/page_image.stet describes a page's bytes, src/journal.stet the files, and src/store.stet is the
 engine's interface. src/draft.stet puts a change together, and src/store_rescan.stet plans a rescan.
@@ -121,6 +132,15 @@ And once the store is open, a position that exists or a load that starts at its 
 accepted, unless a page that it needs can't be read, doesn't decode or has the wrong count. A rescan's
 check of its tubes fails just when one is unknown or would have a hole.
 
+**Proved of the list of thinnest tubes,** for whatever the pages hold:
+- A line's reading is the one that its tube has at that position. The tube has none lower, and none
+  as low before it. A line says `missing` only if all of the tube's readings are.
+- Every tube has one line. With a limit, just those that have a reading under it do.
+- The thinnest come first and the `missing` last, and ties are in the catalog's order.
+- There's no list if any page doesn't decode or has the wrong count. Once the store is open, nothing
+  stops it but that, or a page that can't be read.
+- Making it changes no file.
+
 **Proved of files:**
 - No command changes a file's contents except by a commit or a recovery. A command commits at most
   once, after it has taken the exclusive lock, finished any earlier change and read the catalog.
@@ -134,7 +154,7 @@ check of its tubes fails just when one is unknown or would have a hole.
 
 **Where the proofs stop:**
 - What's said of a tube's own readings supposes that none of its pages is damaged, except for a
-  rescan. That other tubes are left alone doesn't.
+  rescan and the list of thinnest tubes. That other tubes are left alone doesn't.
 - The proofs about tubes end at the change in memory, and those about files at the calls that are
   made, without saying which file an open one is. That the files then hold that change for the next
   command is only tested.
