@@ -116,62 +116,72 @@ and its pages stand for.
 - A correction replaces the reading at its position, and the rest of the tube stays as it was, in
   order, even after a split.
 - A load adds its readings to the end of each of its tubes, in order, after those that were there.
-  Packing a survey in batches loses none of them.
 - After a rescan, each position with a row holds that row's reading, or the stored one if the row is
   missing and `--keep-measured` is given. Every other reading is as it was, at its own position, and
   the tube grows by just the rows past its end. This holds even if some of its pages are damaged, and
-  no row is left on a damaged page. Each row is recorded at its position, and packing a batch of
-  rows changes none.
-- None of them changes another tube's pages, or its place in the catalog.
+  no row is left on a damaged page.
+- Packing a large survey in batches, as it's read, loses and changes none of its rows.
+- No change to one tube alters another's readings, or which pages hold them.
 - Afterward the catalog lists each page once, and every new page is among those written.
 - No tube is loaded under a name with a character from the program's list of invisible ones. That
   this list is the one above is only tested.
 
-Also, the pages that a profile fetches cover its range, each with the readings of its own positions.
-And once the store is open, a position that exists or a load that starts at its tubes' ends is
-accepted, unless a page that it needs can't be read, doesn't decode or has the wrong count. A rescan's
-check of its tubes fails just when one is unknown or would have a hole.
+**Proved of requests,** once the store is open:
+- The pages that a profile fetches cover its range, each with the readings of its own positions.
+- A profile or a correction of positions that exist is accepted, and so is a load that starts at its
+  tubes' ends, unless a page that it needs is damaged or can't be read.
+- A rescan passes the check of its tubes just when they're all stored and none would have a hole.
+  That it then goes through is only tested.
 
 **Proved of the list of thinnest tubes,** for whatever the pages hold:
 - A line's reading is the one that its tube has at that position. The tube has none lower, and none
   as low before it. A line says `missing` only if all of the tube's readings are.
 - Every tube has one line. With a limit, just those that have a reading under it do.
 - The thinnest come first and the `missing` last, and ties are in the catalog's order.
-- There's no list if any page doesn't decode or has the wrong count. Once the store is open, nothing
-  stops it but that, or a page that can't be read.
+- There's no list if any page is damaged. Once the store is open, nothing stops it but that, or a
+  page that can't be read.
 - Making it changes no file.
 
 **Proved of files:**
 - No command changes a file's contents except by a commit or a recovery. A command commits at most
   once, after it has taken the exclusive lock, finished any earlier change and read the catalog.
 - A dry run makes no commit, no recovery and no folder.
-- A journal that's there is never passed over. A command fails unless it applies that change, or
-  takes those pages and any new catalog from the journal.
+- Opening a store never passes over a change that a kill left in the journal. It finishes that
+  change, reads the store as if it were finished, or fails.
 - The journal is saved before any page is written. It's removed only after all of its pages are
   written and synced, and its catalog and its stamp are saved.
 - Nothing is written to the pages file but the journal's pages, each where it's later read from, and
   the stamp after the last page.
 
 **Where the proofs stop:**
-- What's said of a tube's own readings supposes that none of its pages is damaged, except for a
-  rescan and the list of thinnest tubes. That other tubes are left alone doesn't.
-- The proofs about tubes end at the change in memory, and those about files at the calls that are
-  made, without saying which file an open one is. That the files then hold that change for the next
-  command is only tested.
-- They begin once a row or a command line is parsed, and end before anything is printed.
+- A page counts as damaged only if it fails its checksum, doesn't decode or has the wrong number of
+  readings. One from an older copy or another store can pass, and is then shown as readings (bug 2
+  in REVIEWS.md).
+- The proofs suppose that nobody moves the store or replaces its files while a command runs. That
+  isn't checked, and doing it can lose readings (bug 1 in REVIEWS.md).
+- If a tube has a damaged page, nothing is proved of its own readings in a load, a correction or a
+  profile. Other tubes are still proved to be left alone.
+- The proofs about tubes end at the change in memory. Those about files cover which writes are made
+  and in what order, but not that the pages are written to the right file. That the next command
+  finds the change is only tested.
+- The proofs begin with the rows and options that the engine is given, and end before printing.
 - Only the work on a page is proved never to panic, and not a whole command.
 
 **Checked as it runs:**
 - Each page, the catalog and the journal have to match their checksums when they're read, and a page
   has to have as many readings as the catalog says.
 - The catalog has to list each page of the file once.
-- The files have to agree on the store's stamp, which is a checksum of its history and its catalog.
-  NOTES.md says when there's no stamp to go by.
+- When a store is opened, its files have to agree on its stamp, which marks its latest change. The
+  stamp is checked against the catalog, but not against the pages themselves. NOTES.md says when
+  there's no stamp to go by.
 - No page is cut off the file unless the change that's being applied writes it again.
 - Before a page is written, its bytes are still read back, though that's proved.
 
 **Only tested:**
-- Reading CSV and the command line, and printing, which includes trimming a profile to its range.
+- Reading CSV and the command line, and handing every row and option to the engine, such as
+  `--keep-measured` and `--below`.
+- Printing, which includes trimming a profile to its range.
+- That no change reorders the tubes in the catalog, and that `tubes` lists them in that order.
 - That a survey that's cut off at any byte stores nothing, or just its first rows.
 - That a stored tube with an invisible character in its name can still be read and corrected.
 - A rescan's counts, which damaged pages stop it, and that a dry run reports the same.
@@ -179,7 +189,8 @@ check of its tubes fails just when one is unknown or would have a hole.
   readings as a load does.
 - That the catalog, the journal and the stamp read back as they were saved, and that a checksum
   notices a flipped bit.
-- That any one file that's older, another store's or gone is reported, or does no harm.
+- That if one whole file is removed between commands, or swapped for an older one or another
+  store's, that's reported or does no harm.
 - That a load, a correction or a rescan is all or nothing, with a simulated kill, power cut or disk
   fault at each file operation. This assumes that the disk keeps what it has synced, and that a torn
   write harms no bytes outside it.
