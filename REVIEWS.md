@@ -94,3 +94,73 @@ The first five are named in README.md or NOTES.md. I tried each, and each could 
   The slowest had 64-bit readings, or 50,000 tubes whose rows were mixed.
 
 I didn't try a real power cut or a cold disk.
+
+## 2027-01-08, of ffabaf1
+
+I looked where the review above didn't, and found one more bug. The code hasn't changed, so bugs 1
+and 2 are still open.
+
+### 3. A survey that's overwritten while it's read stores a reading that nobody took
+
+```sh
+survey() {  # LOWEST
+  awk -v b=$1 'BEGIN { print "tube,position,reading"
+    for (t = 0; t < 300; t++) for (p = 0; p < 4000; p++) print "T" t "," p "," b + p * 7 % 16 }'
+}
+survey 1984 > survey.csv  # readings of 1984 to 1999
+survey 2000 > newer.csv   # readings of 2000 to 2015
+
+thickness load s survey.csv &
+sleep 0.25; cp newer.csv survey.csv; wait  # here, any delay from 0.1 to 0.35 s does it
+
+thickness thinnest s --below 1500
+```
+
+**Right answer:** The store has one of the two surveys, whole, or the load exits with 3 and stores
+nothing. No tube is listed, since neither survey has a reading under 1984. SPEC.md and rule 1 say that
+every reading is the exact number that was entered.
+
+**What it did:** It printed `loaded 1,200,000 readings into 300 tubes`, which is the right count, and
+exited with 0. `thinnest` lists T250 for plugging, with 1009 at position 1727. The surveys have 1993
+and 2009 there. The rows before that one are from the first survey, and those after it are from the
+second. `pages` finds nothing wrong. That happened in 10 runs of 10.
+
+`rescan` does the same, and so does `load s < survey.csv`. I chose the sizes so that the surveys meet
+inside a reading. With others I got the mixture without the made-up number, or, more often, exit 3
+with `it's busy`. Replacing the survey by `mv` did no harm.
+
+### More for the owner to decide
+- Readers can keep a change waiting without end. With two loops of `thinnest` on 5,000 tubes of 6,000
+  readings, a 10 ms correction waited 11 s in one run. In another it waited 129 s, until the loops
+  stopped. It says after 10 s that it's waiting. Two loops of `profile` didn't hold it up.
+- After a killed rescan, copying the backup from just before it over the folder doesn't bring the old
+  readings back. The journal is still there, so the rescan is shown, with no warning. NOTES.md does
+  say to restore into an empty folder. Likewise, a journal from a rescan that was killed in a fresh
+  copy of the store passes for the store's own, though rule 6 makes no exception for it.
+- A damaged journal stops every command, and nothing says what to do. Removing it, and then `stamp` as
+  NOTES.md suggests for the next error, left a rescan in one of its two tubes, with exit 0.
+- A copy made with hard links (`cp -al`) isn't separate. A correction in the copy overwrote the
+  original's reading. The original was then refused, and with `stamp` removed it showed the copy's.
+- A survey that's still being written is read only as far as it went when the load began. If that's
+  the end of a row, the load succeeds, even if the rest arrives long before it finishes.
+- Rescans loosen the packing, and nothing tightens it again. After ten, a store was 1.4 times the size
+  of a fresh load of the same readings. After eleven that were each noisier, it was 3.8 times.
+- NOTES.md says that older versions refuse a stamped store. The first (8236bf9) corrects it, and
+  today's version then refuses the store, as its pages file has no stamp.
+
+### What else I tried, and found right
+- 7,008 runs of the built program with a kill, a Ctrl-C or an error (EIO, ENOSPC, EACCES, EINTR) at
+  one of its file system calls, in loads, corrections, rescans and the recovery from an earlier kill.
+  Each change was whole or absent, and running it again gave the right store, with no stray files.
+- 5,872 flipped bits and cuts across the four files, with and without a journal. None showed a wrong
+  reading. A full rescan mended each damaged or cut pages file, once `stamp` was removed if need be.
+- Reading through a journal of 258 MB, and then finishing it.
+- Stores and unfinished journals written by builds of 8236bf9, ff9d1f1 and 2e9f936, with invisible
+  characters in their tubes' names.
+- Every Unicode character in a tube's name, through `load`, `profile` and `thinnest`; 23 odd paths for
+  a store; and surveys from a named pipe, `/dev/stdin` and `<(…)`.
+- Eight pairs of surveys of 30 million readings: flat, noisy, pitted, full of gaps, and with mixed
+  rows. A rescan took at most 1.7 times the time and memory of loading the same survey, and `thinnest`
+  at most 0.5 s.
+
+I didn't try a real power cut, a network disk, or a store that several users share.
