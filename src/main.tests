@@ -1,9 +1,10 @@
 // These tests run the real main on a simulated machine.
 import codec
 import server/scenarios {
-  CommandResult, check_all_or_nothing, check_concurrent, read_file_bytes, remove_file, run_command,
-  write_file,
+  CommandResult, check_all_or_nothing, check_concurrent, main_host, read_file_bytes, remove_file,
+  run_command, start_command, write_file,
 }
+import sim
 import ./samples
 
 const sample = """
@@ -476,8 +477,8 @@ test "a rescan replaces and adds readings, and counts each row once" with scenar
   })
 }
 
-fn store_files() -> List<List<u8>?> {
-  ["pages", "catalog", "stamp", "journal"].map(name => read_file_bytes("s/{name}"))
+fn store_files(folder: Str = "s") -> List<List<u8>?> {
+  ["pages", "catalog", "stamp", "journal"].map(name => read_file_bytes("{folder}/{name}"))
 }
 
 test "a rescan that's refused changes and creates nothing" with scenarios {
@@ -656,5 +657,48 @@ test "the thinnest tubes of a store from before stamps are listed, and it gets n
     before = store_files()
     expect output_of("thinnest s") == "{thinnest_header}\nA     2100      0\n"
     expect store_files() == before
+  })
+}
+
+fn move(from: Path, to: Path) {
+  main_host().run_function(() => io.rename(from, to) catch e { panic("{e}") })
+}
+
+// Moves the store s to s.old, and t into its place.
+fn swap_stores() {
+  move("s", "s.old")
+  move("t", "s")
+}
+
+test "a rescan doesn't wreck a store that's moved into its folder's place" with scenarios {
+  with_store(() => {
+    _ = output_of("load t", survey_of("X,0,1700 Y,0,1700"))
+    other = store_files("t")
+
+    // By this operation, it has read its store.
+    (ended, _) = sim.pause_at_file_operation(
+      24,
+      1m,
+      () => run_command("rescan s", input: survey_of("A,4,5")),
+      _ => swap_stores(),
+    )
+
+    expect store_files("s") == other and ended.exit_code == 0
+    expect output_of("profile s.old A --from 4") == survey_of("A,4,5")
+  })
+}
+
+test "a survey that's slow to arrive goes into the store that it was meant for" with scenarios {
+  with_store(() => {
+    _ = output_of("load t sample.csv")
+    other = store_files("t")
+    running = start_command(each("load s", "rescan s"))
+    scenarios.wait(1s)
+    swap_stores()
+    running.type_text(survey_of("A,4,5"))
+    running.close_input()
+
+    expect running.wait_for_exit(1m) == 0 and store_files("s") == other
+    expect output_of("profile s.old A --from 4") == survey_of("A,4,5")
   })
 }
