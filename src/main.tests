@@ -702,3 +702,61 @@ test "a survey that's slow to arrive goes into the store that it was meant for" 
     expect output_of("profile s.old A --from 4") == survey_of("A,4,5")
   })
 }
+
+table Changing | arguments: Str {
+  load         | "load s a.csv"
+  correct      | "correct s A 0 900"
+  rescan       | "rescan s a.csv"
+}
+
+type Replacing = moved_in | loaded_anew | moved_over
+
+fn replace_store(how: Replacing) {
+  match how {
+    :moved_in => swap_stores()
+    :loaded_anew => {
+      move("s", "s.old")
+      _ = output_of("load s other.csv")
+    }
+    :moved_over => {
+      main_host().run_function(() => io.remove_tree("s") catch e { panic("{e}") })
+      move("t", "s")
+    }
+  }
+}
+
+test "whenever a store is replaced, a change is whole in one store, and leaves the other alone"
+    with scenarios {
+  (command, how) = (each(Changing.all), each(Replacing.all))
+  with_store(() => {
+    write_file("a.csv", survey_of("A,4,5"))
+    write_file("other.csv", survey_of("B,0,17 A,0,17 A,1,17 A,2,17 A,3,17"))
+    _ = output_of("load t other.csv")
+    other = store_files("t")
+
+    // The same change to a copy of the store shows what it should leave.
+    _ = output_of("load copy sample.csv")
+    _ = output_of(command.arguments.replace(" s ", " copy "))
+
+    // Until a command has opened its store, it can't tell that another was ever there.
+    operation = each(first_after_opening..=last_operation)
+    (ended, replaced) = sim.pause_at_file_operation(
+      operation,
+      1m,
+      () => run_command(command.arguments),
+      _ => replace_store(how),
+    )
+
+    if operation == last_operation { expect replaced is none }
+    if replaced is none { return }
+    expect store_files("s") == other
+    if how is :moved_over {
+      expect ended.exit_code is 0 | 3
+    } else {
+      expect (ended.exit_code, store_files("s.old")) == (0, store_files("copy"))
+    }
+  })
+}
+
+const first_after_opening = 8
+const last_operation = 90
