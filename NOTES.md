@@ -26,6 +26,7 @@
 12. The reading that `thinnest` shows for a tube is the one that its profile has at that position,
     and the profile has none lower.
 13. With `--below`, no tube that has a reading under my limit is left off the list.
+14. A change never harms a store that's moved into its place.
 
 ## Other rules
 - Any signed 64-bit whole number is a reading, even a negative one. Any other number is refused.
@@ -62,6 +63,9 @@
 - A rescan that changes nothing writes nothing of its own. Even so, and even if the store refuses it,
   it first finishes a change that a kill left in the journal. A dry run only reads that journal.
 - A command waits while another is changing the store.
+- A command stays with the folder that STORE named when it began, even if that's moved while its
+  survey is read. If the store is removed, it exits with 3. If there was no such folder, a load or a
+  rescan uses whatever is there once the survey is read.
 - A store's files belong together, so copy or restore the whole folder, with any journal in it, and
   restore it into an empty folder. A file from an older copy or from another store is reported by
   every command, and nothing is changed.

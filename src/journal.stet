@@ -12,6 +12,7 @@ import bytes { Bytes }
 import crc
 import io
 import ./catalog { Catalog, Span, TubeName }
+import ./home { Home }
 import ./page { Image, page_bytes }
 import ./stamp { Stamp, Stamps }
 
@@ -77,7 +78,7 @@ pub Unfinished is Shown {
   }
 }
 
-pub fn commit(folder: Path, change: Change) {
+pub fn commit(home: Home, change: Change) {
   claim before apply(_, applied) {
     any save_journal(_, saved) returned _ { identical(saved, applied) }
   }
@@ -88,80 +89,80 @@ pub fn commit(folder: Path, change: Change) {
 
   claim never uses files except [save_journal, apply]
 
-  save_journal(folder, change)
-  apply(folder, change) catch io.Error(cause) { fail Unfinished { cause } }
+  save_journal(home, change)
+  apply(home, change) catch io.Error(cause) { fail Unfinished { cause } }
 }
 
 // Finishes the change that an earlier run committed, if there is one.
-pub fn recover(folder: Path) {
+pub fn recover(home: Home) {
   claim before apply(_, applied) {
     any save_journal(_, saved) returned _ { identical(saved, applied) }
   }
 
   claim if succeeds {
     any read_journal(from) returned pending {
-      from == folder
+      identical(from, home)
         and if pending is some(found) {
-          any apply(into, applied) returned _ { into == folder and identical(applied, found) }
+          any apply(into, applied) returned _ {
+            identical(into, home) and identical(applied, found)
+          }
         }
     }
   }
 
   claim never uses files except [files.read, save_journal, apply]
 
-  change = read_journal(folder) else return
-  _ = view_through(folder, change)  // This fails if the files don't belong together.
+  change = read_journal(home) else return
+  _ = view_through(home, change)  // This fails if the files don't belong together.
 
   // That run may have been killed before its journal was durable.
-  save_journal(folder, change)
-  apply(folder, change)
+  save_journal(home, change)
+  apply(home, change)
 }
 
-fn journal_path(folder: Path) -> Path { "{folder}/journal" }
-fn catalog_path(folder: Path) -> Path { "{folder}/catalog" }
-fn stamp_path(folder: Path) -> Path { "{folder}/stamp" }
+const journal_name = "journal"
 
-fn save_journal(folder: Path, change: Change) {
-  claim if succeeds { is_saved(journal_path(folder), bytes.encode(change)) }
+fn save_journal(home: Home, change: Change) {
+  claim if succeeds { is_saved(journal_name, bytes.encode(change)) }
 
-  io.save(journal_path(folder), seal(bytes.encode(change)))
+  home.folder.save(journal_name, seal(bytes.encode(change)))
 }
 
-fn save_catalog(folder: Path, new: Catalog) {
-  claim if succeeds { is_saved(catalog_path(folder), bytes.encode(new)) }
+fn save_catalog(home: Home, new: Catalog) {
+  claim if succeeds { is_saved(home.catalog, bytes.encode(new)) }
 
-  io.save(catalog_path(folder), seal(bytes.encode(new)))
+  home.folder.save(home.catalog, seal(bytes.encode(new)))
 }
 
 // The file has been saved durably, with bytes that read back as `body`.
-spec fn is_saved(file: Path, body: [u8]) -> Bool {
-  any io.save(path, sealed, durable) returned _ {
-    path == file and durable and unseal(sealed) == body
+spec fn is_saved(file: Str, body: [u8]) -> Bool {
+  any io.Folder.save(_, name, sealed, _, durable) returned _ {
+    name == file and durable and unseal(sealed) == body
   }
 }
 
-fn apply(folder: Path, change: Change) {
+fn apply(home: Home, change: Change) {
   // It never stops short of removing the journal, which is all that it removes.
-  claim if succeeds { io.remove returned _ }
-  claim before io.remove(path, _) { path == journal_path(folder) }
+  claim if succeeds { io.Folder.remove returned _ }
+  claim before io.Folder.remove(_, name, _) { name == journal_name }
 
   // The journal stays until all of its pages are written and synced, and its catalog is saved.
-  claim before io.remove(_, _) { io.File.sync returned _ }
+  claim before io.Folder.remove(_, _, _) { io.File.sync returned _ }
   claim before io.File.write_at(_, _, _) { io.File.sync never called }
   claim before io.File.sync(_) {
     every number, image in change.images { io.File.write_at(_, number * 512, image) returned _ }
   }
 
-  claim before io.remove(_, _) {
+  claim before io.Folder.remove(_, _, _) {
     if change.catalog is some(new) {
-      any save_catalog(into, saved) returned _ { into == folder and identical(saved, new) }
+      any save_catalog(into, saved) returned _ { identical(into, home) and identical(saved, new) }
     }
   }
 
   // By then, both copies of the stamp are the new one.
-  claim before io.remove(_, _) {
+  claim before io.Folder.remove(_, _, _) {
     if change.stamps is some(stamps) {
-      is_saved(stamp_path(folder), bytes.encode(stamps.after))
+      is_saved(home.stamp, bytes.encode(stamps.after))
         and any io.File.write_at(_, at, written) returned _ { is_stamp(change, at, written) }
     }
   }
@@ -178,7 +179,7 @@ fn apply(folder: Path, change: Change) {
       and every number in kept / 512..size / 512 { change.images.has(number) }
   }
 
-  pages = io.open_to_write("{folder}/pages")
+  pages = home.folder.open_to_write(home.pages)
 
   // If a sync failed after the file grew, the disk may lose that space even if it's written again.
   // So give back whatever an earlier try added, along with the old stamp.
@@ -195,9 +196,9 @@ fn apply(folder: Path, change: Change) {
   new_stamp = change.stamps.map(stamps => seal(bytes.encode(stamps.after)))
   if new_stamp is some(sealed) { pages.write_at(change.pages_after() * page_bytes, sealed) }
   pages.sync()
-  if change.catalog is some(new) { save_catalog(folder, new) }
-  if new_stamp is some(sealed) { io.save(stamp_path(folder), sealed) }
-  io.remove(journal_path(folder))
+  if change.catalog is some(new) { save_catalog(home, new) }
+  if new_stamp is some(sealed) { home.folder.save(home.stamp, sealed) }
+  home.folder.remove(journal_name)
 }
 
 // These bytes are the change's new stamp, and go just past its last page.
@@ -219,14 +220,14 @@ pub type View {
   claim @catalog.is_sound()
 
 // The catalog is empty if nothing has been committed in this folder.
-pub fn view(folder: Path) -> View {
+pub fn view(home: Home) -> View {
   claim if succeeds {
     any read_journal(from) returned pending {
-      from == folder and if pending is some(change) { result.shows(change) }
+      identical(from, home) and if pending is some(change) { result.shows(change) }
     }
   }
 
-  view_through(folder, read_journal(folder))
+  view_through(home, read_journal(home))
 }
 
 spec fn View.shows(self, change: Change) -> Bool {
@@ -234,16 +235,13 @@ spec fn View.shows(self, change: Change) -> Bool {
     and if change.catalog is some(new) { identical(@catalog, new) }
 }
 
-fn view_through(folder: Path, pending: Change?) -> View {
-  pages: io.File? = io.open("{folder}/pages") catch io.Error { reason: :missing, .. } { none }
-  latest = if pending is some(change) {
-    catalog_after(folder, change)
-  } else {
-    read_catalog(folder)
-  }
+fn view_through(home: Home, pending: Change?) -> View {
+  pages: io.File? = home.folder.open(home.pages) catch io.Error { reason: :missing, .. } { none }
+  latest = if pending is some(change) { catalog_after(home, change) } else { read_catalog(home) }
 
-  // If this passed for an empty store, the next load would overwrite its pages.
-  if latest is none and pages is not none { fail Damaged.no_catalog }
+  // If this passed for an empty store, the next load would overwrite its pages. One that's removed
+  // while a command runs isn't an empty store either.
+  if latest is none and (pages is not none or home.had_catalog) { fail Damaged.no_catalog }
   catalog = latest else Catalog {}
   if not catalog.lists_each_page_once() { fail Damaged.in_catalog }
 
@@ -252,7 +250,7 @@ fn view_through(folder: Path, pending: Change?) -> View {
     fail Damaged.unlisted_pages
   }
 
-  agreed = agreed_stamp(folder, pages, pending)
+  agreed = agreed_stamp(home, pages, pending)
   current = agreed else stamp.first(catalog)
   if not current.is_for(catalog) { fail Damaged.mixed_files }
   is_stamped = agreed is not none
@@ -260,8 +258,8 @@ fn view_through(folder: Path, pending: Change?) -> View {
 }
 
 // Returns the stamp as of the last commit, or none if the store doesn't carry one yet.
-fn agreed_stamp(folder: Path, pages: io.File?, pending: Change?) -> Stamp? {
-  saved = read_stamp(folder)
+fn agreed_stamp(home: Home, pages: io.File?, pending: Change?) -> Stamp? {
+  saved = read_stamp(home)
   (size, carried) = if pages is some(file) { (file.size(), stamp_at_end(file)) } else { (0, none) }
 
   // While a change is applied, the stamp is cut off the pages file, but the earlier pages aren't.
@@ -281,9 +279,9 @@ fn agreed_stamp(folder: Path, pages: io.File?, pending: Change?) -> Stamp? {
   current
 }
 
-fn catalog_after(folder: Path, change: Change) -> Catalog? {
+fn catalog_after(home: Home, change: Change) -> Catalog? {
   // A catalog that the change replaces needn't be readable.
-  saved = read_catalog(folder) catch Damaged(damage) {
+  saved = read_catalog(home) catch Damaged(damage) {
     if change.catalog is none { fail damage }
     none
   }
@@ -320,24 +318,24 @@ pub fn View.image(self, number: Size) -> Image {
   pages.read_exact(number * page_bytes, page_bytes) else fail Damaged.in_page(number)
 }
 
-fn read_journal(folder: Path) -> Change? {
+fn read_journal(home: Home) -> Change? {
   // A journal that's damaged or can't be read never passes for no journal.
-  claim before io.read(path, _) { path == journal_path(folder) }
-  claim if succeeds and result is none { io.read failed io.Error { reason: :missing, .. } }
+  claim before io.Folder.read(_, name, _) { name == journal_name }
+  claim if succeeds and result is none { io.Folder.read failed io.Error { reason: :missing, .. } }
 
-  sealed = io.read(journal_path(folder)) catch io.Error { reason: :missing, .. } { return none }
+  sealed = home.folder.read(journal_name) catch io.Error { reason: :missing, .. } { return none }
   body = unseal(sealed) else fail Damaged.in_journal
   bytes.try_decode<Change>(body) else fail Damaged.in_journal
 }
 
-fn read_catalog(folder: Path) -> Catalog? {
-  sealed = io.read(catalog_path(folder)) catch io.Error { reason: :missing, .. } { return none }
+fn read_catalog(home: Home) -> Catalog? {
+  sealed = home.folder.read(home.catalog) catch io.Error { reason: :missing, .. } { return none }
   body = unseal(sealed) else fail Damaged.in_catalog
   bytes.try_decode<Catalog>(body) else fail Damaged.in_catalog
 }
 
-fn read_stamp(folder: Path) -> Stamp? {
-  sealed = io.read(stamp_path(folder)) catch io.Error { reason: :missing, .. } { return none }
+fn read_stamp(home: Home) -> Stamp? {
+  sealed = home.folder.read(home.stamp) catch io.Error { reason: :missing, .. } { return none }
   decode_stamp(sealed) else fail Damaged.in_stamp
 }
 

@@ -3,6 +3,7 @@ import cli
 import io
 import system
 import ./catalog { TubeName }
+import ./home { Home }
 import ./journal
 import ./reading { Reading }
 import ./report
@@ -41,22 +42,31 @@ Limit is cli.Cli { below as "--below LIMIT" }
 // No command changes a file except through the journal.
 claim never uses files except [
   files.read,
-  io.lock,
-  io.make_folders,
+  home.open_to_edit,
+  home.open_or_create,
+  io.Folder.lock,
   journal.commit,
   journal.recover,
 ]
 
+// A command opens one folder, so all that it locks, reads and changes is the same store.
+claim before Home.new(_, _) { Home.new never called }
+
 // A command locks the store before it looks at it, and does so exclusively before it changes it.
-claim before journal.view(folder) { store.lock(folder, _) returned _ }
-claim before journal.recover(folder) { store.lock(folder, false) returned _ }
+claim before journal.view(at) {
+  any io.Folder.lock(locked, _, _) returned _ { identical(locked, at.folder) }
+}
+
+claim before journal.recover(at) {
+  any io.Folder.lock(locked, _, shared) returned _ { identical(locked, at.folder) and not shared }
+}
 
 // It makes one change at most, from one look at that store, after any earlier change is finished.
 claim before journal.recover(_) { journal.view never called }
 
-claim before journal.commit(folder, _) {
-  journal.recover(folder) returned _
-    and journal.view(folder) returned _
+claim before journal.commit(at, _) {
+  any journal.recover(recovered) returned _ { identical(recovered, at) }
+    and any journal.view(viewed) returned _ { identical(viewed, at) }
     and journal.view.calls.size == 1
     and journal.commit never called
 }
@@ -75,42 +85,55 @@ fn run(command: Command) {
   match command {
     :load(folder, file) => load(folder.path(), file?.path())
     :correct(folder, tube, position, new) => {
-      corrected = store.correct(folder.path(), tube, position, new)
+      corrected = store.correct(open_to_edit(folder.path()), tube, position, new)
       Console.print("{tube} at {position}: {report.corrected(corrected, new)}")
     }
     :rescan(folder, file, options) => rescan(folder.path(), file?.path(), options)
     :profile(folder, tube, range) => {
-      pages = store.fetch(folder.path(), tube, range.from, range.to)
+      pages = store.fetch(open_to_read(folder.path()), tube, range.from, range.to)
       report.print_profile(tube, pages, range.from, range.to)
     }
     :pages(folder, some(tube)) =>
-      report.print_packing(Map.of_pairs([(tube, store.fetch(folder.path(), tube))]))
-    :pages(folder, none) => report.print_packing(store.fetch_all(folder.path()))
-    :tubes(folder) => report.print_tubes(store.tubes(folder.path()))
-    :thinnest(folder, limit) => report.print_thinnest(store.thinnest(folder.path(), limit.below))
+      report.print_packing(Map.of_pairs([(tube, store.fetch(open_to_read(folder.path()), tube))]))
+    :pages(folder, none) => report.print_packing(store.fetch_all(open_to_read(folder.path())))
+    :tubes(folder) => report.print_tubes(store.tubes(open_to_read(folder.path())))
+    :thinnest(folder, limit) =>
+      report.print_thinnest(store.thinnest(open_to_read(folder.path()), limit.below))
   }
 }
 
-// All of the input is read before the store is locked, since it may be piped from that same store.
+fn open_to_read(folder: Path) -> Home { home.open_to_read(folder) else fail store.Refusal.no_store }
+fn open_to_edit(folder: Path) -> Home { home.open_to_edit(folder) else fail store.Refusal.no_store }
+
+// A store is opened before its survey is read, since another may take its place in that time. It's
+// locked only afterward, since the survey may be piped from that same store.
 fn load(folder: Path, file: Path?) {
+  opened = if io.exists(folder) { some(home.open_or_create(folder)) } else { none }
   var input = io.reader_or_stdin(file)
   runs = survey.read(() => input.next())
   summary = report.loaded(runs)
-  store.load(folder, runs)
+  store.load(opened else home.open_or_create(folder), runs)
   Console.print(summary)
 }
 
 fn rescan(folder: Path, file: Path?, options: Rescan) {
   // Only the journal changes a file here, and never in a dry run.
-  claim never uses files except [files.read, io.lock, journal.commit, journal.recover]
+  claim never uses files except [
+    files.read,
+    home.open_to_edit,
+    io.Folder.lock,
+    journal.commit,
+    journal.recover,
+  ]
   claim if options.dry_run { journal.commit never called and journal.recover never called }
 
+  opened = if options.dry_run { home.open_to_read(folder) } else { home.open_to_edit(folder) }
   var input = io.reader_or_stdin(file)
   scans = survey.read_scans(() => input.next())
   tallies = if options.dry_run {
-    store.preview_rescan(folder, scans, options.keep_measured)
+    store.preview_rescan(opened else open_to_read(folder), scans, options.keep_measured)
   } else {
-    store.rescan(folder, scans, options.keep_measured)
+    store.rescan(opened else open_to_edit(folder), scans, options.keep_measured)
   }
 
   report.print_rescan(tallies, options.dry_run)

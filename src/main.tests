@@ -1,5 +1,6 @@
 // These tests run the real main on a simulated machine.
 import codec
+import file_details
 import server/scenarios {
   CommandResult, check_all_or_nothing, check_concurrent, main_host, read_file_bytes, remove_file,
   run_command, start_command, write_file,
@@ -670,6 +671,23 @@ fn swap_stores() {
   move("t", "s")
 }
 
+test "a store's files may be links to others in its folder" with scenarios {
+  with_store(() => {
+    for name in ["pages", "catalog", "stamp"] {
+      move("s/{name}", "s/{name}.1")
+      main_host().run_function(() => {
+        file_details.make_symlink_below(io.Folder.open_to_edit("s"), name, "./{name}.1") catch e {
+          panic("{e}")
+        }
+      })
+    }
+
+    _ = output_of("load s", survey_of("C,0,5"))
+    for name in ["pages", "catalog", "stamp"] { move("s/{name}.1", "s/{name}") }
+    expect output_of("profile s C") == survey_of("C,0,5")
+  })
+}
+
 test "a rescan doesn't wreck a store that's moved into its folder's place" with scenarios {
   with_store(() => {
     _ = output_of("load t", survey_of("X,0,1700 Y,0,1700"))
@@ -758,5 +776,5 @@ test "whenever a store is replaced, a change is whole in one store, and leaves t
   })
 }
 
-const first_after_opening = 8
+const first_after_opening = 10
 const last_operation = 90

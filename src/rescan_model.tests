@@ -7,7 +7,7 @@ import ./merge { Outcome }
 import ./page
 import ./paging
 import ./reading { Reading }
-import ./samples { Stretch }
+import ./samples { Stretch, s }
 import ./scan { Scan }
 import ./store { Refusal, Run }
 
@@ -27,8 +27,8 @@ data Tube {
 
 fn load_tube(name: TubeName, drawn: Drawn) -> Tube {
   stored = samples.wall(1) + samples.expand(drawn.stored)
-  store.load("s", Map.of_pairs([(name, Run(0, paging.paginate(stored)))]))
-  spans = catalog.spans(store.tubes("s").tubes[name])
+  store.load(s(), Map.of_pairs([(name, Run(0, paging.paginate(stored)))]))
+  spans = catalog.spans(store.tubes(s()).tubes[name])
 
   // Most tubes have too few pages for this to pick one.
   damaged = spans.get(Int(drawn.damaged_page % 16) - 3)
@@ -115,7 +115,7 @@ table column(is_damaged: Bool, stays: Bool, was: Reading, new: Reading) -> Outco
 
 // `file` is the pages file from before the rescan.
 fn Tube.expect_pages(self, readings: [Reading], file: [u8]) {
-  spans = catalog.spans(store.tubes("s").tubes[@name])
+  spans = catalog.spans(store.tubes(s()).tubes[@name])
   expect spans.last()?.end() == readings.size
   for span in @spans {
     end = if span.end() == @stored.size { readings.size } else { span.end() }
@@ -127,7 +127,7 @@ fn Tube.expect_pages(self, readings: [Reading], file: [u8]) {
       continue
     }
 
-    pages = store.fetch("s", @name, span.first, end - 1).map(stored => stored.page)
+    pages = store.fetch(s(), @name, span.first, end - 1).map(stored => stored.page)
     expect pages.flat_map(each => each.readings()) == now
     expect pages.all(each => each == page.pack(each.readings()))
     if end == span.end() { expect (pages.size == 1) == page.pack(now).fits() }
@@ -142,22 +142,22 @@ fn expect_as_modeled(drawn: [Drawn; 2], keep_measured: Bool) {
 
   for tube in tubes {
     position = tube.hole() else continue
-    expect store.rescan("s", scans, keep_measured) fails Refusal.hole(tube.name, position)
+    expect store.rescan(s(), scans, keep_measured) fails Refusal.hole(tube.name, position)
     expect Fs.files == before
     return
   }
 
   for tube in tubes {
     if tube.needed_damage() is some(span) and not tube.can_mend(span, keep_measured) {
-      expect store.rescan("s", scans, keep_measured) fails Damaged.unmended(tube.name, span)
+      expect store.rescan(s(), scans, keep_measured) fails Damaged.unmended(tube.name, span)
       expect Fs.files == before
       return
     }
   }
 
-  tallies = store.preview_rescan("s", scans, keep_measured)
+  tallies = store.preview_rescan(s(), scans, keep_measured)
   expect Fs.files == before and tallies.keys() == ["A", "B"]
-  expect store.rescan("s", scans, keep_measured) == tallies
+  expect store.rescan(s(), scans, keep_measured) == tallies
   for tube in tubes {
     (readings, outcomes) = tube.expected(keep_measured)
     tube.expect_pages(readings, before["s/pages"])
@@ -168,7 +168,7 @@ fn expect_as_modeled(drawn: [Drawn; 2], keep_measured: Bool) {
 
   // It's safe to run again.
   after = Fs.files
-  again = store.rescan("s", scans, keep_measured)
+  again = store.rescan(s(), scans, keep_measured)
   expect Fs.files == after and tubes.all(tube => again[tube.name].count(:same) == tube.rows.size)
 }
 

@@ -1,5 +1,9 @@
-// Readings for the tests of several modules.
+// Readings and a store for the tests of several modules.
+import ./home { Home }
 import ./reading { Reading }
+
+// The store in the folder s.
+pub fn s() -> Home { home.open_or_create("s") }
 
 // A healthy wall, whose readings take 3 bits.
 pub fn wall(count: Size) -> List<Reading> { List.filled_by(count, i => :measured(2100 + i % 8)) }

@@ -3,6 +3,7 @@
 import io
 import ./catalog { Catalog, Extent, Span, TubeName }
 import ./draft { Draft, all_fit }
+import ./home { Home }
 import ./journal { Change, Damaged, View }
 import ./merge { Tally }
 import ./page { Image, Page }
@@ -47,7 +48,7 @@ pub fn Run.new(first: Size, take pages: List<Page>) -> Run {
 pub spec fn Run.readings(self) -> [Reading] { @pages.flat_map(each => each.readings()) }
 
 // Adds each run to the end of its tube, all or nothing. It creates the store and any new tubes.
-pub fn load(folder: Path, take runs: Map<TubeName, Run>) {
+pub fn load(home: Home, take runs: Map<TubeName, Run>) {
   claim before journal.commit(_, change) {
     any journal.view returned view {
       change.follows(view.catalog) and is_load(change, view.catalog, old runs)
@@ -56,10 +57,9 @@ pub fn load(folder: Path, take runs: Map<TubeName, Run>) {
 
   claim if succeeds { journal.commit returned _ }
 
-  io.make_folders(folder)
-  _lock = lock(folder, shared: false)
-  journal.recover(folder)
-  journal.commit(folder, plan_load(journal.view(folder), runs))
+  _lock = home.folder.lock(shared: false)
+  journal.recover(home)
+  journal.commit(home, plan_load(journal.view(home), runs))
 }
 
 // Whatever the pages file holds, the change adds each run to its tube, and nothing else.
@@ -176,7 +176,7 @@ fn page_before(view: View, tube: TubeName, position: Size) -> Page? {
 // `numbers` are those of the pages that were written.
 pub data Corrected { was: Reading, action: paging.Action, numbers: List<Size> }
 
-pub fn correct(folder: Path, tube: TubeName, position: Size, new: Reading) -> Corrected {
+pub fn correct(home: Home, tube: TubeName, position: Size, new: Reading) -> Corrected {
   claim before journal.commit(_, change) {
     any journal.view returned view {
       change.follows(view.catalog) and is_correction(change, view.catalog, tube, position, new)
@@ -185,10 +185,10 @@ pub fn correct(folder: Path, tube: TubeName, position: Size, new: Reading) -> Co
 
   claim if succeeds { journal.commit returned _ }
 
-  _lock = lock(folder, shared: false)
-  journal.recover(folder)
-  (change, corrected) = plan_correction(existing_view(folder), tube, position, new)
-  journal.commit(folder, change)
+  _lock = home.folder.lock(shared: false)
+  journal.recover(home)
+  (change, corrected) = plan_correction(existing_view(home), tube, position, new)
+  journal.commit(home, change)
   corrected
 }
 
@@ -269,9 +269,9 @@ fn plan_correction(
   (change, corrected)
 }
 
-pub fn tubes(folder: Path) -> Catalog {
-  _lock = lock(folder, shared: true)
-  existing_view(folder).catalog
+pub fn tubes(home: Home) -> Catalog {
+  _lock = home.folder.lock(shared: true)
+  existing_view(home).catalog
 }
 
 pub data Stored { span: Span, page: Page }
@@ -283,14 +283,14 @@ spec fn Stored.is_part_of(self, readings: [Reading]) -> Bool {
 
 // Returns a tube's pages in order. It reads only those that have a position from `first` to `last`,
 // which is the tube's end if it's none.
-pub fn fetch(folder: Path, tube: TubeName, first: Size = 0, last: Size? = none) -> List<Stored> {
+pub fn fetch(home: Home, tube: TubeName, first: Size = 0, last: Size? = none) -> List<Stored> {
   require first <= (last else first)
   claim if succeeds {
     any journal.view returned view { is_range(result, view.catalog, tube, first, last) }
   }
 
-  _lock = lock(folder, shared: true)
-  read_range(existing_view(folder), tube, first, last)
+  _lock = home.folder.lock(shared: true)
+  read_range(existing_view(home), tube, first, last)
 }
 
 // The pages run from `first` to `last` with no gap, and each has the readings of its own positions.
@@ -335,29 +335,16 @@ fn read_range(view: View, tube: TubeName, first: Size, last: Size?) -> List<Stor
   found
 }
 
-pub fn fetch_all(folder: Path) -> Map<TubeName, List<Stored>> {
-  _lock = lock(folder, shared: true)
-  view = existing_view(folder)
+pub fn fetch_all(home: Home) -> Map<TubeName, List<Stored>> {
+  _lock = home.folder.lock(shared: true)
+  view = existing_view(home)
   var found = Map<TubeName, List<Stored>>()
   for tube, extents in view.catalog.tubes { found[tube] = read_spans(view, catalog.spans(extents)) }
   found
 }
 
-fn lock(folder: Path, shared: Bool) -> io.Lock {
-  claim if succeeds {
-    any io.lock(path, _, is_shared) returned _ { path == lock_path(folder) and is_shared == shared }
-  }
-
-  io.lock(lock_path(folder), shared: shared) catch io.Error { reason: :missing, .. } {
-    fail Refusal.no_store
-  }
-}
-
-// The slash keeps `io.lock` from creating a file where there's no folder.
-fn lock_path(folder: Path) -> Path { "{folder}/" }
-
-fn existing_view(folder: Path) -> View {
-  view = journal.view(folder)
+fn existing_view(home: Home) -> View {
+  view = journal.view(home)
   if view.catalog.tubes.is_empty() { fail Refusal.no_store }
   view
 }

@@ -1,17 +1,17 @@
 import codec
 import system { FakeDisk }
-import ./samples { Stretch, wall }
+import ./samples { Stretch, s, wall }
 
 with Fs, Disk, FileInfo, FileControl = FakeDisk.new()
 
 fn run_of(first: Size, readings: [Reading]) -> Run { Run(first, paging.paginate(readings)) }
 
 fn load_one(tube: TubeName, first: Size, readings: [Reading]) {
-  load("s", Map.of_pairs([(tube, run_of(first, readings))]))
+  load(s(), Map.of_pairs([(tube, run_of(first, readings))]))
 }
 
 fn profile(tube: TubeName) -> List<Reading> {
-  fetch("s", tube).flat_map(stored => stored.page.readings())
+  fetch(s(), tube).flat_map(stored => stored.page.readings())
 }
 
 // Leaves the store as a version from before stamps would have written it.
@@ -25,11 +25,11 @@ test "a later load continues a tube, in its last page if there's room" {
   load_one("A", 0, wall(8))
   load_one("B", 0, wall(3))
   load_one("A", 8, wall(8))
-  expect fetch("s", "A").size == 1
+  expect fetch(s(), "A").size == 1
 
   load_one("A", 16, wall(2000))
   load_one("A", 2016, wall(800))
-  expect fetch("s", "A").map(stored => stored.span.extent.number) == [0, 2, 3]
+  expect fetch(s(), "A").map(stored => stored.span.extent.number) == [0, 2, 3]
   expect profile("A") == wall(2816) and profile("B") == wall(3)
 }
 
@@ -39,28 +39,27 @@ test "a load that would overwrite a reading or leave a hole stores nothing" {
     (TubeName("B"), run_of(0, wall(1))),
     (TubeName("A"), run_of(each(0, 7, 9), wall(1))),
   ])
-  expect load("s", runs) fails Refusal.not_next(_, _, 8)
-  expect tubes("s").tubes.keys() == ["A"] and profile("A") == wall(8)
+  expect load(s(), runs) fails Refusal.not_next(_, _, 8)
+  expect tubes(s()).tubes.keys() == ["A"] and profile("A") == wall(8)
 }
 
 test "a fetch reads just the pages that it needs" {
   load_one("A", 0, wall(3000))
   Fs.files["s/pages"][100] ^= 1
-  expect fetch("s", "A", 1184, 2367).map(stored => stored.span.first) == [1184]
-  expect fetch("s", "A", 1184, 2368).size == 2
-  expect fetch("s", "A", 1183) fails Damaged.in_page(0)
+  expect fetch(s(), "A", 1184, 2367).map(stored => stored.span.first) == [1184]
+  expect fetch(s(), "A", 1184, 2368).size == 2
+  expect fetch(s(), "A", 1183) fails Damaged.in_page(0)
 }
 
 test "what isn't there is refused" {
-  expect tubes("s") fails Refusal.no_store
-  io.make_folders("s")
-  expect tubes("s") fails Refusal.no_store
-  expect thinnest("s") fails Refusal.no_store
+  expect home.open_to_read("s") is none
+  expect tubes(s()) fails Refusal.no_store
+  expect thinnest(s()) fails Refusal.no_store
 
   load_one("A", 0, wall(8))
-  expect fetch("s", "B") fails Refusal.no_tube(_)
-  expect fetch("s", "A", 8) fails Refusal.no_position(_, 8, 8)
-  expect fetch("s", "A", 0, 8) fails Refusal.no_position(_, 8, 8)
+  expect fetch(s(), "B") fails Refusal.no_tube(_)
+  expect fetch(s(), "A", 8) fails Refusal.no_position(_, 8, 8)
+  expect fetch(s(), "A", 0, 8) fails Refusal.no_position(_, 8, 8)
 }
 
 test "a pages file that's cut short, gone or from before a load is damage" {
@@ -75,21 +74,21 @@ test "a pages file that's cut short, gone or from before a load is damage" {
   }
 
   if harm == 2 {
-    expect fetch("s", "A") fails Damaged.mixed_files
+    expect fetch(s(), "A") fails Damaged.mixed_files
     remove_stamps()
   } else {
-    expect fetch("s", "A") fails Damaged.unstamped_pages
+    expect fetch(s(), "A") fails Damaged.unstamped_pages
     io.remove("s/stamp")
   }
 
-  expect fetch("s", "A") fails Damaged.in_page(0)
+  expect fetch(s(), "A") fails Damaged.in_page(0)
 }
 
 test "once the stamp is removed, what's left of a pages file that was cut short can be read" {
   load_one("A", 0, wall(8))
   load_one("B", 0, wall(8))
   io.save("s/pages", io.read("s/pages")[..each(512, 700, 1024, 1030)])
-  expect fetch("s", "A") fails Damaged.unstamped_pages
+  expect fetch(s(), "A") fails Damaged.unstamped_pages
 
   io.remove("s/stamp")
   expect profile("A") == wall(8)
@@ -99,11 +98,11 @@ test "a flipped bit in either copy of the stamp is noticed" {
   load_one("A", 0, wall(8))
   for at in 0..io.read("s/stamp").size {
     Fs.files["s/stamp"][at] ^= 1
-    expect tubes("s") fails Damaged.in_stamp
+    expect tubes(s()) fails Damaged.in_stamp
     Fs.files["s/stamp"][at] ^= 1
 
     Fs.files["s/pages"][512 + at] ^= 1
-    expect tubes("s") fails Damaged.unstamped_pages
+    expect tubes(s()) fails Damaged.unstamped_pages
     Fs.files["s/pages"][512 + at] ^= 1
   }
 }
@@ -111,7 +110,7 @@ test "a flipped bit in either copy of the stamp is noticed" {
 test "a correction that fits changes only its own bits, its page's checksum and the stamp" {
   load_one("A", 0, wall(3000))
   (pages, saved_catalog) = (io.read("s/pages"), io.read("s/catalog"))
-  expect correct("s", "A", 1184 + 8, :measured(2105)).action == :overwrote_bits
+  expect correct(s(), "A", 1184 + 8, :measured(2105)).action == :overwrote_bits
 
   var expected = pages[..3 * 512] + io.read("s/stamp")
   expected[512 + 17 + 3] |= 5
@@ -125,13 +124,13 @@ test "a split puts its new page at the end of the file, and in the middle of the
   load_one("A", 0, model)
   load_one("B", 0, wall(5))
   for position in 1200..1205 {
-    expect correct("s", "A", position, :measured(900)).action == :added_exception
+    expect correct(s(), "A", position, :measured(900)).action == :added_exception
   }
 
-  expect correct("s", "A", 1205, :measured(900))
+  expect correct(s(), "A", 1205, :measured(900))
     == Corrected { was: model[1205], action: :split, numbers: [1, 4] }
   model[1200..1206].fill(:measured(900))
-  expect fetch("s", "A").map(stored => stored.span.extent.number) == [0, 1, 4, 2]
+  expect fetch(s(), "A").map(stored => stored.span.extent.number) == [0, 1, 4, 2]
   expect profile("A") == model and profile("B") == wall(5)
 }
 
@@ -152,7 +151,7 @@ test "a store acts like a list for each tube" (steps: [Step; 6]) {
         edit readings = model.get(tube.name) else continue
         for offset, new in samples.expand([stretch]).first_items(12) {
           position = (Int(start) + offset) % readings.size
-          expect correct("s", tube.name, position, new).was == readings[position]
+          expect correct(s(), tube.name, position, new).was == readings[position]
           readings[position] = new
         }
       }
@@ -165,11 +164,11 @@ test "a store acts like a list for each tube" (steps: [Step; 6]) {
 // Loads the rest of tube A, or else corrects it, and returns the journal that this left behind
 // because it couldn't be removed.
 fn journal_of(is_load: Bool) -> List<u8> {
-  Fs.remove.answer_next(:failed(:denied))
+  FileControl.remove_in.answer_next(:failed(:denied))
   if is_load {
     expect load_one("A", 8, wall(8)) fails journal.Unfinished(_)
   } else {
-    expect correct("s", "A", 0, :missing) fails journal.Unfinished(_)
+    expect correct(s(), "A", 0, :missing) fails journal.Unfinished(_)
   }
 
   io.read("s/journal")
@@ -188,32 +187,32 @@ test "a journal from before a load is reported, and isn't applied" {
 
   before = (io.read("s/pages"), io.read("s/catalog"))
   io.save("s/journal", older)
-  expect correct("s", "A", 1, :missing) fails Damaged.old_journal
+  expect correct(s(), "A", 1, :missing) fails Damaged.old_journal
   expect load_one("C", 0, wall(1)) fails Damaged.old_journal
-  expect tubes("s") fails Damaged.old_journal
+  expect tubes(s()) fails Damaged.old_journal
   expect (io.read("s/pages"), io.read("s/catalog")) == before
 }
 
 test "a journal from before a correction is reported, and doesn't undo it" {
   load_one("A", 0, wall(8))
   older = journal_of(false)
-  _ = correct("s", "A", 1, :measured(900))
+  _ = correct(s(), "A", 1, :measured(900))
 
   io.save("s/journal", older)
-  expect correct("s", "A", 2, :missing) fails Damaged
+  expect correct(s(), "A", 2, :missing) fails Damaged
   io.remove("s/journal")
   expect profile("A")[..3] == [:missing, :measured(900), :measured(2102)]
 }
 
 test "a catalog from before a split is reported, and the split's readings are kept" {
   load_one("A", 0, wall(3000))
-  for position in 1200..1205 { _ = correct("s", "A", position, :measured(900)) }
+  for position in 1200..1205 { _ = correct(s(), "A", position, :measured(900)) }
   older = io.read("s/catalog")
-  expect correct("s", "A", 1205, :measured(900)).action == :split
+  expect correct(s(), "A", 1205, :measured(900)).action == :split
 
   pages = io.read("s/pages")
   io.save("s/catalog", older)
-  expect correct("s", "A", 0, :missing) fails Damaged.unlisted_pages
+  expect correct(s(), "A", 0, :missing) fails Damaged.unlisted_pages
   expect load_one("B", 0, wall(1)) fails Damaged.unlisted_pages
   expect io.read("s/pages") == pages
 }
@@ -223,12 +222,12 @@ test "a page that has grown since the catalog was copied is reported, and isn't 
   older = io.read("s/catalog")
   load_one("A", 8, wall(8))
   io.save("s/catalog", older)
-  expect fetch("s", "A") fails Damaged.mixed_files
+  expect fetch(s(), "A") fails Damaged.mixed_files
 
   remove_stamps()
   pages = io.read("s/pages")
-  expect fetch("s", "A") fails Damaged.in_page(0)
-  expect correct("s", "A", 0, :missing) fails Damaged.in_page(0)
+  expect fetch(s(), "A") fails Damaged.in_page(0)
+  expect correct(s(), "A", 0, :missing) fails Damaged.in_page(0)
   expect load_one("A", 8, wall(1)) fails Damaged.in_page(0)
   expect io.read("s/pages") == pages
 }
@@ -244,7 +243,7 @@ test "a journal that was written before journals had `readings_before` is still 
   tail = from_hex("819c45644141a102766bd8f400044142a102766bd8f40101")
   io.save("s/journal", head + List.filled(505, u8(0)) + tail)
 
-  expect correct("s", "B", 0, :missing).was == :measured(7)
+  expect correct(s(), "B", 0, :missing).was == :measured(7)
   expect profile("A") == wall(4) and profile("B") == [:missing] and not io.exists("s/journal")
 }
 
@@ -252,8 +251,8 @@ type Request = lengthen(Tube, Stretch) | remeasure(Tube, u16, Reading)
 
 // Makes one change to the store, and leaves its journal behind.
 fn leave_unfinished(request: Request) {
-  journal.recover("s")
-  Fs.remove.answer_next(:failed(:denied))
+  journal.recover(s())
+  FileControl.remove_in.answer_next(:failed(:denied))
   match request {
     :lengthen(tube, stretch) => {
       more = samples.expand([stretch]) + wall(1)
@@ -261,7 +260,7 @@ fn leave_unfinished(request: Request) {
     }
     :remeasure(tube, at, new) => {
       position = Int(at) % profile(tube.name).size
-      expect correct("s", tube.name, position, new) fails journal.Unfinished(_)
+      expect correct(s(), tube.name, position, new) fails journal.Unfinished(_)
     }
   }
 }
@@ -279,10 +278,13 @@ fn restore(backup: Map<Text, List<u8>>) {
 // so that an exception splits it, and tube b as the reading `first`.
 fn backups_of(first: Reading, requests: [Request]) -> List<Map<Text, List<u8>>> {
   io.remove_tree("s")
-  load("s", Map.of_pairs([
-    (TubeName("a"), Run(0, [page.pack(wall(1320))])),
-    (TubeName("b"), run_of(0, [first])),
-  ]))
+  load(
+    s(),
+    Map.of_pairs([
+      (TubeName("a"), Run(0, [page.pack(wall(1320))])),
+      (TubeName("b"), run_of(0, [first])),
+    ]),
+  )
   var backups: List<Map<Text, List<u8>>> = [files()]
   for request in requests {
     leave_unfinished(request)
@@ -296,11 +298,11 @@ fn backups_of(first: Reading, requests: [Request]) -> List<Map<Text, List<u8>>> 
 fn expect_reported_or_harmless(a: [Reading], b: [Reading]) {
   before = files()
   load_one("c", 0, wall(1)) catch Damaged(_) {
-    expect tubes("s") fails Damaged
-    expect fetch("s", "b") fails Damaged
-    expect fetch_all("s") fails Damaged
-    expect thinnest("s") fails Damaged
-    expect correct("s", "b", 0, :missing) fails Damaged
+    expect tubes(s()) fails Damaged
+    expect fetch(s(), "b") fails Damaged
+    expect fetch_all(s()) fails Damaged
+    expect thinnest(s()) fails Damaged
+    expect correct(s(), "b", 0, :missing) fails Damaged
     expect rescan_one("b", 0, wall(b.size)) fails Damaged
     expect files() == before
     return
@@ -316,7 +318,7 @@ test "any one file that's older, another store's or gone is reported, or does no
   // The other store has had the same requests, so its files are as like this one's as can be.
   others = backups_of(:measured(900), requests)
   backups = others + backups_of(:measured(2110), requests)
-  if is_finished { journal.recover("s") }
+  if is_finished { journal.recover(s()) }
   (latest, a, b) = (files(), profile("a"), profile("b"))
 
   for backup in backups {
@@ -337,7 +339,7 @@ test "any one file that's older, another store's or gone is reported, or does no
   for backup in backups {
     restore(backup)
     load_one("c", 0, wall(1))
-    expect fetch_all("s").size == 3
+    expect fetch_all(s()).size == 3
   }
 }
 
@@ -346,17 +348,17 @@ test "a power cut that garbles a page or the stamp leaves a correction whole or 
   load_one("B", 0, wall(5))
 
   // After five outliers, the next one splits the page.
-  for position in 0..each(0, 5) { _ = correct("s", "A", position, :measured(900)) }
+  for position in 0..each(0, 5) { _ = correct(s(), "A", position, :measured(900)) }
   was = profile("A")
 
   Disk.garbles_torn_writes = true
   Disk.power_loss_after = each(0..32)
-  _ = correct("s", "A", 5, :measured(900)) catch _ {}
+  _ = correct(s(), "A", 5, :measured(900)) catch _ {}
   Disk.restart(each(0..10))
 
   kept = profile("A")
   expect kept == was or kept == was[..5] + [:measured(900)] + was[6..]
-  journal.recover("s")
+  journal.recover(s())
   expect profile("A") == kept and profile("B") == wall(5)
 }
 
@@ -367,7 +369,7 @@ fn scan_of(first: Size, readings: [Reading]) -> Scan {
 }
 
 fn rescan_one(tube: TubeName, first: Size, readings: [Reading]) -> Tally {
-  rescan("s", Map.of_pairs([(tube, scan_of(first, readings))]), false)[tube]
+  rescan(s(), Map.of_pairs([(tube, scan_of(first, readings))]), false)[tube]
 }
 
 test "a rescan under an older catalog doesn't take a page that has grown for damaged" {
@@ -388,7 +390,7 @@ test "a rescan mends a page with the wrong count, if the stamp vouches for the c
   load_one("A", 8, wall(8))
   io.save("s/pages", older[..512] + io.read("s/pages")[512..])
 
-  expect fetch("s", "A") fails Damaged.in_page(0)
+  expect fetch(s(), "A") fails Damaged.in_page(0)
   expect rescan_one("A", 0, wall(16)).count(:mended) == 16 and profile("A") == wall(16)
 }
 
@@ -406,7 +408,7 @@ test "once the stamp is removed, a rescan mends pages that were cut off the file
   if kept == 700 {
     expect profile("B") == wall(8)
   } else {
-    expect fetch("s", "B") fails Damaged.in_page(1)
+    expect fetch(s(), "B") fails Damaged.in_page(1)
   }
 }
 
@@ -416,16 +418,16 @@ test "a dry run reads an unfinished change, and leaves it for the rescan to fini
   before = files()
   scans = Map.of_pairs([(TubeName("A"), scan_of(8, wall(9)))])
 
-  previewed = preview_rescan("s", scans, false)
+  previewed = preview_rescan(s(), scans, false)
   expect previewed["A"].count(:same) == 8 and files() == before
-  expect rescan("s", scans, false) == previewed and profile("A") == wall(17)
+  expect rescan(s(), scans, false) == previewed and profile("A") == wall(17)
 }
 
-fn numbers_of(tube: TubeName) -> List<Size> { tubes("s").tubes[tube].map(extent => extent.number) }
+fn numbers_of(tube: TubeName) -> List<Size> { tubes(s()).tubes[tube].map(extent => extent.number) }
 
 test "a rescan repacks a page that it changes, and leaves one that it doesn't" {
   load_one("A", 0, wall(8))
-  for position in 0..8 { _ = correct("s", "A", position, :measured(900)) }
+  for position in 0..8 { _ = correct(s(), "A", position, :measured(900)) }
   before = files()
   expect rescan_one("A", 0, profile("A")).count(:same) == 8 and files() == before
 
@@ -434,7 +436,7 @@ test "a rescan repacks a page that it changes, and leaves one that it doesn't" {
   expect io.read("s/pages")[..512] == before["pages"][..512]
 
   _ = rescan_one("A", 3, [:measured(901)])
-  expect fetch("s", "A")[0].page == page.pack(profile("A")[..8])
+  expect fetch(s(), "A")[0].page == page.pack(profile("A")[..8])
 }
 
 test "a rescan may split several pages of a tube, and lengthen the last" {
@@ -442,7 +444,7 @@ test "a rescan may split several pages of a tube, and lengthen the last" {
   load_one("B", 0, wall(5))
   var scan = scan_of(0, samples.noise(100))
   for offset, new in samples.noise(110) { scan.add(2900 + offset, new) }
-  _ = rescan("s", Map.of_pairs([(TubeName("A"), scan)]), false)
+  _ = rescan(s(), Map.of_pairs([(TubeName("A"), scan)]), false)
 
   expect numbers_of("A") == [0, 4, 5, 1, 2, 6, 7]
   expect profile("A") == samples.noise(100) + wall(2900)[100..] + samples.noise(110)
@@ -454,11 +456,11 @@ test "readings past the end are packed as a load packs them" (had: Stretch, more
   names = [TubeName("B"), TubeName("A")]
   for tube in names.reversed() { load_one(tube, 0, first) }
   before = files()
-  load("s", Map.of(names, tube => (tube, run_of(first.size, added))))
+  load(s(), Map.of(names, tube => (tube, run_of(first.size, added))))
   loaded = files()
 
   restore(before)
-  _ = rescan("s", Map.of(names, tube => (tube, scan_of(first.size, added))), true)
+  _ = rescan(s(), Map.of(names, tube => (tube, scan_of(first.size, added))), true)
   expect files() == loaded
 }
 
@@ -470,12 +472,12 @@ test "a power cut that garbles pages leaves a rescan in both of its tubes or nei
 
   Disk.garbles_torn_writes = true
   Disk.power_loss_after = each(0..36)
-  _ = rescan("s", scans, false) catch _ {}
+  _ = rescan(s(), scans, false) catch _ {}
   Disk.restart(each(0..10))
 
   kept = (profile("A"), profile("B"))
   expect kept == (wall(1500), wall(5)) or kept == (new + wall(1500)[70..], new)
-  journal.recover("s")
+  journal.recover(s())
   expect (profile("A"), profile("B")) == kept
 }
 
@@ -487,6 +489,6 @@ test "the thinnest tubes include a change that's only in the journal, which is l
   io.save("s/journal", pending)
 
   before = files()
-  expect thinnest("s") == [Thinnest { tube: "A", reading: :measured(2101), position: 1 }]
+  expect thinnest(s()) == [Thinnest { tube: "A", reading: :measured(2101), position: 1 }]
   expect files() == before
 }

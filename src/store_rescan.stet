@@ -4,7 +4,7 @@ part of store
 // Replaces the readings that the scans have rows for, all or nothing. Returns what became of each
 // tube's rows, in the catalog's order.
 pub fn rescan(
-  folder: Path,
+  home: Home,
   take scans: Map<TubeName, Scan>,
   keep_measured: Bool,
 ) -> Map<TubeName, Tally> {
@@ -21,21 +21,21 @@ pub fn rescan(
     }
   }
 
-  _lock = lock(folder, shared: false)
-  journal.recover(folder)
-  (change, tallies) = plan_rescan(existing_view(folder), scans, keep_measured)
-  if not change.is_empty() { journal.commit(folder, change) }
+  _lock = home.folder.lock(shared: false)
+  journal.recover(home)
+  (change, tallies) = plan_rescan(existing_view(home), scans, keep_measured)
+  if not change.is_empty() { journal.commit(home, change) }
   tallies
 }
 
 // Returns what `rescan` would, or fails as it would, and changes no file.
 pub fn preview_rescan(
-  folder: Path,
+  home: Home,
   take scans: Map<TubeName, Scan>,
   keep_measured: Bool,
 ) -> Map<TubeName, Tally> {
-  _lock = lock(folder, shared: true)
-  (_, tallies) = plan_rescan(existing_view(folder), scans, keep_measured)
+  _lock = home.folder.lock(shared: true)
+  (_, tallies) = plan_rescan(existing_view(home), scans, keep_measured)
   tallies
 }
 

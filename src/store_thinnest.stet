@@ -5,17 +5,17 @@ part of store
 pub data Thinnest { tube: TubeName, reading: Reading, position: Size }
 
 // Lists the tubes from the thinnest on, or just those with a reading that's less than `below`.
-pub fn thinnest(folder: Path, below: Int? = none) -> List<Thinnest> {
+pub fn thinnest(home: Home, below: Int? = none) -> List<Thinnest> {
   claim if succeeds {
     any journal.view returned view {
       is_thinnest_list(result, view.catalog, below) and is_ranked(result, view.catalog)
     }
   }
 
-  claim never uses files except [files.read, io.lock]
+  claim never uses files except [files.read, io.Folder.lock]
 
-  _lock = lock(folder, shared: true)
-  list_thinnest(existing_view(folder), below)
+  _lock = home.folder.lock(shared: true)
+  list_thinnest(existing_view(home), below)
 }
 
 spec fn is_thinnest_list(lines: [Thinnest], listed: Catalog, below: Int?) -> Bool {

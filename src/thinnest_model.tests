@@ -3,7 +3,7 @@ import system { FakeDisk }
 import ./catalog { TubeName }
 import ./paging
 import ./reading { Reading }
-import ./samples { Stretch }
+import ./samples { Stretch, s }
 import ./scan { Scan }
 import ./store { Run, Thinnest }
 
@@ -37,10 +37,10 @@ fn expected(model: Model, below: Int?) -> List<Thinnest> {
 
 fn expect_as_modeled(model: Model) {
   before = Fs.files
-  expect store.thinnest("s") == expected(model, none)
+  expect store.thinnest(s()) == expected(model, none)
   for value in Set.of(model.values().filter_map(lowest)) {
     for limit in [value.checked_sub(1), some(value), value.checked_add(1)] {
-      expect store.thinnest("s", limit) == expected(model, limit)
+      expect store.thinnest(s(), limit) == expected(model, limit)
     }
   }
 
@@ -49,7 +49,7 @@ fn expect_as_modeled(model: Model) {
 
 fn lengthen(edit model: Model, tube: TubeName, more: [Reading]) {
   edit readings = model.get_or_insert(tube, [])
-  store.load("s", Map.of_pairs([(tube, Run(readings.size, paging.paginate(more)))]))
+  store.load(s(), Map.of_pairs([(tube, Run(readings.size, paging.paginate(more)))]))
   readings.extend(more)
 }
 
@@ -61,7 +61,7 @@ fn take_step(edit model: Model, tube: TubeName, step: Step) {
     :load(stretch, last) => lengthen(edit model, tube, samples.expand([stretch]) + [last])
     :correct(at, new) => {
       position = Int(at) % model[tube].size
-      _ = store.correct("s", tube, position, new)
+      _ = store.correct(s(), tube, position, new)
       model[tube][position] = new
     }
     :rescan(at, stretch) => {
@@ -72,7 +72,7 @@ fn take_step(edit model: Model, tube: TubeName, step: Step) {
         model[tube][first + offset] = new
       }
 
-      _ = store.rescan("s", Map.of_pairs([(tube, scan)]), false)
+      _ = store.rescan(s(), Map.of_pairs([(tube, scan)]), false)
     }
   }
 }
@@ -99,7 +99,7 @@ test "the first of several lowest readings is found, at either end of any page" 
   edges: List<u16> = [0, 1183, 1184, 2367, 2368, 2999]
   for at in edges[each(0..6)..] { take_step(edit model, "A", :correct(at, :measured(900))) }
 
-  expect store.fetch("s", "A").map(stored => stored.span.first) == [0, 1184, 2368]
+  expect store.fetch(s(), "A").map(stored => stored.span.first) == [0, 1184, 2368]
   expect_as_modeled(model)
 }
 
