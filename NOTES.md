@@ -66,6 +66,8 @@
 - A command stays with the folder that STORE named when it began, even if that's moved while its
   survey is read. If the store is removed, it exits with 3. If there was no such folder, a load or a
   rescan uses whatever is there once the survey is read.
+- A change exits with 3 if another store's `stamp` is put in its folder after it has read the store,
+  and before it commits.
 - A store's files belong together, so copy or restore the whole folder, with any journal in it, and
   restore it into an empty folder. A file from an older copy or from another store is reported by
   every command, and nothing is changed.

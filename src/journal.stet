@@ -49,6 +49,7 @@ pub type Damaged =
   | unlisted_pages
   | old_journal
   | mixed_files
+  | replaced
   | in_page(Size)
   | unmended(TubeName, Span)
 
@@ -63,6 +64,8 @@ pub Damaged is Shown {
       :unlisted_pages => "the store has pages that its catalog doesn't list"
       :old_journal => "the store's journal is older than its catalog"
       :mixed_files => "the store's files aren't all from the same copy of it"
+      :replaced =>
+        "the store's files were replaced while it was being changed, so nothing is stored"
       :in_page(number) => "page {number} of the store is damaged"
       :unmended(tube, span) => "tube {tube} has a damaged page at positions {span.first}-{span.end() - 1}: to mend it, give a row for each, and no missing one with --keep-measured"
     }
@@ -87,8 +90,10 @@ pub fn commit(home: Home, change: Change) {
     any apply(_, applied) returned _ { identical(applied, change) }
   }
 
-  claim never uses files except [save_journal, apply]
+  claim never uses files except [files.read, save_journal, apply]
 
+  // The lock doesn't stop anyone from moving another store's files into the folder.
+  if read_stamp(home) is some(found) and found != change.stamps?.before { fail Damaged.replaced }
   save_journal(home, change)
   apply(home, change) catch io.Error(cause) { fail Unfinished { cause } }
 }

@@ -492,3 +492,15 @@ test "the thinnest tubes include a change that's only in the journal, which is l
   expect thinnest(s()) == [Thinnest { tube: "A", reading: :measured(2101), position: 1 }]
   expect files() == before
 }
+
+test "a change isn't committed over another store's files, if they were put in its folder" {
+  load_one("X", 0, wall(3))
+  other = files()
+  restore(Map())
+  load_one("A", 0, wall(8))
+
+  (change, _) = plan_correction(journal.view(s()), "A", 0, :missing)
+  restore(other)
+  expect journal.commit(s(), change) fails Damaged.replaced
+  expect files() == other
+}
