@@ -504,3 +504,50 @@ test "a change isn't committed over another store's files, if they were put in i
   expect journal.commit(s(), change) fails Damaged.replaced
   expect files() == other
 }
+
+test "any page that's older or another store's is damaged, until a rescan mends it" (
+  requests: [Request; 3],
+) {
+  others = backups_of(:measured(900), requests.reversed())
+  backups = others + backups_of(:measured(2110), requests)
+  journal.recover(s())
+  (latest, stored) = (files(), fetch_all(s()))
+
+  for backup in backups {
+    for tube, pages in stored {
+      for own in pages {
+        at = 512 * own.span.extent.number
+        foreign = backup["pages"].slice(at, at + 512) else continue
+        if foreign == latest["pages"][at..at + 512] { continue }
+
+        var mixed = copy latest
+        mixed["pages"] = latest["pages"][..at] + foreign + latest["pages"][at + 512..]
+        expect_damaged_until_mended(mixed, tube, own)
+
+        // A restore may have put back the other files first.
+        for name in ["catalog", "stamp"] {
+          mixed[name] = backup[name]
+          restore(mixed)
+          expect fetch(s(), tube, own.span.first) fails Damaged
+        }
+      }
+    }
+  }
+}
+
+// In these files, the page `own` has been replaced.
+fn expect_damaged_until_mended(mixed: Map<Text, List<u8>>, tube: TubeName, own: Stored) {
+  restore(mixed)
+  (first, readings) = (own.span.first, own.page.readings())
+  expect fetch(s(), tube, first) fails Damaged.in_page(own.span.extent.number)
+  expect thinnest(s()) fails Damaged
+  expect correct(s(), tube, first, :missing) fails Damaged
+  if readings.size > 1 {
+    expect rescan_one(tube, first, readings[..1]) fails Damaged.unmended(_, _)
+  }
+
+  expect files() == mixed
+
+  expect rescan_one(tube, first, readings).count(:mended) == readings.size
+  expect profile(tube)[first..own.span.end()] == readings
+}
