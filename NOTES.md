@@ -27,6 +27,7 @@
     and the profile has none lower.
 13. With `--below`, no tube that has a reading under my limit is left off the list.
 14. A change never harms a store that's moved into its place.
+15. A page that my store has since replaced, or never had, is never shown as its readings.
 
 ## Other rules
 - Any signed 64-bit whole number is a reading, even a negative one. Any other number is refused.
@@ -72,8 +73,12 @@
   restore it into an empty folder. A file from an older copy or from another store is reported by
   every command, and nothing is changed.
 - So is a pages file that's missing or cut short, and a damaged stamp. Removing the file `stamp` lets
-  me read what's left, but an older pages file can then undo corrections unnoticed.
+  me read what's left, and the catalog is then taken at its word. An older pages file is still
+  reported until its own stamp is cut off too (`truncate -s /512 pages`). A rescan can then mend it.
 - A store from before stamps gets one from its next change, and older versions refuse it
   after that. Until then, a wrong file is noticed only if a count of pages or readings disagrees.
   The same goes for a pages file with no stamp at its end, while there's a journal.
+- A store from before digests gets them from its next change, and older versions refuse it after
+  that. Until then a load, a correction, a rescan or a dry run reads every page, so any page that the
+  disk fails to read stops it.
 - A catalog that lists a page twice, or skips one, is damaged.

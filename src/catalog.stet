@@ -1,5 +1,7 @@
-// Says which pages hold each tube's readings.
+// Says which pages hold each tube's readings, and what was last written to each.
 import bytes { Bytes }
+import crc
+import ./page { Image }
 
 // A name is printed as it is, in CSV and on terminals.
 pub type TubeName = Text where is_tube_name(it), "isn't a tube's name"
@@ -31,9 +33,20 @@ pub spec fn is_visible(name: Str) -> Bool {
 pub data Extent { number: Size, slots: u16 }
 
 // Each tube's extents are in the order of their readings.
-pub data Catalog { tubes: Map<TubeName, List<Extent>> = Map() }
+pub data Catalog {
+  tubes: Map<TubeName, List<Extent>> = Map(),
+  digests: List<u64> = [],  // by page number, or empty in a store from before digests
+}
 
 pub Catalog is Bytes { is_saved = true }
+
+// A page's own checksum passes in any copy of any store. This tells its image from all the others.
+pub fn digest(image: Image) -> u64 { crc.crc64(0, image) }
+
+// With no digests, there's nothing to go by.
+pub fn Catalog.owns(self, number: Size, image: Image) -> Bool {
+  @digests.is_empty() or @digests.get(number) == digest(image)
+}
 
 // An extent, and the position along its tube of its first reading.
 pub data Span { first: Size, extent: Extent }

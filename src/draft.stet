@@ -236,11 +236,17 @@ pub fn Draft.into_change(take self, before: Catalog, stamp: Stamp) -> Change {
     permutation_of_equal_maps(@catalog.tubes, before.tubes)
   }
 
+  var next = take @catalog
+  next.digests.grow_to(@page_count, 0)
+  for number, image in @images { next.digests[number] = catalog.digest(image) }
+  stamps = Stamps { before: stamp, after: stamp.next(@images, next) }
+
+  // `before` may have digests that aren't saved yet, so any write saves the catalog.
   Change {
     pages_before: @pages_before,
-    catalog: if @catalog == before { none } else { @catalog },
+    catalog: if @images.is_empty() and next == before { none } else { next },
     readings_before: before.reading_count(),
-    stamps: Stamps { before: stamp, after: stamp.next(@images, @catalog) },
+    stamps,
     images: take @images,
   }
 }

@@ -1,8 +1,8 @@
 // A store's four files, and the only way that they change.
 //
 //   pages    the pages' images, end to end, which are overwritten in place, and then the stamp
-//   catalog  which pages hold each tube
-//   stamp    the stamp again, which gives away an older pages file even if the catalog is the same
+//   catalog  which pages hold each tube, and a digest of each page
+//   stamp    the stamp again, which tells whether a pages file with none at its end has lost it
 //   journal  a change that's committed, but may not have reached the others yet
 //
 // Saving the journal, which is atomic, commits a change. The journal holds whole images, so
@@ -11,7 +11,7 @@
 import bytes { Bytes }
 import crc
 import io
-import ./catalog { Catalog, Span, TubeName }
+import ./catalog { Catalog, Extent, Span, TubeName }
 import ./home { Home }
 import ./page { Image, page_bytes }
 import ./stamp { Stamp, Stamps }
@@ -224,15 +224,25 @@ pub type View {
 }
   claim @catalog.is_sound()
 
-// The catalog is empty if nothing has been committed in this folder.
-pub fn view(home: Home) -> View {
+// The catalog is empty if nothing has been committed in this folder. A view `to_change` has a
+// digest of every page: if the store has none yet, they're taken from the pages as they are now.
+pub fn view(home: Home, to_change: Bool = false) -> View {
   claim if succeeds {
     any read_journal(from) returned pending {
       identical(from, home) and if pending is some(change) { result.shows(change) }
     }
   }
 
-  view_through(home, read_journal(home))
+  var seen = view_through(home, read_journal(home))
+  if to_change and seen.catalog.digests.is_empty() { seen.catalog.digests = seen.read_digests() }
+  seen
+}
+
+// A page that's been cut off the file will be zeros once the file grows, which is damage too.
+fn View.read_digests(self) -> List<u64> {
+  List.filled_by(@catalog.page_count(), number => {
+    catalog.digest(@unchecked_image(number) else Image(List.filled(page_bytes, u8(0))))
+  })
 }
 
 spec fn View.shows(self, change: Change) -> Bool {
@@ -249,6 +259,9 @@ fn view_through(home: Home, pending: Change?) -> View {
   if latest is none and (pages is not none or home.had_catalog) { fail Damaged.no_catalog }
   catalog = latest else Catalog {}
   if not catalog.lists_each_page_once() { fail Damaged.in_catalog }
+  if not catalog.digests.is_empty() and catalog.digests.size != catalog.page_count() {
+    fail Damaged.in_catalog
+  }
 
   // A catalog from an older copy of the store would have the next change cut off the later pages.
   if pages is some(file) and file.size() / page_bytes > catalog.page_count() {
@@ -310,17 +323,29 @@ fn Change.is_older_than(self, saved: Catalog) -> Bool {
   has_grown and @catalog != saved
 }
 
-pub fn View.image(self, number: Size) -> Image {
+// Returns none if the page is cut off the file, or isn't the one that was last written there.
+pub fn View.image(self, number: Size) -> Image? {
+  image = try @unchecked_image(number)
+  if @catalog.owns(number, image) { image } else { none }
+}
+
+// Whether the page decodes, whoever wrote it, but has more or fewer readings than it's listed with.
+pub fn View.is_miscounted(self, extent: Extent) -> Bool {
+  image = @unchecked_image(extent.number) else return false
+  page.decode(image, extent.number) is some(found) and found.slots() != extent.slots
+}
+
+fn View.unchecked_image(self, number: Size) -> Image? {
   // A page comes from the journal if it's there, and otherwise from where `apply` writes it.
   claim if @journaled.get(number) is some(image) {
     succeeds and result == image
-  } else if succeeds {
-    any io.File.read_exact(_, at, _) returned found { at == number * 512 and found == result }
+  } else if succeeds and result is some(image) {
+    any io.File.read_exact(_, at, _) returned found { at == number * 512 and found == image }
   }
 
   if @journaled.get(number) is some(image) { return image }
-  some(pages) = @pages else fail Damaged.in_page(number)
-  pages.read_exact(number * page_bytes, page_bytes) else fail Damaged.in_page(number)
+  some(pages) = @pages else return none
+  Image(try pages.read_exact(number * page_bytes, page_bytes))
 }
 
 fn read_journal(home: Home) -> Change? {

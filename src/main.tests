@@ -784,17 +784,6 @@ fn put_back_first_page(pages: [u8]) {
   write_file("s/pages", pages[..512] + bytes_of("s/pages")[512..])
 }
 
-fn expect_only_a_is_damaged() {
-  for command in ["profile s A", "thinnest s --below 1500", "pages s", "correct s A 0 1"] {
-    expect run_command(command) == failure(3, "page 0 of the store is damaged")
-  }
-
-  expect output_of("profile s B") == survey_of("B,0,2110")
-  expect output_of("rescan s", survey_of("A,0,940")).lines()[1]
-    == "A     0     0        0       0     0      1"
-  expect output_of("profile s A") == survey_of("A,0,940")
-}
-
 test "a page from an older copy or another store is damaged, and can be mended" with scenarios {
   scenarios.run(main, autostart: false, () => {
     _ = output_of("load s", survey_of("A,0,2110 B,0,2110"))
@@ -802,7 +791,14 @@ test "a page from an older copy or another store is damaged, and can be mended" 
     foreign = bytes_of(each("s/pages", "t/pages"))
     _ = output_of("correct s A 0 940")
     put_back_first_page(foreign)
-    expect_only_a_is_damaged()
+    for command in ["profile s A", "thinnest s --below 1500", "pages s", "correct s A 0 1"] {
+      expect run_command(command) == failure(3, "page 0 of the store is damaged")
+    }
+
+    expect output_of("profile s B") == survey_of("B,0,2110")
+    expect output_of("rescan s", survey_of("A,0,940")).lines()[1]
+      == "A     0     0        0       0     0      1"
+    expect output_of("profile s A") == survey_of("A,0,940")
   })
 }
 
@@ -820,8 +816,12 @@ test "an older pages file that's copied in during a rescan is never shown" with 
 
     shown = run_command("profile s A")
     if shown == failure(3, "page 0 of the store is damaged") {
+      // If the copy came after the rescan had written B's page, it replaced that too.
       expect ended.exit_code == 0
-      expect_only_a_is_damaged()
+      expect run_command("profile s B") == CommandResult { stdout: survey_of("B,0,2110") }
+        or run_command("profile s B") == failure(3, "page 1 of the store is damaged")
+      _ = output_of("rescan s", survey_of("A,0,940 B,0,2110"))
+      expect output_of("thinnest s").lines()[1..] == ["A     940       0", "B     2110      0"]
     } else {
       expect shown == failure(3, mixed_files) or shown.stdout == survey_of("A,0,940")
     }
@@ -832,6 +832,17 @@ test "a store from before stamps has every page protected by its next change" wi
   with_unstamped_store(() => {
     _ = output_of("load t", survey_of("Z,0,77 Z,1,77 Z,2,77 Z,3,77"))
     _ = output_of("load s", survey_of("B,0,2110"))
+    put_back_first_page(bytes_of("t/pages"))
+    expect run_command("profile s A") == failure(3, "page 0 of the store is damaged")
+  })
+}
+
+test "a store from before digests gets them even from a correction that changes nothing"
+    with scenarios {
+  with_unstamped_store(() => {
+    _ = output_of("load t", survey_of("Z,0,77 Z,1,77 Z,2,77 Z,3,77"))
+    _ = output_of("correct s A 0 2100")
+    expect output_of("profile s A") == wall_survey("A", 0, 4)
     put_back_first_page(bytes_of("t/pages"))
     expect run_command("profile s A") == failure(3, "page 0 of the store is damaged")
   })

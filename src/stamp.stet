@@ -36,5 +36,6 @@ fn checksum(listed: Catalog) -> u64 {
     }
   }
 
+  for digest in listed.digests { fields.put_le64(digest) }
   crc.crc64(0, fields)
 }

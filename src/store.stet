@@ -59,7 +59,7 @@ pub fn load(home: Home, take runs: Map<TubeName, Run>) {
 
   _lock = home.folder.lock(shared: false)
   journal.recover(home)
-  journal.commit(home, plan_load(journal.view(home), runs))
+  journal.commit(home, plan_load(journal.view(home, to_change: true), runs))
 }
 
 // Whatever the pages file holds, the change adds each run to its tube, and nothing else.
@@ -187,7 +187,7 @@ pub fn correct(home: Home, tube: TubeName, position: Size, new: Reading) -> Corr
 
   _lock = home.folder.lock(shared: false)
   journal.recover(home)
-  (change, corrected) = plan_correction(existing_view(home), tube, position, new)
+  (change, corrected) = plan_correction(existing_view(home, to_change: true), tube, position, new)
   journal.commit(home, change)
   corrected
 }
@@ -216,7 +216,7 @@ spec fn has_position(listed: Catalog, tube: TubeName, position: Size) -> Bool {
 
 // Each page that has been read had the image that `file` has.
 spec fn was_read(file: [Image]) -> Bool {
-  every View.image(_, number) returned image { file.get(number) == image }
+  every View.image(_, number) returned image { image is none or file.get(number) == image }
 }
 
 fn plan_correction(
@@ -343,8 +343,8 @@ pub fn fetch_all(home: Home) -> Map<TubeName, List<Stored>> {
   found
 }
 
-fn existing_view(home: Home) -> View {
-  view = journal.view(home)
+fn existing_view(home: Home, to_change: Bool = false) -> View {
+  view = journal.view(home, to_change)
   if view.catalog.tubes.is_empty() { fail Refusal.no_store }
   view
 }
@@ -384,7 +384,7 @@ fn read_spans(view: View, spans: [Span]) -> List<Stored> {
 fn read_page(view: View, extent: Extent) -> Page {
   claim if succeeds { result.fits() and result.slots() == extent.slots }
   claim if succeeds {
-    any View.image(_, number) returned image {
+    any View.image(_, number) returned some(image) {
       number == extent.number and snapshot.readings_in(image, number) == result.readings()
     }
   }
@@ -392,14 +392,15 @@ fn read_page(view: View, extent: Extent) -> Page {
   // A page that has its readings is never called damaged.
   claim if fails {
     View.image(_, extent.number) failed _
-      or any View.image(_, number) returned image {
+      or View.image(_, extent.number) returned none
+      or any View.image(_, number) returned some(image) {
         number == extent.number
           and (extent.slots == 0 or snapshot.readings_in(image, number).size != extent.slots)
       }
   }
 
-  found =
-    page.decode(view.image(extent.number), extent.number) else fail Damaged.in_page(extent.number)
+  image = view.image(extent.number) else fail Damaged.in_page(extent.number)
+  found = page.decode(image, extent.number) else fail Damaged.in_page(extent.number)
   if found.slots() != extent.slots { fail Damaged.in_page(extent.number) }
   found
 }

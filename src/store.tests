@@ -14,7 +14,7 @@ fn profile(tube: TubeName) -> List<Reading> {
   fetch(s(), tube).flat_map(stored => stored.page.readings())
 }
 
-// Leaves the store as a version from before stamps would have written it.
+// Leaves the store with no stamp to go by, as a version from before stamps did.
 fn remove_stamps() {
   pages = io.read("s/pages")
   io.save("s/pages", pages[..pages.size / 512 * 512])
@@ -107,16 +107,17 @@ test "a flipped bit in either copy of the stamp is noticed" {
   }
 }
 
-test "a correction that fits changes only its own bits, its page's checksum and the stamp" {
+test "a correction that fits changes only its own bits, its page's checksums and the stamp" {
   load_one("A", 0, wall(3000))
-  (pages, saved_catalog) = (io.read("s/pages"), io.read("s/catalog"))
+  (pages, listed) = (io.read("s/pages"), tubes(s()))
   expect correct(s(), "A", 1184 + 8, :measured(2105)).action == :overwrote_bits
 
   var expected = pages[..3 * 512] + io.read("s/stamp")
   expected[512 + 17 + 3] |= 5
   now = io.read("s/pages")
   expect now[..512] == expected[..512] and now[516..] == expected[516..]
-  expect io.read("s/catalog") == saved_catalog
+  digests: List<u64> = [listed.digests[0], catalog.digest(copy now[512..1024]), listed.digests[2]]
+  expect tubes(s()) == Catalog { ..listed, digests }
 }
 
 test "a split puts its new page at the end of the file, and in the middle of the tube" {
@@ -499,7 +500,7 @@ test "a change isn't committed over another store's files, if they were put in i
   restore(Map())
   load_one("A", 0, wall(8))
 
-  (change, _) = plan_correction(journal.view(s()), "A", 0, :missing)
+  (change, _) = plan_correction(journal.view(s(), to_change: true), "A", 0, :missing)
   restore(other)
   expect journal.commit(s(), change) fails Damaged.replaced
   expect files() == other
@@ -550,4 +551,17 @@ fn expect_damaged_until_mended(mixed: Map<Text, List<u8>>, tube: TubeName, own: 
 
   expect rescan_one(tube, first, readings).count(:mended) == readings.size
   expect profile(tube)[first..own.span.end()] == readings
+}
+
+test "removing the stamp doesn't let an older pages file undo a correction" {
+  load_one("A", 0, wall(8))
+  older = io.read("s/pages")
+  _ = correct(s(), "A", 0, :measured(900))
+  io.save("s/pages", older)
+  io.remove("s/stamp")
+  expect fetch(s(), "A") fails Damaged.mixed_files
+
+  remove_stamps()
+  expect fetch(s(), "A") fails Damaged.in_page(0)
+  expect rescan_one("A", 0, wall(8)).count(:mended) == 8
 }

@@ -23,7 +23,7 @@ pub fn rescan(
 
   _lock = home.folder.lock(shared: false)
   journal.recover(home)
-  (change, tallies) = plan_rescan(existing_view(home), scans, keep_measured)
+  (change, tallies) = plan_rescan(existing_view(home, to_change: true), scans, keep_measured)
   if not change.is_empty() { journal.commit(home, change) }
   tallies
 }
@@ -35,7 +35,7 @@ pub fn preview_rescan(
   keep_measured: Bool,
 ) -> Map<TubeName, Tally> {
   _lock = home.folder.lock(shared: true)
-  (_, tallies) = plan_rescan(existing_view(home), scans, keep_measured)
+  (_, tallies) = plan_rescan(existing_view(home, to_change: true), scans, keep_measured)
   tallies
 }
 
@@ -388,18 +388,16 @@ fn read_unless_damaged(view: View, extent: Extent) -> Page? {
 
   // A page that has its readings is never taken for damaged.
   claim if succeeds and result is none {
-    View.image(_, extent.number) failed _
-      or any View.image(_, number) returned image {
+    View.image(_, extent.number) returned none
+      or any View.image(_, number) returned some(image) {
         number == extent.number
           and (extent.slots == 0 or snapshot.readings_in(image, number).size != extent.slots)
       }
   }
 
-  image = view.image(extent.number) catch Damaged(_) { return none }
-  found = try page.decode(image, extent.number)
-  if found.slots() == extent.slots { return found }
-
-  // With no stamp to vouch for the catalog, it may be an older one, and the page may be right.
-  if not view.is_stamped { fail Damaged.mixed_files }
-  none
+  read_page(view, extent) catch Damaged(_) {
+    // With no stamp to vouch for the catalog, it may be an older one, and the page may be right.
+    if not view.is_stamped and view.is_miscounted(extent) { fail Damaged.mixed_files }
+    none
+  }
 }
