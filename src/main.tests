@@ -847,3 +847,24 @@ test "a store from before digests gets them even from a correction that changes 
     expect run_command("profile s A") == failure(3, "page 0 of the store is damaged")
   })
 }
+
+// A survey that takes several reads.
+fn flat_survey(reading: Int) -> Text {
+  rows = List.filled_by(600, position => "A,{4 + position},{reading}\n")
+  "{survey.header}\n{rows.join("")}"
+}
+
+test "a load doesn't store part of each of two surveys" with scenarios {
+  with_store(() => {
+    write_file("a.csv", flat_survey(1993))
+    _ = sim.pause_at_file_operation(
+      each(1..=30),
+      1m,
+      () => run_command("load s a.csv"),
+      _ => write_file("a.csv", flat_survey(2009)),
+    )
+
+    stored = output_of("profile s A")
+    expect not (stored.contains(",1993") and stored.contains(",2009"))
+  })
+}

@@ -33,3 +33,21 @@ expect_text err 'no store'
 
 expect_exit 0 "$PROGRAM" --help
 expect_text out usage
+
+# A survey that grows while it's read is refused, even if it's redirected to standard input.
+awk 'BEGIN { print "tube,position,reading"; for (p = 0; p < 2000000; p++) print "B," p ",2110" }' \
+  > growing.csv
+for position in $(seq 0 5000); do
+  if [ -e stop ]; then break; fi
+  echo "C,$position,5" >> growing.csv
+  sleep 0.01
+done &
+trap 'touch stop; wait' EXIT
+for command in load rescan 'rescan --dry-run'; do
+  expect_exit 3 "$PROGRAM" $command stores/e101 growing.csv
+  expect_text err 'the survey changed'
+  expect_exit 3 "$PROGRAM" $command stores/e101 < growing.csv
+  expect_text err 'the survey changed'
+done
+
+expect_exit 1 "$PROGRAM" profile stores/e101 B
