@@ -868,3 +868,42 @@ test "a load doesn't store part of each of two surveys" with scenarios {
     expect not (stored.contains(",1993") and stored.contains(",2009"))
   })
 }
+
+const survey_changed = "the survey changed while it was being read, so nothing is stored"
+
+type Rewriting = overwritten | appended | cut_short | garbled
+
+fn rewritten(how: Rewriting) -> Text {
+  match how {
+    :overwritten => flat_survey(2009)
+    :appended => flat_survey(1993) + "A,604,900\n"
+    :cut_short => flat_survey(1993).first_bytes(4200)
+    :garbled => flat_survey(1993).replace(",1993", ",19x3")
+  }
+}
+
+test "whenever a survey changes, a command takes all of one version, or says so and takes none"
+    with scenarios {
+  (command, how) = (each("load", "rescan", "rescan --dry-run"), each(Rewriting.all))
+  with_store(() => {
+    var outcomes = List<(CommandResult, List<List<u8>?>)>()
+    for operation in 1..=last_operation {
+      folder = "s{operation}"
+      _ = output_of("load {folder} sample.csv")
+      write_file("a.csv", flat_survey(1993))
+      (ended, _) = sim.pause_at_file_operation(
+        operation,
+        1m,
+        () => run_command("{command} {folder} a.csv"),
+        _ => write_file("a.csv", rewritten(how)),
+      )
+
+      outcomes.push((ended, store_files(folder)))
+    }
+
+    // The change comes before the survey is opened, while it's read, or after that.
+    outcomes.dedup()
+    expect outcomes.size == 3 and outcomes[1] == (failure(3, survey_changed), store_files())
+    expect outcomes[2].0.exit_code == 0
+  })
+}
