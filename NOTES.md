@@ -40,6 +40,8 @@
 - A load with any mistake, or with no readings, stores nothing. It may leave an empty folder.
 - A load reports the first line that has a mistake. Whether each tube begins where the stored one
   ends is checked only after the whole survey is read, so a cut-off is reported ahead of that.
+- A survey that changes while it's read is reported ahead of its mistakes. Replacing it by `mv`
+  isn't a change to the file that's being read.
 - Input that's only a byte order mark isn't empty, so it's reported as cut off.
 - A load never overwrites a reading, so the same survey is refused the second time.
 - A correction can't lengthen a tube, and a profile's range can't go past its end.

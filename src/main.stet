@@ -9,6 +9,7 @@ import ./reading { Reading }
 import ./report
 import ./store
 import ./survey
+import ./survey_file
 
 // Keeps wall thickness readings tightly packed, in the folder STORE.
 type Command =
@@ -109,8 +110,7 @@ fn open_to_edit(folder: Path) -> Home { home.open_to_edit(folder) else fail stor
 // locked only afterward, since the survey may be piped from that same store.
 fn load(folder: Path, file: Path?) {
   opened = if io.exists(folder) { some(home.open_or_create(folder)) } else { none }
-  var input = io.reader_or_stdin(file)
-  runs = survey.read(() => input.next())
+  runs = survey_file.read(file, source => survey.read(source))
   summary = report.loaded(runs)
   store.load(opened else home.open_or_create(folder), runs)
   Console.print(summary)
@@ -128,8 +128,7 @@ fn rescan(folder: Path, file: Path?, options: Rescan) {
   claim if options.dry_run { journal.commit never called and journal.recover never called }
 
   opened = if options.dry_run { home.open_to_read(folder) } else { home.open_to_edit(folder) }
-  var input = io.reader_or_stdin(file)
-  scans = survey.read_scans(() => input.next())
+  scans = survey_file.read(file, source => survey.read_scans(source))
   tallies = if options.dry_run {
     store.preview_rescan(opened else open_to_read(folder), scans, options.keep_measured)
   } else {
@@ -144,7 +143,7 @@ fn main() -> u8 {
   run(command) catch failure {
     exit_code: u8 = match failure {
       store.Refusal(_) | survey.Invalid(_) => 1
-      io.Error(_) | journal.Damaged(_) | journal.Unfinished(_) => 3
+      io.Error(_) | journal.Damaged(_) | journal.Unfinished(_) | survey_file.Changed(_) => 3
     }
 
     return io.report(exit_code, "thickness: {system.unquoted_line("{failure}")}")

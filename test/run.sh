@@ -34,6 +34,13 @@ expect_text err 'no store'
 expect_exit 0 "$PROGRAM" --help
 expect_text out usage
 
+# A named pipe is written while it's read, which isn't a change.
+mkfifo pipe
+(head -n 2 survey.csv; sleep 0.1; tail -n +3 survey.csv) > pipe &
+expect_exit 0 "$PROGRAM" load piped pipe
+expect_exit 0 "$PROGRAM" load redirected < survey.csv
+for store in piped redirected; do "$PROGRAM" profile $store A | diff survey.csv -; done
+
 # A survey that grows while it's read is refused, even if it's redirected to standard input.
 awk 'BEGIN { print "tube,position,reading"; for (p = 0; p < 2000000; p++) print "B," p ",2110" }' \
   > growing.csv
