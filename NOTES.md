@@ -1,9 +1,7 @@
 # Notes
 
 ## Open questions
-- How should `thinnest` show a tube whose readings are all missing? It has no lowest reading, but the
-  ticket asks for a line for each tube. For now it comes last, as `missing` at position 0, which is
-  what its profile has there. `--below` leaves it out, though nothing says that its wall is sound.
+None.
 
 ## Rules that must always hold
 1. Every reading comes back as the exact whole number that I entered.
@@ -28,6 +26,7 @@
 13. With `--below`, no tube that has a reading under my limit is left off the list.
 14. A change never harms a store that's moved into its place.
 15. A page that my store has since replaced, or never had, is never shown as its readings.
+16. `thinnest --below` never passes over an unmeasured tube without naming it.
 
 ## Other rules
 - Any signed 64-bit whole number is a reading, even a negative one. Any other number is refused.

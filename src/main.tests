@@ -907,3 +907,37 @@ test "whenever a survey changes, a command takes all of one version, or says so 
     expect outcomes[2].0.exit_code == 0
   })
 }
+
+fn list_with_warnings(lines: Str, unmeasured: [Text]) -> CommandResult {
+  CommandResult {
+    stdout: "{thinnest_header}\n{lines}",
+    stderr: unmeasured.map(tube => "thickness: tube {tube} has no measured reading\n").join(""),
+  }
+}
+
+test "with a limit, each tube that has no measured reading is named" with scenarios {
+  scenarios.run(main, autostart: false, () => {
+    first = survey_of("R1,0,2110 R1,1,missing R4,0,missing R4,1, R3,0,940 R2,0,missing")
+    expect output_of("load s", first) == "loaded 6 readings into 4 tubes\n"
+    expect run_command("thinnest s --below 1500")
+      == list_with_warnings("R3    940       0\n", ["R4", "R2"])
+    expect run_command("thinnest s --below -5") == list_with_warnings("", ["R4", "R2"])
+    expect output_of("thinnest s").lines()[1..]
+      == ["R3    940       0", "R1    2110      0", "R4    missing   0", "R2    missing   0"]
+
+    expect output_of("rescan s", survey_of("R4,1,0 R3,0,missing R2,0,2105")) == """
+      {rescan_header}
+      R4    0     0        1       0     0      0
+      R3    0     0        0       1     0      0
+      R2    0     0        1       0     0      0
+      rescanned 3 readings in 3 tubes
+
+      """
+    expect run_command("thinnest s --below 1500")
+      == list_with_warnings("R4    0         1\n", ["R3"])
+
+    expect output_of("load s", survey_of("R3,1,1499 R5,0,")) == "loaded 2 readings into 2 tubes\n"
+    expect run_command("thinnest s --below 1500")
+      == list_with_warnings("R4    0         1\nR3    1499      1\n", ["R5"])
+  })
+}
