@@ -941,3 +941,26 @@ test "with a limit, each tube that has no measured reading is named" with scenar
       == list_with_warnings("R4    0         1\nR3    1499      1\n", ["R5"])
   })
 }
+
+test "a tube that's neither listed nor named has been measured, and is thick enough" (
+  tubes: [[i8?; 2]; 4],
+  limit: i8,
+) with scenarios {
+  var rows = List<Text>(), unmeasured = List<Text>(), thin = List<Text>()
+  for number, readings in tubes {
+    tube = "T{tubes.size - number}"
+    for position, each in readings {
+      rows.push("{tube},{position},{each.map(n => "{n}") else ""}")
+    }
+
+    if readings.all(each => each is none) { unmeasured.push(tube) }
+    if readings.any(each => each is some(n) and n < limit) { thin.push(tube) }
+  }
+
+  scenarios.run(main, autostart: false, () => {
+    _ = output_of("load s", survey_of(rows.join(" ")))
+    ended = run_command("thinnest s --below {limit}")
+    expect ended.exit_code == 0 and ended.stderr == list_with_warnings("", unmeasured).stderr
+    expect ended.stdout.lines()[1..].map(line => "{line.cut(' ').0}").sorted() == thin.sorted()
+  })
+}
