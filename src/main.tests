@@ -637,8 +637,8 @@ test "a missing reading is never thin, and a tube with no other comes last" with
       A     missing              0
 
       """
-    expect output_of("thinnest s --below 9223372036854775807")
-      == "{thinnest_header}\nB     2110      0\n"
+    expect run_command("thinnest s --below 9223372036854775807")
+      == list_with_warnings("B     2110      0\n", ["D", "A"])
   })
 }
 

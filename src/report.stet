@@ -1,10 +1,11 @@
 // What the commands print.
+import io
 import unicode
 import ./catalog { Catalog, TubeName }
 import ./merge { Outcome, Tally }
 import ./page { page_bytes }
 import ./reading { Reading }
-import ./store { Corrected, Run, Stored, Thinnest }
+import ./store { Corrected, Ranking, Run, Stored }
 import ./survey
 
 pub fn loaded(runs: Map<TubeName, Run>) -> Text {
@@ -65,9 +66,11 @@ pub fn print_tubes(listed: Catalog) {
   print_table(rows)
 }
 
-pub fn print_thinnest(lines: [Thinnest]) {
+// The warnings come first, since a closed pipe would end the program partway through the table.
+pub fn print_thinnest(ranking: Ranking) {
+  for tube in ranking.unmeasured { print_problem("tube {tube} has no measured reading") }
   var rows: List<List<Text>> = [["tube", "thinnest", "position"]]
-  for line in lines { rows.push([line.tube, "{line.reading}", "{line.position}"]) }
+  for line in ranking.lines { rows.push([line.tube, "{line.reading}", "{line.position}"]) }
   print_table(rows)
 }
 
@@ -84,5 +87,7 @@ pub fn print_rescan(tallies: Map<TubeName, Tally>, is_dry_run: Bool) {
   verb = if is_dry_run { "would rescan" } else { "rescanned" }
   Console.print("{verb} {count.with_noun("reading", "readings")} in {tubes}")
 }
+
+pub fn print_problem(line: Str) { io.print_error("thickness: {line}") }
 
 fn print_table(rows: [List<Text>]) { Console.print(unicode.format_table(rows, []).trim_end()) }

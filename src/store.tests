@@ -490,7 +490,7 @@ test "the thinnest tubes include a change that's only in the journal, which is l
   io.save("s/journal", pending)
 
   before = files()
-  expect thinnest(s()) == [Thinnest { tube: "A", reading: :measured(2101), position: 1 }]
+  expect thinnest(s()).lines == [Thinnest { tube: "A", reading: :measured(2101), position: 1 }]
   expect files() == before
 }
 

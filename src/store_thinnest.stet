@@ -4,11 +4,14 @@ part of store
 // A tube's lowest reading, at the first position that has it. It's missing only if they all are.
 pub data Thinnest { tube: TubeName, reading: Reading, position: Size }
 
+// `unmeasured` has the tubes that a limit leaves out because all of their readings are missing.
+pub data Ranking { lines: List<Thinnest>, unmeasured: List<TubeName> }
+
 // Lists the tubes from the thinnest on, or just those with a reading that's less than `below`.
-pub fn thinnest(home: Home, below: Int? = none) -> List<Thinnest> {
+pub fn thinnest(home: Home, below: Int? = none) -> Ranking {
   claim if succeeds {
     any journal.view returned view {
-      is_thinnest_list(result, view.catalog, below) and is_ranked(result, view.catalog)
+      is_thinnest_list(result.lines, view.catalog, below) and is_ranked(result.lines, view.catalog)
     }
   }
 
@@ -60,9 +63,9 @@ spec fn Thinnest.comes_before(self, other: Thinnest, listed: Catalog) -> Bool {
   }
 }
 
-fn list_thinnest(view: View, below: Int?) -> List<Thinnest> {
-  claim if succeeds { is_thinnest_list(result, view.catalog, below) }
-  claim if succeeds { is_ranked(result, view.catalog) }
+fn list_thinnest(view: View, below: Int?) -> Ranking {
+  claim if succeeds { is_thinnest_list(result.lines, view.catalog, below) }
+  claim if succeeds { is_ranked(result.lines, view.catalog) }
   claim succeeds or read_page failed _
 
   var lines = List<Thinnest>()
@@ -82,7 +85,8 @@ fn list_thinnest(view: View, below: Int?) -> List<Thinnest> {
     lists_those_asked_for(lines, ranked, snapshot.before(view.catalog, file), below)
   }
 
-  ranked
+  unmeasured = lines.filter(line => below is not none and line.reading is :missing)
+  Ranking { lines: ranked, unmeasured: unmeasured.map(line => line.tube) }
 }
 
 spec fn has_each_tube(lines: [Thinnest], listed: Catalog) -> Bool {

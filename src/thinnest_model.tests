@@ -5,7 +5,7 @@ import ./paging
 import ./reading { Reading }
 import ./samples { Stretch, s }
 import ./scan { Scan }
-import ./store { Run, Thinnest }
+import ./store { Ranking, Run, Thinnest }
 
 with Fs, Disk, FileInfo, FileControl = FakeDisk.new()
 
@@ -15,7 +15,7 @@ type Model = Map<TubeName, List<Reading>>
 fn lowest(readings: [Reading]) -> Int? { readings.filter_map(each => each.value()).min() }
 
 // Takes each lowest reading from the least on, and lists the tubes whose lowest it is.
-fn expected(model: Model, below: Int?) -> List<Thinnest> {
+fn expected(model: Model, below: Int?) -> Ranking {
   var lines = List<Thinnest>()
   for value in Set.of(model.values().filter_map(lowest).sorted()) {
     if below is some(limit) and value >= limit { break }
@@ -26,13 +26,17 @@ fn expected(model: Model, below: Int?) -> List<Thinnest> {
     }
   }
 
+  var unmeasured = List<TubeName>()
   for tube, readings in model {
-    if below is none and lowest(readings) is none {
+    if lowest(readings) is not none { continue }
+    if below is none {
       lines.push(Thinnest { tube, reading: :missing, position: 0 })
+    } else {
+      unmeasured.push(tube)
     }
   }
 
-  lines
+  Ranking { lines, unmeasured }
 }
 
 fn expect_as_modeled(model: Model) {
