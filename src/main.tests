@@ -964,3 +964,24 @@ test "a tube that's neither listed nor named has been measured, and is thick eno
     expect ended.stdout.lines()[1..].map(line => "{line.cut(' ').0}").sorted() == thin.sorted()
   })
 }
+
+fn damaged(page: Int, tube: Str, positions: Str) -> CommandResult {
+  failure(3, "page {page} of the store is damaged: tube {tube}, positions {positions}")
+}
+
+test "a damaged page is reported with its tube and all of its positions" with scenarios {
+  with_store(() => {
+    _ = output_of("load s", wall_survey("C", 0, 3000))
+    damage_page(3)
+    damage_page(4)
+    (middle, last) = (damaged(3, "C", "1184-2367"), damaged(4, "C", "2368-2999"))
+    for command in ["profile s C", "profile s C --from 1500 --to 1500", "correct s C 1500 1"] {
+      expect run_command(command) == middle
+    }
+
+    expect run_command("load s", input: wall_survey("C", 3000, 3001)) == last
+    for command in ["pages s", "pages s C", "thinnest s", "thinnest s --below 1500"] {
+      expect run_command(command) == CommandResult { ..middle, stderr: middle.stderr + last.stderr }
+    }
+  })
+}
