@@ -985,3 +985,37 @@ test "a damaged page is reported with its tube and all of its positions" with sc
     }
   })
 }
+
+test "whichever pages are damaged, pages and thinnest name them all, in the order of the list" (
+  is_damaged: [Bool; 6],
+) with scenarios {
+  with_store(() => {
+    // The split puts page 5 ahead of pages 3 and 4.
+    add_full_tube(splitting_count)
+    _ = output_of("load s", survey_of("U,0, V,0,5"))
+    _ = output_of("correct s F 49 900")
+
+    var all = "", in_f = ""
+    for row in output_of("pages s").lines()[1..] {
+      [tube, positions, cell, ..] = row.words().list() else panic("a row is too short")
+      number = cell.to_int() else panic("{cell} isn't a page's number")
+      if not is_damaged[number] { continue }
+      damage_page(number)
+      all.add(damaged(number, tube, positions).stderr)
+      if tube == "F" { in_f.add(damaged(number, tube, positions).stderr) }
+    }
+
+    for (command, stderr) in [
+      ("pages s", all),
+      ("thinnest s --below 1", all),
+      ("pages s F", in_f),
+    ] {
+      ended = run_command(command)
+      if stderr.is_empty() {
+        expect ended.exit_code == 0
+      } else {
+        expect ended == CommandResult { exit_code: 3, stderr }
+      }
+    }
+  })
+}
