@@ -53,7 +53,8 @@ None.
 - A correction that fits keeps the page's layout, even if another has become smaller. Corrections
   never merge pages, and nothing removes a tube.
 - A damaged page stops only the commands that need it, and they print no readings. `thinnest` needs
-  every page, even with `--below`, since a damaged one may have held a lower reading.
+  every page, even with `--below`, since a damaged one may have held a lower reading. A profile, a
+  correction and a load name only the first damaged page that they meet.
 - A rescan reports the survey's mistakes first, then an unknown tube or a hole, and then a damaged
   page. Of several, it names the first, taking the tubes in the survey's order.
 - A rescan splits a page into the fewest that hold it, filling each in turn, with no room set aside.

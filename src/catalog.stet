@@ -53,6 +53,8 @@ pub data Span { first: Size, extent: Extent }
 
 pub fn Span.end(self) -> Int { @first + @extent.slots }
 
+pub fn Span.positions(self) -> Text { "{@first}-{@end() - 1}" }
+
 // No page is ever freed, so this is also the number of the next new page.
 pub fn Catalog.page_count(self) -> Size {
   claim result == @listed()

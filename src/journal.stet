@@ -50,7 +50,7 @@ pub type Damaged =
   | old_journal
   | mixed_files
   | replaced
-  | in_page(Size)
+  | in_pages(List<DamagedPage>)
   | unmended(TubeName, Span)
 
 pub Damaged is Shown {
@@ -66,9 +66,18 @@ pub Damaged is Shown {
       :mixed_files => "the store's files aren't all from the same copy of it"
       :replaced =>
         "the store's files were replaced while it was being changed, so nothing is stored"
-      :in_page(number) => "page {number} of the store is damaged"
-      :unmended(tube, span) => "tube {tube} has a damaged page at positions {span.first}-{span.end() - 1}: to mend it, give a row for each, and no missing one with --keep-measured"
+      :in_pages(pages) => pages.map(each => "{each}").join("\n")
+      :unmended(tube, span) => "tube {tube} has a damaged page at positions {span.positions()}: to mend it, give a row for each, and no missing one with --keep-measured"
     }
+  }
+}
+
+pub data DamagedPage { tube: TubeName, span: Span }
+
+pub DamagedPage is Shown {
+  fn text(self) -> Text {
+    place = "tube {@tube}, positions {@span.positions()}"
+    "page {@span.extent.number} of the store is damaged: {place}"
   }
 }
 

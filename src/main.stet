@@ -1,7 +1,6 @@
 // The command that drives the store.
 import cli
 import io
-import system
 import ./catalog { TubeName }
 import ./home { Home }
 import ./journal
@@ -94,9 +93,7 @@ fn run(command: Command) {
       pages = store.fetch(open_to_read(folder.path()), tube, range.from, range.to)
       report.print_profile(tube, pages, range.from, range.to)
     }
-    :pages(folder, some(tube)) =>
-      report.print_packing(Map.of_pairs([(tube, store.fetch(open_to_read(folder.path()), tube))]))
-    :pages(folder, none) => report.print_packing(store.fetch_all(open_to_read(folder.path())))
+    :pages(folder, tube) => report.print_packing(store.fetch_all(open_to_read(folder.path()), tube))
     :tubes(folder) => report.print_tubes(store.tubes(open_to_read(folder.path())))
     :thinnest(folder, limit) =>
       report.print_thinnest(store.thinnest(open_to_read(folder.path()), limit.below))
@@ -146,7 +143,8 @@ fn main() -> u8 {
       io.Error(_) | journal.Damaged(_) | journal.Unfinished(_) | survey_file.Changed(_) => 3
     }
 
-    return io.report(exit_code, "thickness: {system.unquoted_line("{failure}")}")
+    for line in "{failure}".lines() { report.print_problem(line) }
+    return exit_code
   }
 
   0

@@ -66,7 +66,7 @@ test "each failure has its message and exit code" with scenarios {
     var pages = read_file_bytes("s/pages") else panic("the sample was loaded")
     pages[17] ^= 1
     write_file("s/pages", pages)
-    expect run_command("profile s A") == failure(3, "page 0 of the store is damaged")
+    expect run_command("profile s A") == damaged(0, "A", "0-3")
   })
 }
 
@@ -519,7 +519,7 @@ test "a rescan of all of a damaged page mends it, and other damage doesn't stop 
     expect output_of("rescan s", survey_of("B,0,5 B,1, B,2,7")).lines()[1..]
       == ["B     0     0        0       0     1      2", "rescanned 3 readings in 1 tube"]
     expect output_of("profile s B") == survey_of("B,0,5 B,1,missing B,2,7")
-    expect run_command("profile s A") == failure(3, "page 0 of the store is damaged")
+    expect run_command("profile s A") == damaged(0, "A", "0-3")
   })
 }
 
@@ -647,7 +647,7 @@ test "a damaged page stops the list of thinnest tubes, whatever the limit" with 
     _ = output_of("load s", wall_survey("C", 0, 3000))
     damage_page(4)
     for command in ["thinnest s", "thinnest s --below 1"] {
-      expect run_command(command) == failure(3, "page 4 of the store is damaged")
+      expect run_command(command) == damaged(4, "C", "2368-2999")
     }
   })
 }
@@ -792,7 +792,7 @@ test "a page from an older copy or another store is damaged, and can be mended" 
     _ = output_of("correct s A 0 940")
     put_back_first_page(foreign)
     for command in ["profile s A", "thinnest s --below 1500", "pages s", "correct s A 0 1"] {
-      expect run_command(command) == failure(3, "page 0 of the store is damaged")
+      expect run_command(command) == damaged(0, "A", "0-0")
     }
 
     expect output_of("profile s B") == survey_of("B,0,2110")
@@ -815,11 +815,11 @@ test "an older pages file that's copied in during a rescan is never shown" with 
     )
 
     shown = run_command("profile s A")
-    if shown == failure(3, "page 0 of the store is damaged") {
+    if shown == damaged(0, "A", "0-0") {
       // If the copy came after the rescan had written B's page, it replaced that too.
       expect ended.exit_code == 0
       expect run_command("profile s B") == CommandResult { stdout: survey_of("B,0,2110") }
-        or run_command("profile s B") == failure(3, "page 1 of the store is damaged")
+        or run_command("profile s B") == damaged(1, "B", "0-0")
       _ = output_of("rescan s", survey_of("A,0,940 B,0,2110"))
       expect output_of("thinnest s").lines()[1..] == ["A     940       0", "B     2110      0"]
     } else {
@@ -833,7 +833,7 @@ test "a store from before stamps has every page protected by its next change" wi
     _ = output_of("load t", survey_of("Z,0,77 Z,1,77 Z,2,77 Z,3,77"))
     _ = output_of("load s", survey_of("B,0,2110"))
     put_back_first_page(bytes_of("t/pages"))
-    expect run_command("profile s A") == failure(3, "page 0 of the store is damaged")
+    expect run_command("profile s A") == damaged(0, "A", "0-3")
   })
 }
 
@@ -844,7 +844,7 @@ test "a store from before digests gets them even from a correction that changes 
     _ = output_of("correct s A 0 2100")
     expect output_of("profile s A") == wall_survey("A", 0, 4)
     put_back_first_page(bytes_of("t/pages"))
-    expect run_command("profile s A") == failure(3, "page 0 of the store is damaged")
+    expect run_command("profile s A") == damaged(0, "A", "0-3")
   })
 }
 

@@ -46,7 +46,7 @@ fn packing_row(tube: TubeName, stored: Stored) -> List<Text> {
   gaps = page.gaps()
   [
     tube,
-    "{span.first}-{span.end() - 1}",
+    span.positions(),
     "{span.extent.number}",
     "{page.layout.base}",
     "{page.layout.width}",

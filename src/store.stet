@@ -4,7 +4,7 @@ import io
 import ./catalog { Catalog, Extent, Span, TubeName }
 import ./draft { Draft, all_fit }
 import ./home { Home }
-import ./journal { Change, Damaged, View }
+import ./journal { Change, Damaged, DamagedPage, View }
 import ./merge { Tally }
 import ./page { Image, Page }
 import ./paging
@@ -170,7 +170,7 @@ fn page_before(view: View, tube: TubeName, position: Size) -> Page? {
   extents = view.catalog.tubes.get(tube) else []
   next = catalog.reading_count(extents)
   if position != next { fail Refusal.not_next(tube, position, next) }
-  read_page(view, try extents.last())
+  read_page(view, tube, try catalog.spans(extents).last())
 }
 
 // `numbers` are those of the pages that were written.
@@ -231,7 +231,7 @@ fn plan_correction(
 
   spans = spans_of(view, tube)
   index = locate(spans, tube, position)
-  original = read_page(view, spans[index].extent)
+  original = read_page(view, tube, spans[index])
   slot = position - spans[index].first
   correction = paging.correct(original, slot, new)
 
@@ -322,7 +322,7 @@ fn read_range(view: View, tube: TubeName, first: Size, last: Size?) -> List<Stor
   spans = spans_of(view, tube)
   start = locate(spans, tube, first)
   end = if last is some(position) { locate(spans, tube, position) + 1 } else { spans.size }
-  found = read_spans(view, spans[start..end])
+  found = read_spans(view, tube, spans[start..end])
   prove every file: List<Image> {
     stored = snapshot.before(view.catalog, file)
     if was_read(file) and stored.is_intact(tube) {
@@ -335,12 +335,31 @@ fn read_range(view: View, tube: TubeName, first: Size, last: Size?) -> List<Stor
   found
 }
 
-pub fn fetch_all(home: Home) -> Map<TubeName, List<Stored>> {
+// Returns the pages of every tube, or `only` those of one. If any are damaged, it names them all.
+pub fn fetch_all(home: Home, only: TubeName? = none) -> Map<TubeName, List<Stored>> {
   _lock = home.folder.lock(shared: true)
   view = existing_view(home)
-  var found = Map<TubeName, List<Stored>>()
-  for tube, extents in view.catalog.tubes { found[tube] = read_spans(view, catalog.spans(extents)) }
-  found
+  needed: List<TubeName> = if only is some(tube) { [tube] } else { view.catalog.tubes.keys() }
+  Map.of(
+    needed,
+    tube => (tube, read_spans(view, tube, spans_of(view, tube))),
+  ) catch Damaged(:in_pages(met)) {
+    fail all_damage(view, needed, met)
+  }
+}
+
+// Names every damaged page of these tubes, in order. Those already `met` count whatever they hold
+// now.
+fn all_damage(view: View, needed: [TubeName], met: [DamagedPage]) -> Damaged {
+  var pages = List<DamagedPage>()
+  for tube in needed {
+    for span in spans_of(view, tube) {
+      each = DamagedPage { tube, span }
+      if met.has(each) or sound_page(view, span.extent) is none { pages.push(each) }
+    }
+  }
+
+  :in_pages(pages)
 }
 
 fn existing_view(home: Home, to_change: Bool = false) -> View {
@@ -365,7 +384,7 @@ fn locate(spans: [Span], tube: TubeName, position: Size) -> Size {
     else fail Refusal.no_position(tube, position, spans.sum(span => Int(span.extent.slots)))
 }
 
-fn read_spans(view: View, spans: [Span]) -> List<Stored> {
+fn read_spans(view: View, tube: TubeName, spans: [Span]) -> List<Stored> {
   claim if succeeds {
     result.size == spans.size and every index, each in result { each.span == spans[index] }
   }
@@ -378,29 +397,32 @@ fn read_spans(view: View, spans: [Span]) -> List<Stored> {
     }
   }
 
-  spans.map(span => Stored { span, page: read_page(view, span.extent) })
+  spans.map(span => Stored { span, page: read_page(view, tube, span) })
 }
 
-fn read_page(view: View, extent: Extent) -> Page {
-  claim if succeeds { result.fits() and result.slots() == extent.slots }
-  claim if succeeds {
+fn read_page(view: View, tube: TubeName, span: Span) -> Page {
+  sound_page(view, span.extent) else fail Damaged.in_pages([DamagedPage { tube, span }])
+}
+
+// Returns none if the page is damaged.
+fn sound_page(view: View, extent: Extent) -> Page? {
+  claim if succeeds and result is some(found) { found.fits() and found.slots() == extent.slots }
+  claim if succeeds and result is some(found) {
     any View.image(_, number) returned some(image) {
-      number == extent.number and snapshot.readings_in(image, number) == result.readings()
+      number == extent.number and snapshot.readings_in(image, number) == found.readings()
     }
   }
 
   // A page that has its readings is never called damaged.
-  claim if fails {
-    View.image(_, extent.number) failed _
-      or View.image(_, extent.number) returned none
+  claim if fails { View.image(_, extent.number) failed _ }
+  claim if succeeds and result is none {
+    View.image(_, extent.number) returned none
       or any View.image(_, number) returned some(image) {
         number == extent.number
           and (extent.slots == 0 or snapshot.readings_in(image, number).size != extent.slots)
       }
   }
 
-  image = view.image(extent.number) else fail Damaged.in_page(extent.number)
-  found = page.decode(image, extent.number) else fail Damaged.in_page(extent.number)
-  if found.slots() != extent.slots { fail Damaged.in_page(extent.number) }
-  found
+  found = try page.decode(try view.image(extent.number), extent.number)
+  if found.slots() == extent.slots { found } else { none }
 }

@@ -14,6 +14,15 @@ fn profile(tube: TubeName) -> List<Reading> {
   fetch(s(), tube).flat_map(stored => stored.page.readings())
 }
 
+fn expect_damaged<E>(number: Size, request: fn() fails Damaged | E) {
+  request() catch Damaged(:in_pages(pages)) {
+    expect pages.map(each => each.span.extent.number) == [number]
+    return
+  }
+
+  panic("no page was reported")
+}
+
 // Leaves the store with no stamp to go by, as a version from before stamps did.
 fn remove_stamps() {
   pages = io.read("s/pages")
@@ -48,7 +57,7 @@ test "a fetch reads just the pages that it needs" {
   Fs.files["s/pages"][100] ^= 1
   expect fetch(s(), "A", 1184, 2367).map(stored => stored.span.first) == [1184]
   expect fetch(s(), "A", 1184, 2368).size == 2
-  expect fetch(s(), "A", 1183) fails Damaged.in_page(0)
+  expect_damaged(0, () => { _ = fetch(s(), "A", 1183) })
 }
 
 test "what isn't there is refused" {
@@ -81,7 +90,7 @@ test "a pages file that's cut short, gone or from before a load is damage" {
     io.remove("s/stamp")
   }
 
-  expect fetch(s(), "A") fails Damaged.in_page(0)
+  expect_damaged(0, () => { _ = fetch(s(), "A") })
 }
 
 test "once the stamp is removed, what's left of a pages file that was cut short can be read" {
@@ -227,9 +236,9 @@ test "a page that has grown since the catalog was copied is reported, and isn't 
 
   remove_stamps()
   pages = io.read("s/pages")
-  expect fetch(s(), "A") fails Damaged.in_page(0)
-  expect correct(s(), "A", 0, :missing) fails Damaged.in_page(0)
-  expect load_one("A", 8, wall(1)) fails Damaged.in_page(0)
+  expect_damaged(0, () => { _ = fetch(s(), "A") })
+  expect_damaged(0, () => { _ = correct(s(), "A", 0, :missing) })
+  expect_damaged(0, () => load_one("A", 8, wall(1)))
   expect io.read("s/pages") == pages
 }
 
@@ -391,7 +400,7 @@ test "a rescan mends a page with the wrong count, if the stamp vouches for the c
   load_one("A", 8, wall(8))
   io.save("s/pages", older[..512] + io.read("s/pages")[512..])
 
-  expect fetch(s(), "A") fails Damaged.in_page(0)
+  expect_damaged(0, () => { _ = fetch(s(), "A") })
   expect rescan_one("A", 0, wall(16)).count(:mended) == 16 and profile("A") == wall(16)
 }
 
@@ -409,7 +418,7 @@ test "once the stamp is removed, a rescan mends pages that were cut off the file
   if kept == 700 {
     expect profile("B") == wall(8)
   } else {
-    expect fetch(s(), "B") fails Damaged.in_page(1)
+    expect_damaged(1, () => { _ = fetch(s(), "B") })
   }
 }
 
@@ -540,7 +549,7 @@ test "any page that's older or another store's is damaged, until a rescan mends 
 fn expect_damaged_until_mended(mixed: Map<Text, List<u8>>, tube: TubeName, own: Stored) {
   restore(mixed)
   (first, readings) = (own.span.first, own.page.readings())
-  expect fetch(s(), tube, first) fails Damaged.in_page(own.span.extent.number)
+  expect fetch(s(), tube, first) fails Damaged.in_pages([DamagedPage { tube, span: own.span }])
   expect thinnest(s()) fails Damaged
   expect correct(s(), tube, first, :missing) fails Damaged
   if readings.size > 1 {
@@ -562,6 +571,6 @@ test "removing the stamp doesn't let an older pages file undo a correction" {
   expect fetch(s(), "A") fails Damaged.mixed_files
 
   remove_stamps()
-  expect fetch(s(), "A") fails Damaged.in_page(0)
+  expect_damaged(0, () => { _ = fetch(s(), "A") })
   expect rescan_one("A", 0, wall(8)).count(:mended) == 8
 }

@@ -395,9 +395,9 @@ fn read_unless_damaged(view: View, extent: Extent) -> Page? {
       }
   }
 
-  read_page(view, extent) catch Damaged(_) {
-    // With no stamp to vouch for the catalog, it may be an older one, and the page may be right.
-    if not view.is_stamped and view.is_miscounted(extent) { fail Damaged.mixed_files }
-    none
-  }
+  if sound_page(view, extent) is some(found) { return found }
+
+  // With no stamp to vouch for the catalog, it may be an older one, and the page may be right.
+  if not view.is_stamped and view.is_miscounted(extent) { fail Damaged.mixed_files }
+  none
 }

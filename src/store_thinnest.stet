@@ -18,7 +18,10 @@ pub fn thinnest(home: Home, below: Int? = none) -> Ranking {
   claim never uses files except [files.read, io.Folder.lock]
 
   _lock = home.folder.lock(shared: true)
-  list_thinnest(existing_view(home), below)
+  view = existing_view(home)
+  list_thinnest(view, below) catch Damaged(:in_pages(met)) {
+    fail all_damage(view, view.catalog.tubes.keys(), met)
+  }
 }
 
 spec fn is_thinnest_list(lines: [Thinnest], listed: Catalog, below: Int?) -> Bool {
@@ -111,7 +114,7 @@ fn read_thinnest(view: View, tube: TubeName) -> Thinnest {
       }
     }
 
-    stored = read_page(view, span.extent)
+    stored = read_page(view, tube, span)
     slot = stored.thinnest_slot()
     spec earlier = found
     if stored.get(slot).is_thinner_than(found.reading) {
