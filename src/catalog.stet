@@ -43,6 +43,8 @@ pub Catalog is Bytes { is_saved = true }
 // A page's own checksum passes in any copy of any store. This tells its image from all the others.
 pub fn digest(image: Image) -> u64 { crc.crc64(0, image) }
 
+pub spec fn Catalog.has_digests(self) -> Bool { @digests.size == @listed() }
+
 // With no digests, there's nothing to go by.
 pub fn Catalog.owns(self, number: Size, image: Image) -> Bool {
   @digests.is_empty() or @digests.get(number) == digest(image)

@@ -10,7 +10,7 @@ import ./stamp { Stamp, Stamps }
 part proofs/draft
 
 pub type Draft {
-  pub readonly catalog: Catalog,
+  pub readonly catalog: Catalog,  // with no digests, which `into_change` adds
   pub readonly pages_before: Size,
   page_count: Size,
   pub readonly images: Map<Size, Image> = Map(),
@@ -24,7 +24,7 @@ pub fn Draft.new(before: Catalog) -> Draft {
   proved require before.is_sound()
 
   count = before.page_count()
-  Draft { catalog: before, pages_before: count, page_count: count }
+  Draft { catalog: Catalog { tubes: before.tubes }, pages_before: count, page_count: count }
 }
 
 // The store as it would be if this draft were committed.
@@ -226,19 +226,22 @@ fn write(edit images: Map<Size, Image>, number: Size, contents: Page) -> Extent 
 // `before` is the catalog that the draft began with, and `stamp` is the store's from then.
 pub fn Draft.into_change(take self, before: Catalog, stamp: Stamp) -> Change {
   proved require @pages_before == before.listed(), before.is_sound()
+  proved require before.has_digests()
   claim result.follows(before)
   claim result.images == old @images
   claim every tube: TubeName {
     (result.catalog else before).extents(tube) == (old @catalog).extents(tube)
   }
 
-  prove if @catalog == before { @catalog.listed() == before.listed() } by {
+  prove if @catalog.tubes == before.tubes { @catalog.listed() == before.listed() } by {
     permutation_of_equal_maps(@catalog.tubes, before.tubes)
   }
 
-  var next = take @catalog
-  next.digests.grow_to(@page_count, 0)
-  for number, image in @images { next.digests[number] = catalog.digest(image) }
+  digests = List.filled_by(@page_count, number => {
+    if @images.get(number) is some(image) { catalog.digest(image) } else { before.digests[number] }
+  })
+
+  next = Catalog { tubes: take @catalog.tubes, digests }
   stamps = Stamps { before: stamp, after: stamp.next(@images, next) }
 
   // `before` may have digests that aren't saved yet, so any write saves the catalog.

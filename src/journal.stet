@@ -27,6 +27,7 @@ pub data Change {
 Change is Bytes { is_saved = true }
 
 // The change leaves a store with this catalog whole: every page listed once, and none unwritten.
+// Each page that it writes gets that image's digest, and every other keeps its own.
 pub spec fn Change.follows(self, listed: Catalog) -> Bool {
   next = @catalog else listed
   next.is_sound()
@@ -34,6 +35,13 @@ pub spec fn Change.follows(self, listed: Catalog) -> Bool {
     and @pages_before <= next.listed()
     and every number in @pages_before..next.listed() { @images.has(number) }
     and every number, _ in @images { number < next.listed() }
+    and next.has_digests()
+    and every number, image in @images { next.digests.get(number) == catalog.digest(image) }
+    and every number, kept in listed.digests {
+      @images.has(number) or next.digests.get(number) == kept
+    }
+    // `listed` may have digests that aren't saved yet.
+    and (@images.is_empty() or @catalog is not none)
 }
 
 pub fn Change.is_empty(self) -> Bool { @images.is_empty() and @catalog is none }
@@ -231,7 +239,7 @@ pub type View {
   journaled: Map<Size, Image>,
   pages: io.File?,
 }
-  claim @catalog.is_sound()
+  claim @catalog.is_sound() and (@catalog.has_digests() or @catalog.digests.is_empty())
 
 // The catalog is empty if nothing has been committed in this folder. A view `to_change` has a
 // digest of every page: if the store has none yet, they're taken from the pages as they are now.
@@ -241,6 +249,8 @@ pub fn view(home: Home, to_change: Bool = false) -> View {
       identical(from, home) and if pending is some(change) { result.shows(change) }
     }
   }
+
+  claim if succeeds and to_change { result.catalog.has_digests() }
 
   var seen = view_through(home, read_journal(home))
   if to_change and seen.catalog.digests.is_empty() { seen.catalog.digests = seen.read_digests() }
@@ -256,7 +266,10 @@ fn View.read_digests(self) -> List<u64> {
 
 spec fn View.shows(self, change: Change) -> Bool {
   identical(@journaled, change.images)
-    and if change.catalog is some(new) { identical(@catalog, new) }
+    and if change.catalog is some(new) {
+      identical(@catalog.tubes, new.tubes)
+        and (new.digests.is_empty() or @catalog.digests == new.digests)
+    }
 }
 
 fn view_through(home: Home, pending: Change?) -> View {
@@ -334,8 +347,25 @@ fn Change.is_older_than(self, saved: Catalog) -> Bool {
 
 // Returns none if the page is cut off the file, or isn't the one that was last written there.
 pub fn View.image(self, number: Size) -> Image? {
+  claim if succeeds and result is some(image) and not @catalog.digests.is_empty() {
+    @catalog.digests.get(number) == catalog.digest(image)
+  }
+
+  // It's the stored image, which is held back only if its digest is wrong.
+  claim if succeeds {
+    any View.unchecked_image(_, at) returned found {
+      at == number and (result == found or (result is none and @rejects(number, found)))
+    }
+  }
+
   image = try @unchecked_image(number)
   if @catalog.owns(number, image) { image } else { none }
+}
+
+spec fn View.rejects(self, number: Size, found: Image?) -> Bool {
+  found is some(image)
+    and @catalog.has_digests()
+    and @catalog.digests.get(number) != catalog.digest(image)
 }
 
 // Whether the page decodes, whoever wrote it, but has more or fewer readings than it's listed with.

@@ -84,6 +84,7 @@ spec fn is_appended(was: Snapshot, now: Snapshot, tube: TubeName, run: Run) -> B
 
 // It takes the runs so that each is freed once its images are made.
 fn plan_load(view: View, take runs: Map<TubeName, Run>) -> Change {
+  proved require view.catalog.has_digests()
   claim if succeeds {
     result.follows(view.catalog) and is_load(result, view.catalog, old runs)
   }
@@ -225,6 +226,7 @@ fn plan_correction(
   position: Size,
   new: Reading,
 ) -> (Change, Corrected) {
+  proved require view.catalog.has_digests()
   claim if succeeds { result.0.follows(view.catalog) }
   claim if succeeds { is_correction(result.0, view.catalog, tube, position, new) }
   claim if has_position(view.catalog, tube, position) { succeeds or read_page failed _ }

@@ -103,6 +103,7 @@ fn plan_rescan(
   take scans: Map<TubeName, Scan>,
   keep_measured: Bool,
 ) -> (Change, Map<TubeName, Tally>) {
+  proved require view.catalog.has_digests()
   claim if succeeds { result.0.follows(view.catalog) }
   claim if succeeds { is_rescan(result.0, view.catalog, old scans, keep_measured) }
 
