@@ -11,7 +11,7 @@ pub data Ranking { lines: List<Thinnest>, unmeasured: List<TubeName> }
 pub fn thinnest(home: Home, below: Int? = none) -> Ranking {
   claim if succeeds {
     any journal.view returned view {
-      is_thinnest_list(result.lines, view.catalog, below) and is_ranked(result.lines, view.catalog)
+      is_thinnest_list(result, view.catalog, below) and is_ranked(result.lines, view.catalog)
     }
   }
 
@@ -24,10 +24,27 @@ pub fn thinnest(home: Home, below: Int? = none) -> Ranking {
   }
 }
 
-spec fn is_thinnest_list(lines: [Thinnest], listed: Catalog, below: Int?) -> Bool {
+spec fn is_thinnest_list(ranking: Ranking, listed: Catalog, below: Int?) -> Bool {
   every file: List<Image> {
-    if was_read(file) { is_list_of(lines, snapshot.before(listed, file), below) }
+    stored = snapshot.before(listed, file)
+    if was_read(file) {
+      is_list_of(ranking.lines, stored, below) and are_unmeasured(ranking.unmeasured, stored, below)
+    }
   }
+}
+
+// With a limit, these are just the tubes whose readings are all missing. Without, there are none.
+spec fn are_unmeasured(names: [TubeName], stored: Snapshot, below: Int?) -> Bool {
+  every tube: TubeName {
+    names.has(tube)
+      == (below is not none
+        and stored.catalog.tubes.has(tube)
+        and is_unmeasured(stored.readings(tube)))
+  }
+}
+
+spec fn is_unmeasured(readings: [Reading]) -> Bool {
+  every each in readings { each is :missing }
 }
 
 // Each line is true of its tube, no tube is damaged, and just those that were asked for have a
@@ -67,7 +84,7 @@ spec fn Thinnest.comes_before(self, other: Thinnest, listed: Catalog) -> Bool {
 }
 
 fn list_thinnest(view: View, below: Int?) -> Ranking {
-  claim if succeeds { is_thinnest_list(result.lines, view.catalog, below) }
+  claim if succeeds { is_thinnest_list(result, view.catalog, below) }
   claim if succeeds { is_ranked(result.lines, view.catalog) }
   claim succeeds or read_page failed _
 
@@ -80,16 +97,26 @@ fn list_thinnest(view: View, below: Int?) -> Ranking {
   }
 
   ranked = rank(lines, below)
+  unmeasured = if below is none { List<TubeName>() } else { unmeasured_tubes(lines) }
   prove every file: List<Image> {
     if was_read(file) {
       is_list_of(ranked, snapshot.before(view.catalog, file), below)
+        and are_unmeasured(unmeasured, snapshot.before(view.catalog, file), below)
     }
   } by {
     lists_those_asked_for(lines, ranked, snapshot.before(view.catalog, file), below)
+    names_the_unmeasured(lines, unmeasured, snapshot.before(view.catalog, file), below)
   }
 
-  unmeasured = lines.filter(line => below is not none and line.reading is :missing)
-  Ranking { lines: ranked, unmeasured: unmeasured.map(line => line.tube) }
+  Ranking { lines: ranked, unmeasured }
+}
+
+fn unmeasured_tubes(lines: [Thinnest]) -> List<TubeName> {
+  claim every tube: TubeName {
+    result.has(tube) == any line in lines { line.tube == tube and line.reading is :missing }
+  }
+
+  lines.filter(line => line.reading is :missing).map(line => line.tube)
 }
 
 spec fn has_each_tube(lines: [Thinnest], listed: Catalog) -> Bool {

@@ -48,3 +48,23 @@ proof fn lists_those_asked_for(lines: [Thinnest], kept: [Thinnest], stored: Snap
     line.is_listed(below) == is_asked_for(stored.readings(line.tube), below)
   }
 }
+
+// A tube's readings are all missing just when its thinnest one is.
+proof fn names_the_unmeasured(lines: [Thinnest], names: [TubeName], stored: Snapshot, below: Int?) {
+  require has_each_tube(lines, stored.catalog), every line in lines { line.is_true_of(stored) }
+  require every tube: TubeName {
+    names.has(tube)
+      == (below is not none
+        and any line in lines { line.tube == tube and line.reading is :missing })
+  }
+
+  claim are_unmeasured(names, stored, below)
+
+  prove every line in lines {
+    (line.reading is :missing) == is_unmeasured(stored.readings(line.tube))
+  }
+
+  prove every tube, _ in stored.catalog.tubes {
+    stored.catalog.tubes.position(tube) is some(at) and lines[at].tube == tube
+  }
+}
