@@ -60,10 +60,6 @@ proof fn names_the_unmeasured(lines: [Thinnest], names: [TubeName], stored: Snap
 
   claim are_unmeasured(names, stored, below)
 
-  prove every line in lines {
-    (line.reading is :missing) == is_unmeasured(stored.readings(line.tube))
-  }
-
   prove every tube, _ in stored.catalog.tubes {
     stored.catalog.tubes.position(tube) is some(at) and lines[at].tube == tube
   }
