@@ -2,7 +2,7 @@
 //
 //   pages    the pages' images, end to end, which are overwritten in place, and then the stamp
 //   catalog  which pages hold each tube, and a digest of each page
-//   stamp    the stamp again, which tells whether a pages file with none at its end has lost it
+//   stamp    the stamp again, which gives away an older pages file, or one that's cut short
 //   journal  a change that's committed, but may not have reached the others yet
 //
 // Saving the journal, which is atomic, commits a change. The journal holds whole images, so
@@ -111,6 +111,7 @@ pub fn commit(home: Home, change: Change) {
 
   // The lock doesn't stop anyone from moving another store's files into the folder.
   if read_stamp(home) is some(found) and found != change.stamps?.before { fail Damaged.replaced }
+
   save_journal(home, change)
   apply(home, change) catch io.Error(cause) { fail Unfinished { cause } }
 }
@@ -145,28 +146,30 @@ pub fn recover(home: Home) {
 const journal_name = "journal"
 
 fn save_journal(home: Home, change: Change) {
-  claim if succeeds { is_saved(journal_name, bytes.encode(change)) }
+  claim if succeeds { is_saved(home, journal_name, bytes.encode(change)) }
 
   home.folder.save(journal_name, seal(bytes.encode(change)))
 }
 
 fn save_catalog(home: Home, new: Catalog) {
-  claim if succeeds { is_saved(home.catalog, bytes.encode(new)) }
+  claim if succeeds { is_saved(home, home.catalog, bytes.encode(new)) }
 
   home.folder.save(home.catalog, seal(bytes.encode(new)))
 }
 
 // The file has been saved durably, with bytes that read back as `body`.
-spec fn is_saved(file: Str, body: [u8]) -> Bool {
-  any io.Folder.save(_, name, sealed, _, durable) returned _ {
-    name == file and durable and unseal(sealed) == body
+spec fn is_saved(home: Home, file: Str, body: [u8]) -> Bool {
+  any io.Folder.save(folder, name, sealed, _, durable) returned _ {
+    identical(folder, home.folder) and name == file and durable and unseal(sealed) == body
   }
 }
 
 fn apply(home: Home, change: Change) {
   // It never stops short of removing the journal, which is all that it removes.
   claim if succeeds { io.Folder.remove returned _ }
-  claim before io.Folder.remove(_, name, _) { name == journal_name }
+  claim before io.Folder.remove(folder, name, _) {
+    identical(folder, home.folder) and name == journal_name
+  }
 
   // The journal stays until all of its pages are written and synced, and its catalog is saved.
   claim before io.Folder.remove(_, _, _) { io.File.sync returned _ }
@@ -184,7 +187,7 @@ fn apply(home: Home, change: Change) {
   // By then, both copies of the stamp are the new one.
   claim before io.Folder.remove(_, _, _) {
     if change.stamps is some(stamps) {
-      is_saved(home.stamp, bytes.encode(stamps.after))
+      is_saved(home, home.stamp, bytes.encode(stamps.after))
         and any io.File.write_at(_, at, written) returned _ { is_stamp(change, at, written) }
     }
   }
@@ -389,7 +392,10 @@ fn View.unchecked_image(self, number: Size) -> Image? {
 
 fn read_journal(home: Home) -> Change? {
   // A journal that's damaged or can't be read never passes for no journal.
-  claim before io.Folder.read(_, name, _) { name == journal_name }
+  claim before io.Folder.read(folder, name, _) {
+    identical(folder, home.folder) and name == journal_name
+  }
+
   claim if succeeds and result is none { io.Folder.read failed io.Error { reason: :missing, .. } }
 
   sealed = home.folder.read(journal_name) catch io.Error { reason: :missing, .. } { return none }

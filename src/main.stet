@@ -106,6 +106,7 @@ fn open_to_edit(folder: Path) -> Home { home.open_to_edit(folder) else fail stor
 // A store is opened before its survey is read, since another may take its place in that time. It's
 // locked only afterward, since the survey may be piped from that same store.
 fn load(folder: Path, file: Path?) {
+  // A survey that's refused makes no folder.
   opened = if io.exists(folder) { some(home.open_or_create(folder)) } else { none }
   runs = survey_file.read(file, source => survey.read(source))
   summary = report.loaded(runs)

@@ -693,7 +693,7 @@ test "a rescan doesn't wreck a store that's moved into its folder's place" with 
     _ = output_of("load t", survey_of("X,0,1700 Y,0,1700"))
     other = store_files("t")
 
-    // By this operation, it has read its store.
+    // By this operation, it has locked its store.
     (ended, _) = sim.pause_at_file_operation(
       24,
       1m,

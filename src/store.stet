@@ -342,16 +342,17 @@ pub fn fetch_all(home: Home, only: TubeName? = none) -> Map<TubeName, List<Store
   _lock = home.folder.lock(shared: true)
   view = existing_view(home)
   needed: List<TubeName> = if only is some(tube) { [tube] } else { view.catalog.tubes.keys() }
-  Map.of(
-    needed,
-    tube => (tube, read_spans(view, tube, spans_of(view, tube))),
-  ) catch Damaged(:in_pages(met)) {
-    fail all_damage(view, needed, met)
+  var found = Map<TubeName, List<Stored>>()
+  for tube in needed {
+    found[tube] = read_spans(view, tube, spans_of(view, tube)) catch Damaged(:in_pages(met)) {
+      fail all_damage(view, needed, met)
+    }
   }
+
+  found
 }
 
-// Names every damaged page of these tubes, in order. Those already `met` count whatever they hold
-// now.
+// Names every damaged page of these tubes, in order. One that's been `met` isn't read again.
 fn all_damage(view: View, needed: [TubeName], met: [DamagedPage]) -> Damaged {
   var pages = List<DamagedPage>()
   for tube in needed {
