@@ -66,9 +66,9 @@ None.
 - A rescan that changes nothing writes nothing of its own. Even so, and even if the store refuses it,
   it first finishes a change that a kill left in the journal. A dry run only reads that journal.
 - A command waits while another is changing the store.
-- A command stays with the folder that STORE named when it began, even if that's moved while its
-  survey is read. If the store is removed, it exits with 3. If there was no such folder, a load or a
-  rescan uses whatever is there once the survey is read.
+- A command's store is the folder that STORE named when it began, before its survey was read. If
+  that store is removed, it exits with 3. If there was no such folder, a load or a rescan uses
+  whatever is there once the survey is read.
 - A change exits with 3 if another store's `stamp` is put in its folder after it has read the store,
   and before it commits.
 - A store's files belong together, so copy or restore the whole folder, with any journal in it, and
@@ -79,8 +79,9 @@ None.
   reported until its own stamp is cut off too (`truncate -s /512 pages`). A rescan can then mend it.
 - A store from before stamps gets one from its next change, and older versions refuse it
   after that. Until then, a wrong file is noticed only if a count of pages or readings disagrees.
-  The same goes for a pages file with no stamp at its end, while there's a journal.
+  In a store from before digests, the same goes for a pages file with no stamp at its end, while
+  there's a journal.
 - A store from before digests gets them from its next change, and older versions refuse it after
-  that. Until then a load, a correction, a rescan or a dry run reads every page, so any page that the
-  disk fails to read stops it.
+  that. Until then a load, a correction, a rescan or a dry run reads every page, so any page that
+  the disk fails to read stops it. A rescan that changes nothing isn't such a change.
 - A catalog that lists a page twice, or skips one, is damaged.

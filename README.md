@@ -48,6 +48,13 @@ A survey has to end with a line break, LF or CR LF. Otherwise it may be cut off,
 nothing is stored. A survey that's cut exactly between two rows loads as a shorter one, so check the
 count that's printed.
 
+If a survey's file changes while it's read, a load, a rescan or a dry run exits with 3 and stores
+nothing. It notices that the file's size or modification time differs from when it began reading. So
+it misses a change that keeps both, as one may within a tick of the disk's clock (a few
+milliseconds, or 2 s on FAT), and one that comes after the reading is done. This goes for
+`< survey.csv` too, unless that was partly read already or is also open for writing (`<>`). A pipe
+isn't checked.
+
 A load also refuses a tube's name that has an invisible character: U+00A0, U+00AD, U+1680, U+2000 to
 U+200F, U+2028 to U+202F, U+205F to U+206F, U+3000 or U+FEFF. Other look-alikes, such as a Cyrillic А
 and a Latin A, are different tubes. If a store already has a name with one of those characters, that
@@ -70,18 +77,36 @@ changes is repacked, and split if it has to be. The report counts each row once:
 | `added` | is past the tube's old end |
 | `mended` | is on a damaged page |
 
+A page is damaged if it isn't the one that this store last wrote there, so one from an older copy or
+from another store is too. A command that needs it prints no readings, exits with 3 and says what to
+scan again. `pages` and `thinnest` give a line for each one that they need:
+
+```console
+thickness: page 1 of the store is damaged: tube T0, positions 896-1791
+```
+
+The catalog has a 64-bit digest of each page for this. **A store from before digests is protected
+only from its next change on,** which takes its pages as it finds them. A wrong page that's there by
+then isn't noticed. Nor is a restore of the catalog and both copies of the stamp along with it, since
+that's just an older store.
+
 To mend a damaged page, rescan all of its positions. A rescan exits with 3 and names those positions
 if it has only some of them, would keep one of their readings, or would lengthen the tube from that
 page without mending it.
 
 With `--below`, `thinnest` lists only the tubes that have a reading less than LIMIT. It passes over
-missing readings. A tube that has no others comes last, as `missing` at position 0, and `--below`
-leaves it out. If any page is damaged, it prints no list and exits with 3.
+missing readings. A tube that has no others comes last, as `missing` at position 0, but `--below`
+leaves it out and names it on standard error: `thickness: tube B has no measured reading`. If any
+page is damaged, it prints no list and exits with 3.
 
-The exit code is 1 if a request is refused, 2 for a wrong command line, and 3 if a file is damaged
-or can't be read or written. After a 3 or a kill, the change was made whole or not at all, and it's
-safe to run the command again. It's 101 if the output can't be written, or 141 for a closed pipe,
-and the change has then still been made.
+If a store's folder is moved while a command runs, the command stays with it, and leaves alone any
+store that takes its place. Don't copy or move single files into a store that's in use: a change
+checks for that just before it commits, but not while it's writing.
+
+The exit code is 1 if a request is refused, 2 for a wrong command line, and 3 if a file is damaged,
+changes meanwhile, or can't be read or written. After a 3 or a kill, the change was made whole or
+not at all, and it's safe to run the command again. It's 101 if the output can't be written, or 141
+for a closed pipe, and the change has then still been made.
 
 On one core, 50 million readings that vary by 4 bits load in about 20 s, and take 30 MB. A
 correction or a profile in that store takes about 10 ms, plus the disk's syncs.
@@ -90,11 +115,16 @@ Of 5,000 tubes with 6,000 readings each, which load in 13 s and 80 MB, one is re
 all in 7 s and 115 MB, or in 25 s and 140 MB if every page splits. Readings that a rescan adds are
 unpacked a tube at a time, so adding 30 million to a single tube takes about 430 MB.
 
+A correction saves the whole catalog, so it takes longer the more pages there are. For those 5,000
+tubes it takes about 12 ms if the readings vary by 4 bits, 30 ms by 24 bits, and 75 ms by all 64. The
+change that first gives a store its digests reads every page, which adds 10 ms, or 0.3 s at 64 bits.
+
 `thinnest` reads every page. For those 5,000 tubes that takes about 0.2 s, or 0.7 s if the readings
 vary by all 64 bits, when the system has the file cached.
 
 src/page_image.stet describes a page's bytes, src/journal.stet the files, and src/store.stet is the
 engine's interface. src/draft.stet puts a change together, and src/store_rescan.stet plans a rescan.
+src/home.stet holds a store's folder open, and src/survey_file.stet watches a survey's file.
 The claims about whole tubes are worded with src/snapshot.stet, which says what readings a catalog
 and its pages stand for.
 
@@ -123,10 +153,13 @@ and its pages stand for.
 - Packing a large survey in batches, as it's read, loses and changes none of its rows.
 - No change to one tube alters another's readings, or which pages hold them.
 - Afterward the catalog lists each page once, and every new page is among those written.
+- The catalog gets the digest of each page that's written, and keeps every other page's.
 - No tube is loaded under a name with a character from the program's list of invisible ones. That
   this list is the one above is only tested.
 
 **Proved of requests,** once the store is open:
+- If the catalog has digests, the engine is handed a stored page just when it has the digest that's
+  listed for it.
 - The pages that a profile fetches cover its range, each with the readings of its own positions.
 - A profile or a correction of positions that exist is accepted, and so is a load that starts at its
   tubes' ends, unless a page that it needs is damaged or can't be read.
@@ -137,6 +170,8 @@ and its pages stand for.
 - A line's reading is the one that its tube has at that position. The tube has none lower, and none
   as low before it. A line says `missing` only if all of the tube's readings are.
 - Every tube has one line. With a limit, just those that have a reading under it do.
+- With a limit, the tubes that are named as unmeasured are just those whose readings are all missing.
+  Without one, none is.
 - The thinnest come first and the `missing` last, and ties are in the catalog's order.
 - There's no list if any page is damaged. Once the store is open, nothing stops it but that, or a
   page that can't be read.
@@ -145,6 +180,7 @@ and its pages stand for.
 **Proved of files:**
 - No command changes a file's contents except by a commit or a recovery. A command commits at most
   once, after it has taken the exclusive lock, finished any earlier change and read the catalog.
+- A command opens one folder as its store, and locks, reads and commits to that one.
 - A dry run makes no commit, no recovery and no folder.
 - Opening a store never passes over a change that a kill left in the journal. It finishes that
   change, reads the store as if it were finished, or fails.
@@ -154,11 +190,9 @@ and its pages stand for.
   the stamp after the last page.
 
 **Where the proofs stop:**
-- A page counts as damaged only if it fails its checksum, doesn't decode or has the wrong number of
-  readings. One from an older copy or another store can pass, and is then shown as readings (bug 2
-  in REVIEWS.md).
-- The proofs suppose that nobody moves the store or replaces its files while a command runs. That
-  isn't checked, and doing it can lose readings (bug 1 in REVIEWS.md).
+- That another page has another digest isn't proved. It's a CRC-64, which one page in 2^64 would
+  match by chance, and which doesn't stop forgery.
+- The proofs suppose that nobody replaces the files in a store's folder while a command runs.
 - If a tube has a damaged page, nothing is proved of its own readings in a load, a correction or a
   profile. Other tubes are still proved to be left alone.
 - The proofs about tubes end at the change in memory. Those about files cover which writes are made
@@ -169,18 +203,26 @@ and its pages stand for.
 
 **Checked as it runs:**
 - Each page, the catalog and the journal have to match their checksums when they're read, and a page
-  has to have as many readings as the catalog says.
+  has to have the digest and the number of readings that the catalog says.
 - The catalog has to list each page of the file once.
 - When a store is opened, its files have to agree on its stamp, which marks its latest change. The
-  stamp is checked against the catalog, but not against the pages themselves. NOTES.md says when
-  there's no stamp to go by.
+  stamp is checked against the catalog and its digests, and its file is read again just before a
+  commit. NOTES.md says when there's no stamp to go by.
 - No page is cut off the file unless the change that's being applied writes it again.
 - Before a page is written, its bytes are still read back, though that's proved.
 
 **Only tested:**
 - Reading CSV and the command line, and handing every row and option to the engine, such as
   `--keep-measured` and `--below`.
-- Printing, which includes trimming a profile to its range.
+- Printing, which includes trimming a profile to its range, and the warnings of unmeasured tubes and
+  their order.
+- That a report of damage has each page's tube and positions, and leaves out none that `pages` or
+  `thinnest` needs.
+- That a page from an older copy or another store is reported, and that a rescan mends it.
+- That a store from before digests gets the right ones.
+- That a change leaves alone a store that's moved into its place, before any of its file operations
+  once it has opened its own.
+- That a survey which changes while it's read stores nothing.
 - That no change reorders the tubes in the catalog, and that `tubes` lists them in that order.
 - That a survey that's cut off at any byte stores nothing, or just its first rows.
 - That a stored tube with an invisible character in its name can still be read and corrected.
