@@ -128,6 +128,17 @@ src/home.stet holds a store's folder open, and src/survey_file.stet watches a su
 The claims about whole tubes are worded with src/snapshot.stet, which says what readings a catalog
 and its pages stand for.
 
+## Limits
+
+- Overlapping readers can keep a change waiting.
+- Back up the whole folder while it's idle, without hard links. Restore into an empty folder, or a
+  leftover journal may be applied.
+- A damaged catalog or journal can stop every command, and then only a backup helps.
+- With the file `stamp` removed, a load may succeed without mentioning a pages file that's cut short.
+- Pages never merge, so a rescanned store can be several times a fresh load's size.
+- A rescan's survey that's cut between rows is taken as whole, and an empty cell erases a reading
+  unless `--keep-measured` is given.
+
 ## How sure it is
 
 **Proved of pages,** for any readings:
