@@ -1,27 +1,21 @@
 // These tests run the real main on a simulated machine.
-import codec
 import file_details
 import server/scenarios {
   CommandResult, check_all_or_nothing, check_concurrent, main_host, read_file_bytes, remove_file,
   run_command, start_command, write_file,
 }
 import sim
-import ./samples
+import ./samples { from_hex, survey_of, tube_survey, wall_survey }
 
-const sample = """
-  tube,position,reading
-  A,0,2110
-  A,1,missing
-  A,2,0
-  A,3,2112
-  B,0,-9223372036854775808
-  B,1,9223372036854775807
+const sample =
+  survey_of("A,0,2110 A,1,missing A,2,0 A,3,2112 B,0,-9223372036854775808 B,1,9223372036854775807")
 
-  """
+fn with_empty_machine(scene: fn()) { scenarios.run(main, autostart: false, () => scene()) }
 
 // Runs a test's commands on a machine whose store, s, has the sample.
-fn with_store(scene: fn()) {
-  scenarios.run(main, autostart: false, files: [("sample.csv", sample)], () => {
+fn with_sample_store(scene: fn()) {
+  with_empty_machine(() => {
+    write_file("sample.csv", sample)
     expect output_of("load s sample.csv") == "loaded 6 readings into 2 tubes\n"
     scene()
   })
@@ -38,51 +32,48 @@ fn failure(exit_code: Int, message: Str) -> CommandResult {
 }
 
 test "a profile has what was loaded" with scenarios {
-  with_store(() => {
-    expect output_of("profile s A") == "{survey.header}\nA,0,2110\nA,1,missing\nA,2,0\nA,3,2112\n"
-    expect output_of("profile s A --from 1 --to 2") == "{survey.header}\nA,1,missing\nA,2,0\n"
-    expect output_of("profile s B")
-      == "{survey.header}\nB,0,-9223372036854775808\nB,1,9223372036854775807\n"
+  with_sample_store(() => {
+    expect output_of("profile s A") == survey_of("A,0,2110 A,1,missing A,2,0 A,3,2112")
+    expect output_of("profile s A --from 1 --to 2") == survey_of("A,1,missing A,2,0")
+    expect output_of("profile s B") == survey_of("B,0,-9223372036854775808 B,1,9223372036854775807")
   })
 }
 
 test "a load with a mistake stores nothing" with scenarios {
-  with_store(() => {
-    expect run_command("load s", input: "{survey.header}\nC,0,5\nC,2,5\n")
+  with_sample_store(() => {
+    expect run_command("load s", input: survey_of("C,0,5 C,2,5"))
       == failure(1, "line 3: this tube's next position is 1")
-    expect run_command("load s", input: "{survey.header}\nC,0,5\nA,0,5\n")
+    expect run_command("load s", input: survey_of("C,0,5 A,0,5"))
       == failure(1, "the next position of tube A is 4, not 0")
     expect run_command("profile s C") == failure(1, "there's no tube C")
   })
 }
 
 test "each failure has its message and exit code" with scenarios {
-  with_store(() => {
+  with_sample_store(() => {
     expect run_command("profile t A") == failure(1, "there's no store in that folder")
     expect run_command("profile s A --to 4") == failure(1, "tube A has positions 0 to 3, and no 4")
     expect run_command("profile s A --from 2 --to 1").exit_code == 2
     expect run_command("load s x.csv") == failure(3, "\"x.csv\": no such file or folder")
 
-    var pages = read_file_bytes("s/pages") else panic("the sample was loaded")
-    pages[17] ^= 1
-    write_file("s/pages", pages)
+    damage_page(0)
     expect run_command("profile s A") == damaged(0, "A", "0-3")
   })
 }
 
 test "a correction says what it did" with scenarios {
-  with_store(() => {
+  with_sample_store(() => {
     expect output_of("correct s A 0 2111") == "A at 0: 2110 -> 2111, overwrote bits (page 0)\n"
     expect output_of("correct s A 1 0") == "A at 1: missing -> 0, removed an exception (page 0)\n"
     expect output_of("correct s A 2 missing")
       == "A at 2: 0 -> missing, added an exception (page 0)\n"
     expect output_of("correct s A 3 -7") == "A at 3: 2112 -> -7, added an exception (page 0)\n"
-    expect output_of("profile s A") == "{survey.header}\nA,0,2111\nA,1,0\nA,2,missing\nA,3,-7\n"
+    expect output_of("profile s A") == survey_of("A,0,2111 A,1,0 A,2,missing A,3,-7")
   })
 }
 
 test "a correction that's refused changes nothing" with scenarios {
-  with_store(() => {
+  with_sample_store(() => {
     before = read_file_bytes("s/pages")
     expect run_command("correct s A 4 1") == failure(1, "tube A has positions 0 to 3, and no 4")
     expect run_command("correct s C 0 1") == failure(1, "there's no tube C")
@@ -96,7 +87,7 @@ test "a correction that's refused changes nothing" with scenarios {
 }
 
 test "the tubes are listed, and each page's packing is shown" with scenarios {
-  with_store(() => {
+  with_sample_store(() => {
     expect output_of("tubes s").lines()
       == ["tube  readings  pages", "A     4         1", "B     2         1"]
     expect output_of("pages s") == """
@@ -116,23 +107,17 @@ test "the tubes are listed, and each page's packing is shown" with scenarios {
 // Adds a tube, F, whose one page is full of outliers, so that there's no room for one at
 // position 49.
 fn add_full_tube(count: Size) {
-  outliers = samples.noise(49)
-  var text = "{survey.header}\n"
-  for position in 0..count {
-    text.add(
-      "F,{position},{if position < 45 { outliers[position] } else { Reading.measured(2100) }}\n"
-    )
-  }
-
-  _ = output_of("load s", text)
+  readings = samples.noise(45) + List.filled(count - 45, Reading.measured(2100))
+  _ = output_of("load s", tube_survey("F", 0, readings))
   for position in 45..49 { _ = output_of("correct s F {position} 2101") }
 }
 
-const state: List<Text> = ["pages s", "profile s A", "profile s B", "profile s F"]
-const more = "tube,position,reading\nA,4,2109\nF,0,missing\n"
+// These commands show all of the sample store, and of a tube F that's added to it.
+const sample_reads: List<Text> = ["pages s", "profile s A", "profile s B", "profile s F"]
+const more = survey_of("A,4,2109 F,0,missing")
 
 test "whatever fails, a correction in place is all or nothing" with scenarios {
-  with_store(() => check_all_or_nothing("correct s A 0 2111", reads: state))
+  with_sample_store(() => check_all_or_nothing("correct s A 0 2111", reads: sample_reads))
 }
 
 // A short tube's page has room for a bit for each reading, and a longer one's doesn't.
@@ -144,32 +129,34 @@ test "a full page is repacked if that makes room, and otherwise split" with scen
     (repacking_count, "repacked the page (page 2)"),
     (splitting_count, "split the page (page 2 and page 3)"),
   )
-  with_store(() => {
+  with_sample_store(() => {
     add_full_tube(count)
     expect output_of("correct s F 49 900") == "F at 49: 2100 -> 900, {action}\n"
   })
 }
 
 test "whatever fails, a repack is all or nothing" with scenarios {
-  with_store(() => {
+  with_sample_store(() => {
     add_full_tube(repacking_count)
-    check_all_or_nothing("correct s F 49 900", reads: state)
+    check_all_or_nothing("correct s F 49 900", reads: sample_reads)
   })
 }
 
 test "whatever fails, a split is all or nothing" with scenarios {
-  with_store(() => {
+  with_sample_store(() => {
     add_full_tube(splitting_count)
-    check_all_or_nothing("correct s F 49 900", reads: state)
+    check_all_or_nothing("correct s F 49 900", reads: sample_reads)
   })
 }
 
 test "whatever fails, a load is all or nothing" with scenarios {
-  with_store(() => check_all_or_nothing("load s", input: more, reads: state))
+  with_sample_store(() => check_all_or_nothing("load s", input: more, reads: sample_reads))
 }
 
 test "whatever fails, a store's first load is all or nothing" with scenarios {
-  with_store(() => check_all_or_nothing("load t sample.csv", reads: ["pages t", "profile t A"]))
+  with_sample_store(() => check_all_or_nothing("load t sample.csv", reads: [
+    "pages t", "profile t A",
+  ]))
 }
 
 table Concurrent   | arguments: Str {
@@ -187,31 +174,25 @@ test "two commands at once act as if one ran after the other" (
   first: Concurrent,
   second: Concurrent,
 ) with scenarios {
-  with_store(() => {
+  with_sample_store(() => {
     write_file("more.csv", more)
     write_file("again.csv", survey_of("A,0,2111 A,4,900 B,1,missing"))
-    check_concurrent(first.arguments, second.arguments, reads: state)
+    check_concurrent(first.arguments, second.arguments, reads: sample_reads)
   })
 }
 
 test "a new page whose sync failed is saved by the next run" with scenarios {
-  with_store(() => {
+  with_sample_store(() => {
     add_full_tube(splitting_count)
     faults = "error(Disk.sync_yielding, 4, failed(other)), late_power_loss(after_failed_sync, 1)"
-    check_all_or_nothing("correct s F 49 900", reads: state, replay: faults)
+    check_all_or_nothing("correct s F 49 900", reads: sample_reads, replay: faults)
   })
-}
-
-// A survey of one tube, with positions from `first` up to `end`.
-fn wall_survey(tube: Str, first: Size, end: Size) -> Text {
-  rows = List.filled_by(end - first, i => "{tube},{first + i},{2100 + i % 8}\n")
-  "{survey.header}\n{rows.join("")}"
 }
 
 fn bytes_of(path: Str) -> List<u8> { read_file_bytes(path) else panic("{path} is missing") }
 
 test "a catalog from before a load is reported, and the load's readings are kept" with scenarios {
-  scenarios.run(main, autostart: false, () => {
+  with_empty_machine(() => {
     _ = output_of("load s", wall_survey("A", 0, 3000))
     older = bytes_of("s/catalog")
     _ = output_of("load s", wall_survey("B", 0, 3000))
@@ -233,7 +214,7 @@ const mixed_files = "the store's files aren't all from the same copy of it"
 const unstamped_pages = "the store's pages file is missing, or doesn't end with a stamp"
 
 test "a pages file from before a correction isn't shown as readings" with scenarios {
-  with_store(() => {
+  with_sample_store(() => {
     older = bytes_of("s/pages")
     _ = output_of("correct s A 0 900")
     write_file("s/pages", older)
@@ -242,16 +223,16 @@ test "a pages file from before a correction isn't shown as readings" with scenar
 }
 
 test "another store's catalog doesn't give one tube's readings to another" with scenarios {
-  scenarios.run(main, autostart: false, () => {
-    _ = output_of("load s", "{survey.header}\nA,0,900\nB,0,2110\n")
-    _ = output_of("load t", "{survey.header}\nB,0,2110\nA,0,900\n")
+  with_empty_machine(() => {
+    _ = output_of("load s", survey_of("A,0,900 B,0,2110"))
+    _ = output_of("load t", survey_of("B,0,2110 A,0,900"))
     write_file("s/catalog", bytes_of("t/catalog"))
     expect run_command("profile s A") == failure(3, mixed_files)
   })
 }
 
 test "nothing is loaded over a catalog from before a short load" with scenarios {
-  with_store(() => {
+  with_sample_store(() => {
     older = bytes_of("s/catalog")
     _ = output_of("load s", wall_survey("A", 4, 5))
     (newer, profile) = (bytes_of("s/catalog"), output_of("profile s A"))
@@ -266,18 +247,16 @@ test "nothing is loaded over a catalog from before a short load" with scenarios 
 }
 
 test "nothing is loaded while the pages file is missing" with scenarios {
-  with_store(() => {
+  with_sample_store(() => {
     remove_file("s/pages")
     expect run_command("load s", input: wall_survey("C", 0, 1)) == failure(3, unstamped_pages)
     expect read_file_bytes("s/pages") is none
   })
 }
 
-fn from_hex(text: Str) -> List<u8> { codec.from_hex(text) else panic("it isn't hex") }
-
 // Runs a test on the files that a version from before stamps wrote for `wall_survey("A", 0, 4)`.
 fn with_unstamped_store(scene: fn()) {
-  scenarios.run(main, autostart: false, () => {
+  with_empty_machine(() => {
     write_file(
       "s/catalog",
       from_hex("746869636b6e65737320310a691c8802819c45624141a102766bd8f40004"),
@@ -305,7 +284,7 @@ test "whatever fails, the change that first stamps a store is all or nothing" wi
 }
 
 test "a profile is trimmed to its range, on either side of a page's end" with scenarios {
-  scenarios.run(main, autostart: false, () => {
+  with_empty_machine(() => {
     whole = wall_survey("A", 0, 3000)
     _ = output_of("load s", whole)
     rows = whole.lines()
@@ -331,14 +310,14 @@ test "a survey that's cut off in its last row stores nothing" with scenarios {
     "{survey.header}\nA,0,2110\nA,1,2110",
     "{survey.header}\r\nA,0,2110\r\nA,1,2110\r",
   )
-  scenarios.run(main, autostart: false, () => {
+  with_empty_machine(() => {
     write_file("cut.csv", cut)
     expect run_command("load s cut.csv") == cut_off_at(3)
     expect run_command("load s", input: cut) == cut_off_at(3)
 
     whole = "\u{feff}{survey.header}\r\nA,0,2110\r\nA,1,\r\nRöhre 7,0,-3\r\n"
     expect output_of("load s", whole) == "loaded 3 readings into 2 tubes\n"
-    expect output_of("profile s A") == "{survey.header}\nA,0,2110\nA,1,missing\n"
+    expect output_of("profile s A") == survey_of("A,0,2110 A,1,missing")
   })
 }
 
@@ -362,8 +341,7 @@ fn Row.line(self, position: Int) -> Text {
 fn expect_loaded(ended: CommandResult, folder: Str, rows: [Row]) {
   expect ended.exit_code == 0 and ended.stdout.starts_with("loaded {rows.size} reading")
   for tube, own in rows.group_by(row => "{row.tube()}") {
-    lines = List.filled_by(own.size, position => "{tube},{position},{own[position].reading}\n")
-    expect output_of("profile {folder} {tube}") == "{survey.header}\n{lines.join("")}"
+    expect output_of("profile {folder} {tube}") == tube_survey(tube, 0, own.map(row => row.reading))
   }
 }
 
@@ -379,7 +357,7 @@ test "wherever a survey is cut off, a load stores nothing or its first rows exac
     whole.add(row.line(rows[..index].count(earlier => earlier.tube() == row.tube())))
   }
 
-  scenarios.run(main, autostart: false, () => {
+  with_empty_machine(() => {
     for size in reverse 0..=whole.size {
       (cut, folder) = (whole.bytes[..size], "s{size}")
       write_file("cut.csv", cut)
@@ -399,7 +377,7 @@ test "wherever a survey is cut off, a load stores nothing or its first rows exac
 }
 
 test "a stored tube with a no-break space in its name can be read and corrected" with scenarios {
-  scenarios.run(main, autostart: false, () => {
+  with_empty_machine(() => {
     // A version that accepted such names wrote these files.
     stamp =
       from_hex("746869636b6e65737320310a6706fb8b82aecbeef81fc4dcb9e4f5c3bbd31f486049ed16732dd7")
@@ -415,7 +393,7 @@ test "a stored tube with a no-break space in its name can be read and corrected"
     expect output_of("tubes s").lines()[1..] == ["{tube}    1         1", "A     2         1"]
     expect output_of("pages s '{tube}'").lines()[1].starts_with("{tube}    0-0        0     900 ")
     expect output_of("correct s '{tube}' 0 901").starts_with("{tube} at 0: 900 -> 901,")
-    expect output_of("profile s '{tube}'") == "{survey.header}\n{tube},0,901\n"
+    expect output_of("profile s '{tube}'") == survey_of("{tube},0,901")
     expect output_of("profile s A") == wall_survey("A", 0, 2)
   })
 }
@@ -425,17 +403,14 @@ test "a character that can't be seen doesn't make a second tube" with scenarios 
     ("A,2,2111\nA\u{a0},0,900\n", 3, "U+00A0"),
     ("R\u{200b}1\u{a0}T2,0,900\nA,2,21", 2, "U+200B"),
   )
-  scenarios.run(main, autostart: false, () => {
-    _ = output_of("load s", "{survey.header}\nA,0,2110\nA,1,\n")
+  with_empty_machine(() => {
+    _ = output_of("load s", survey_of("A,0,2110 A,1,"))
     expect run_command("load s", input: "{survey.header}\n{rows}")
       == failure(1, "line {line}: a tube's name can't have the invisible character {code}")
     expect output_of("tubes s").lines()[1..] == ["A     2         1"]
-    expect output_of("profile s A") == "{survey.header}\nA,0,2110\nA,1,missing\n"
+    expect output_of("profile s A") == survey_of("A,0,2110 A,1,missing")
   })
 }
-
-// A survey of rows that are written with spaces between them.
-fn survey_of(rows: Str) -> Text { "{survey.header}\n{rows.replace(" ", "\n")}\n" }
 
 const rescan_header = "tube  same  changed  filled  lost  added  mended"
 
@@ -444,7 +419,8 @@ test "a rescan replaces and adds readings, and counts each row once" with scenar
     survey_of("T2,0,2110 T2,1,missing T2,2,2112 T2,3,940 T2,4,2111 T2,5,missing T1,0,2100 T1,1,0")
   again =
     survey_of("T1,1,missing T2,0,2110 T2,1,0 T1,2,2098 T2,3, T2,4,1990 T1,3,missing T2,5,missing")
-  scenarios.run(main, autostart: false, files: [("again.csv", again)], () => {
+  with_empty_machine(() => {
+    write_file("again.csv", again)
     expect output_of("load s", first) == "loaded 8 readings into 2 tubes\n"
     expect output_of("rescan s again.csv --dry-run") == """
       {rescan_header}
@@ -491,7 +467,7 @@ test "a rescan that's refused changes and creates nothing" with scenarios {
     ("t", "A,1,1 A,0,1", "line 3: this tube's next position has to be above 1"),
     ("s", "C,0,1 A,9,1 A,9,1", "line 4: this tube's next position has to be above 9"),
   )
-  with_store(() => {
+  with_sample_store(() => {
     before = store_files()
     for command in ["rescan {folder}", "rescan {folder} --dry-run"] {
       expect run_command(command, input: survey_of(rows)) == failure(1, message)
@@ -513,7 +489,7 @@ fn unmended(tube: Str, positions: Str) -> CommandResult {
 }
 
 test "a rescan of all of a damaged page mends it, and other damage doesn't stop it" with scenarios {
-  with_store(() => {
+  with_sample_store(() => {
     damage_page(0)
     damage_page(1)
     expect output_of("rescan s", survey_of("B,0,5 B,1, B,2,7")).lines()[1..]
@@ -530,7 +506,7 @@ test "a rescan that needs a damaged page says what to scan, and stores nothing" 
     ("--keep-measured", wall_survey("C", 1184, 2367) + "C,2367,\n", "1184-2367"),
     ("", wall_survey("C", 3000, 3001), "2368-2999"),
   )
-  with_store(() => {
+  with_sample_store(() => {
     _ = output_of("load s", wall_survey("C", 0, 3000))
     damage_page(3)
     damage_page(4)
@@ -545,14 +521,20 @@ test "a rescan that needs a damaged page says what to scan, and stores nothing" 
 }
 
 test "whatever fails, a rescan in place is in all of its tubes or none" with scenarios {
-  with_store(() => check_all_or_nothing("rescan s", input: survey_of("A,1,5 B,0,"), reads: state))
+  with_sample_store(
+    () => check_all_or_nothing("rescan s", input: survey_of("A,1,5 B,0,"), reads: sample_reads)
+  )
 }
 
 test "whatever fails, a rescan that lengthens, mends and splits is all or nothing" with scenarios {
-  with_store(() => {
+  with_sample_store(() => {
     add_full_tube(splitting_count)
     damage_page(1)
-    check_all_or_nothing("rescan s", input: survey_of("A,4,5 B,0,1 B,1,2 F,49,900"), reads: state)
+    check_all_or_nothing(
+      "rescan s",
+      input: survey_of("A,4,5 B,0,1 B,1,2 F,49,900"),
+      reads: sample_reads,
+    )
   })
 }
 
@@ -571,7 +553,8 @@ test "the thinnest tubes come first, as their readings are now" with scenarios {
     "R10-C101,0,2113 R10-C101,1,2110 R10-C101,2,2111 R10-C101,3,940",
     "R1-C1,0,1480 R1-C1,1,2110 R1-C1,2,2109",
   ]
-  scenarios.run(main, autostart: false, files: [("survey.csv", survey_of(rows.join(" ")))], () => {
+  with_empty_machine(() => {
+    write_file("survey.csv", survey_of(rows.join(" ")))
     expect output_of("load s survey.csv") == "loaded 15 readings into 4 tubes\n"
     expect output_of("thinnest s") == """
       tube      thinnest  position
@@ -606,7 +589,7 @@ test "the thinnest tubes come first, as their readings are now" with scenarios {
 }
 
 test "a limit is any number that a reading can be, and nothing else" with scenarios {
-  with_store(() => {
+  with_sample_store(() => {
     expect output_of("thinnest s --below -9223372036854775808") == "{thinnest_header}\n"
     for limit in ["-9223372036854775807", "0"] {
       expect output_of("thinnest s --below {limit}").lines()[1..]
@@ -627,7 +610,7 @@ test "a limit is any number that a reading can be, and nothing else" with scenar
 }
 
 test "a missing reading is never thin, and a tube with no other comes last" with scenarios {
-  scenarios.run(main, autostart: false, () => {
+  with_empty_machine(() => {
     _ = output_of("load s", survey_of("D,0, D,1, C,0, C,1,9223372036854775807 B,0,2110 B,1, A,0,"))
     expect output_of("thinnest s") == """
       tube  thinnest             position
@@ -643,7 +626,7 @@ test "a missing reading is never thin, and a tube with no other comes last" with
 }
 
 test "a damaged page stops the list of thinnest tubes, whatever the limit" with scenarios {
-  with_store(() => {
+  with_sample_store(() => {
     _ = output_of("load s", wall_survey("C", 0, 3000))
     damage_page(4)
     for command in ["thinnest s", "thinnest s --below 1"] {
@@ -672,7 +655,7 @@ fn swap_stores() {
 }
 
 test "a store's files may be links to others in its folder" with scenarios {
-  with_store(() => {
+  with_sample_store(() => {
     for name in ["pages", "catalog", "stamp"] {
       move("s/{name}", "s/{name}.1")
       main_host().run_function(() => {
@@ -689,7 +672,7 @@ test "a store's files may be links to others in its folder" with scenarios {
 }
 
 test "a rescan doesn't wreck a store that's moved into its folder's place" with scenarios {
-  with_store(() => {
+  with_sample_store(() => {
     _ = output_of("load t", survey_of("X,0,1700 Y,0,1700"))
     other = store_files("t")
 
@@ -707,7 +690,7 @@ test "a rescan doesn't wreck a store that's moved into its folder's place" with 
 }
 
 test "a survey that's slow to arrive goes into the store that it was meant for" with scenarios {
-  with_store(() => {
+  with_sample_store(() => {
     _ = output_of("load t sample.csv")
     other = store_files("t")
     running = start_command(each("load s", "rescan s"))
@@ -746,7 +729,7 @@ fn replace_store(how: Replacing) {
 test "whenever a store is replaced, a change is whole in one store, and leaves the other alone"
     with scenarios {
   (command, how) = (each(Changing.all), each(Replacing.all))
-  with_store(() => {
+  with_sample_store(() => {
     write_file("a.csv", survey_of("A,4,5"))
     write_file("other.csv", survey_of("B,0,17 A,0,17 A,1,17 A,2,17 A,3,17"))
     _ = output_of("load t other.csv")
@@ -785,7 +768,7 @@ fn put_back_first_page(pages: [u8]) {
 }
 
 test "a page from an older copy or another store is damaged, and can be mended" with scenarios {
-  scenarios.run(main, autostart: false, () => {
+  with_empty_machine(() => {
     _ = output_of("load s", survey_of("A,0,2110 B,0,2110"))
     _ = output_of("load t", survey_of("Z,0,77"))
     foreign = bytes_of(each("s/pages", "t/pages"))
@@ -803,7 +786,7 @@ test "a page from an older copy or another store is damaged, and can be mended" 
 }
 
 test "an older pages file that's copied in during a rescan is never shown" with scenarios {
-  scenarios.run(main, autostart: false, () => {
+  with_empty_machine(() => {
     _ = output_of("load s", survey_of("A,0,2110 B,0,2100"))
     older = bytes_of("s/pages")
     _ = output_of("correct s A 0 940")
@@ -850,12 +833,11 @@ test "a store from before digests gets them even from a correction that changes 
 
 // A survey that takes several reads.
 fn flat_survey(reading: Int) -> Text {
-  rows = List.filled_by(600, position => "A,{4 + position},{reading}\n")
-  "{survey.header}\n{rows.join("")}"
+  tube_survey("A", 4, List.filled(600, Reading.measured(reading)))
 }
 
 test "a load doesn't store part of each of two surveys" with scenarios {
-  with_store(() => {
+  with_sample_store(() => {
     write_file("a.csv", flat_survey(1993))
     _ = sim.pause_at_file_operation(
       each(1..=30),
@@ -885,7 +867,7 @@ fn rewritten(how: Rewriting) -> Text {
 test "whenever a survey changes, a command takes all of one version, or says so and takes none"
     with scenarios {
   (command, how) = (each("load", "rescan", "rescan --dry-run"), each(Rewriting.all))
-  with_store(() => {
+  with_sample_store(() => {
     var outcomes = List<(CommandResult, List<List<u8>?>)>()
     for operation in 1..=last_operation {
       folder = "s{operation}"
@@ -916,7 +898,7 @@ fn list_with_warnings(lines: Str, unmeasured: [Text]) -> CommandResult {
 }
 
 test "with a limit, each tube that has no measured reading is named" with scenarios {
-  scenarios.run(main, autostart: false, () => {
+  with_empty_machine(() => {
     first = survey_of("R1,0,2110 R1,1,missing R4,0,missing R4,1, R3,0,940 R2,0,missing")
     expect output_of("load s", first) == "loaded 6 readings into 4 tubes\n"
     expect run_command("thinnest s --below 1500")
@@ -957,7 +939,7 @@ test "a tube that's neither listed nor named has been measured, and is thick eno
     if readings.any(each => each is some(n) and n < limit) { thin.push(tube) }
   }
 
-  scenarios.run(main, autostart: false, () => {
+  with_empty_machine(() => {
     _ = output_of("load s", survey_of(rows.join(" ")))
     ended = run_command("thinnest s --below {limit}")
     expect ended.exit_code == 0 and ended.stderr == list_with_warnings("", unmeasured).stderr
@@ -970,7 +952,7 @@ fn damaged(page: Int, tube: Str, positions: Str) -> CommandResult {
 }
 
 test "a damaged page is reported with its tube and all of its positions" with scenarios {
-  with_store(() => {
+  with_sample_store(() => {
     _ = output_of("load s", wall_survey("C", 0, 3000))
     damage_page(3)
     damage_page(4)
@@ -989,7 +971,7 @@ test "a damaged page is reported with its tube and all of its positions" with sc
 test "whichever pages are damaged, pages and thinnest name them all, in the order of the list" (
   is_damaged: [Bool; 6],
 ) with scenarios {
-  with_store(() => {
+  with_sample_store(() => {
     // The split puts page 5 ahead of pages 3 and 4.
     add_full_tube(splitting_count)
     _ = output_of("load s", survey_of("U,0, V,0,5"))

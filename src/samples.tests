@@ -1,6 +1,8 @@
-// Readings and a store for the tests of several modules.
+// Readings, surveys and a store for the tests of several modules.
+import codec
 import ./home { Home }
 import ./reading { Reading }
+import ./survey
 
 // The store in the folder s.
 pub fn s() -> Home { home.open_or_create("s") }
@@ -26,3 +28,18 @@ pub fn expand(stretches: [Stretch]) -> List<Reading> {
     :single(value) => List.filled(1, Reading.measured(value))
   })
 }
+
+// A survey of rows that are written with spaces between them.
+pub fn survey_of(rows: Str) -> Text { "{survey.header}\n{rows.replace(" ", "\n")}\n" }
+
+// A survey of one tube, from position `first` on.
+pub fn tube_survey(tube: Str, first: Size, readings: [Reading]) -> Text {
+  survey_of(List.filled_by(readings.size, i => "{tube},{first + i},{readings[i]}").join(" "))
+}
+
+// A survey of a healthy wall, with positions from `first` up to `end`.
+pub fn wall_survey(tube: Str, first: Size, end: Size) -> Text {
+  tube_survey(tube, first, wall(end - first))
+}
+
+pub fn from_hex(text: Str) -> List<u8> { codec.from_hex(text) else panic("it isn't hex") }

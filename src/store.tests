@@ -1,6 +1,5 @@
-import codec
 import system { FakeDisk }
-import ./samples { Stretch, s, wall }
+import ./samples { Stretch, from_hex, s, wall }
 
 with Fs, Disk, FileInfo, FileControl = FakeDisk.new()
 
@@ -145,19 +144,19 @@ test "a split puts its new page at the end of the file, and in the middle of the
 }
 
 type Tube = a | b
-type Step = append(Tube, Stretch) | rescan(Tube, u16, Stretch)
+type Step = load(Tube, Stretch) | corrections(Tube, u16, Stretch)
 
 test "a store acts like a list for each tube" (steps: [Step; 6]) {
   var model = Map<TubeName, List<Reading>>()
   for step in steps {
     match step {
-      :append(tube, stretch) => {
+      :load(tube, stretch) => {
         edit readings = model.get_or_insert(tube.name, [])
         more = samples.expand([stretch]) + wall(1)
         load_one(tube.name, readings.size, more)
         readings.append(more)
       }
-      :rescan(tube, start, stretch) => {
+      :corrections(tube, start, stretch) => {
         edit readings = model.get(tube.name) else continue
         for offset, new in samples.expand([stretch]).first_items(12) {
           position = (Int(start) + offset) % readings.size
@@ -171,22 +170,22 @@ test "a store acts like a list for each tube" (steps: [Step; 6]) {
   }
 }
 
-// Loads the rest of tube A, or else corrects it, and returns the journal that this left behind
-// because it couldn't be removed.
-fn journal_of(is_load: Bool) -> List<u8> {
+// Makes one change to the store, and leaves its journal behind.
+fn leave_unfinished<E>(change: fn() fails journal.Unfinished | E) {
+  journal.recover(s())
   FileControl.remove_in.answer_next(:failed(:denied))
-  if is_load {
-    expect load_one("A", 8, wall(8)) fails journal.Unfinished(_)
-  } else {
-    expect correct(s(), "A", 0, :missing) fails journal.Unfinished(_)
-  }
-
-  io.read("s/journal")
+  change() catch journal.Unfinished(_) { return }
+  panic("the change was finished")
 }
 
 test "a journal from before a load is reported, and isn't applied" {
   load_one("A", 0, wall(8))
-  older = journal_of(each(true, false))
+  is_load = each(true, false)
+  leave_unfinished(() => {
+    if is_load { load_one("A", 8, wall(8)) } else { _ = correct(s(), "A", 0, :missing) }
+  })
+
+  older = io.read("s/journal")
 
   // This either lengthens the page that's in the journal, or adds a page.
   if each(true, false) {
@@ -205,7 +204,8 @@ test "a journal from before a load is reported, and isn't applied" {
 
 test "a journal from before a correction is reported, and doesn't undo it" {
   load_one("A", 0, wall(8))
-  older = journal_of(false)
+  leave_unfinished(() => { _ = correct(s(), "A", 0, :missing) })
+  older = io.read("s/journal")
   _ = correct(s(), "A", 1, :measured(900))
 
   io.save("s/journal", older)
@@ -242,8 +242,6 @@ test "a page that has grown since the catalog was copied is reported, and isn't 
   expect io.read("s/pages") == pages
 }
 
-fn from_hex(text: Str) -> List<u8> { codec.from_hex(text) else panic("it isn't hex") }
-
 test "a journal that was written before journals had `readings_before` is still applied" {
   load_one("A", 0, wall(4))
   remove_stamps()
@@ -257,21 +255,13 @@ test "a journal that was written before journals had `readings_before` is still 
   expect profile("A") == wall(4) and profile("B") == [:missing] and not io.exists("s/journal")
 }
 
-type Request = lengthen(Tube, Stretch) | remeasure(Tube, u16, Reading)
+type Request = load(Tube, Stretch) | correct(Tube, u16, Reading)
 
-// Makes one change to the store, and leaves its journal behind.
-fn leave_unfinished(request: Request) {
-  journal.recover(s())
-  FileControl.remove_in.answer_next(:failed(:denied))
-  match request {
-    :lengthen(tube, stretch) => {
-      more = samples.expand([stretch]) + wall(1)
-      expect load_one(tube.name, profile(tube.name).size, more) fails journal.Unfinished(_)
-    }
-    :remeasure(tube, at, new) => {
-      position = Int(at) % profile(tube.name).size
-      expect correct(s(), tube.name, position, new) fails journal.Unfinished(_)
-    }
+fn Request.make(self) {
+  match self {
+    :load(tube, stretch) =>
+      load_one(tube.name, profile(tube.name).size, samples.expand([stretch]) + wall(1))
+    :correct(tube, at, new) => _ = correct(s(), tube.name, Int(at) % profile(tube.name).size, new)
   }
 }
 
@@ -297,7 +287,7 @@ fn backups_of(first: Reading, requests: [Request]) -> List<Map<Text, List<u8>>> 
   )
   var backups: List<Map<Text, List<u8>>> = [files()]
   for request in requests {
-    leave_unfinished(request)
+    leave_unfinished(() => request.make())
     backups.push(files())
   }
 
@@ -424,7 +414,7 @@ test "once the stamp is removed, a rescan mends pages that were cut off the file
 
 test "a dry run reads an unfinished change, and leaves it for the rescan to finish" {
   load_one("A", 0, wall(8))
-  _ = journal_of(true)
+  leave_unfinished(() => load_one("A", 8, wall(8)))
   before = files()
   scans = Map.of_pairs([(TubeName("A"), scan_of(8, wall(9)))])
 
@@ -494,7 +484,8 @@ test "a power cut that garbles pages leaves a rescan in both of its tubes or nei
 test "the thinnest tubes include a change that's only in the journal, which is left there" {
   load_one("A", 0, wall(8))
   unchanged = files()
-  pending = journal_of(false)
+  leave_unfinished(() => { _ = correct(s(), "A", 0, :missing) })
+  pending = io.read("s/journal")
   restore(unchanged)
   io.save("s/journal", pending)
 
