@@ -836,21 +836,6 @@ fn flat_survey(reading: Int) -> Text {
   tube_survey("A", 4, List.filled(600, Reading.measured(reading)))
 }
 
-test "a load doesn't store part of each of two surveys" with scenarios {
-  with_sample_store(() => {
-    write_file("a.csv", flat_survey(1993))
-    _ = sim.pause_at_file_operation(
-      each(1..=30),
-      1m,
-      () => run_command("load s a.csv"),
-      _ => write_file("a.csv", flat_survey(2009)),
-    )
-
-    stored = output_of("profile s A")
-    expect not (stored.contains(",1993") and stored.contains(",2009"))
-  })
-}
-
 const survey_changed = "the survey changed while it was being read, so nothing is stored"
 
 type Rewriting = overwritten | appended | cut_short | garbled
@@ -864,11 +849,21 @@ fn rewritten(how: Rewriting) -> Text {
   }
 }
 
+// How a command ended, and its store's files after that.
+type Outcome = (CommandResult, List<List<u8>?>)
+
+// Runs the command on a new copy of the sample store, with a survey that stays as it is.
+fn undisturbed_outcome(command: Str, folder: Str, text: Str) -> Outcome {
+  _ = output_of("load {folder} sample.csv")
+  write_file("a.csv", text)
+  (run_command("{command} {folder} a.csv"), store_files(folder))
+}
+
 test "whenever a survey changes, a command takes all of one version, or says so and takes none"
     with scenarios {
   (command, how) = (each("load", "rescan", "rescan --dry-run"), each(Rewriting.all))
   with_sample_store(() => {
-    var outcomes = List<(CommandResult, List<List<u8>?>)>()
+    var outcomes = List<Outcome>()
     for operation in 1..=last_operation {
       folder = "s{operation}"
       _ = output_of("load {folder} sample.csv")
@@ -885,7 +880,11 @@ test "whenever a survey changes, a command takes all of one version, or says so 
 
     // The change comes before the survey is opened, while it's read, or after that.
     outcomes.dedup()
-    expect outcomes.size == 3 and outcomes[1] == (failure(3, survey_changed), store_files())
+    expect outcomes == [
+      undisturbed_outcome(command, "new", rewritten(how)),
+      (failure(3, survey_changed), store_files()),
+      undisturbed_outcome(command, "old", flat_survey(1993)),
+    ]
     expect outcomes[2].0.exit_code == 0
   })
 }
