@@ -1,19 +1,19 @@
 // These tests run the real main on a simulated machine.
 import file_details
-import server/scenarios {
-  CommandResult, check_all_or_nothing, check_concurrent, main_host, read_file_bytes, remove_file,
-  run_command, start_command, write_file,
-}
 import sim
-import ./samples { from_hex, survey_of, tube_survey, wall_survey }
+import server/scenarios {
+  CommandResult, check_concurrent, main_host, read_file_bytes, run_command, start_command,
+  write_file,
+}
+import ./samples { survey_of, tube_survey, wall_survey }
 
 const sample =
   survey_of("A,0,2110 A,1,missing A,2,0 A,3,2112 B,0,-9223372036854775808 B,1,9223372036854775807")
 
-fn with_empty_machine(scene: fn()) { scenarios.run(main, autostart: false, () => scene()) }
+pub fn with_empty_machine(scene: fn()) { scenarios.run(main, autostart: false, () => scene()) }
 
 // Runs a test's commands on a machine whose store, s, has the sample.
-fn with_sample_store(scene: fn()) {
+pub fn with_sample_store(scene: fn()) {
   with_empty_machine(() => {
     write_file("sample.csv", sample)
     expect output_of("load s sample.csv") == "loaded 6 readings into 2 tubes\n"
@@ -21,13 +21,13 @@ fn with_sample_store(scene: fn()) {
   })
 }
 
-fn output_of(command: Str, input: Str = "") -> Text {
+pub fn output_of(command: Str, input: Str = "") -> Text {
   ended = run_command(command, input: input)
   expect ended.stderr == "" and ended.exit_code == 0
   ended.stdout
 }
 
-fn failure(exit_code: Int, message: Str) -> CommandResult {
+pub fn failure(exit_code: Int, message: Str) -> CommandResult {
   CommandResult { exit_code, stderr: "thickness: {message}\n" }
 }
 
@@ -106,23 +106,19 @@ test "the tubes are listed, and each page's packing is shown" with scenarios {
 
 // Adds a tube, F, whose one page is full of outliers, so that there's no room for one at
 // position 49.
-fn add_full_tube(count: Size) {
+pub fn add_full_tube(count: Size) {
   readings = samples.noise(45) + List.filled(count - 45, Reading.measured(2100))
   _ = output_of("load s", tube_survey("F", 0, readings))
   for position in 45..49 { _ = output_of("correct s F {position} 2101") }
 }
 
 // These commands show all of the sample store, and of a tube F that's added to it.
-const sample_reads: List<Text> = ["pages s", "profile s A", "profile s B", "profile s F"]
-const more = survey_of("A,4,2109 F,0,missing")
-
-test "whatever fails, a correction in place is all or nothing" with scenarios {
-  with_sample_store(() => check_all_or_nothing("correct s A 0 2111", reads: sample_reads))
-}
+pub const sample_reads: List<Text> = ["pages s", "profile s A", "profile s B", "profile s F"]
+pub const more_rows = survey_of("A,4,2109 F,0,missing")
 
 // A short tube's page has room for a bit for each reading, and a longer one's doesn't.
-const repacking_count = 80
-const splitting_count = 400
+pub const repacking_count = 80
+pub const splitting_count = 400
 
 test "a full page is repacked if that makes room, and otherwise split" with scenarios {
   (count, action) = each(
@@ -133,30 +129,6 @@ test "a full page is repacked if that makes room, and otherwise split" with scen
     add_full_tube(count)
     expect output_of("correct s F 49 900") == "F at 49: 2100 -> 900, {action}\n"
   })
-}
-
-test "whatever fails, a repack is all or nothing" with scenarios {
-  with_sample_store(() => {
-    add_full_tube(repacking_count)
-    check_all_or_nothing("correct s F 49 900", reads: sample_reads)
-  })
-}
-
-test "whatever fails, a split is all or nothing" with scenarios {
-  with_sample_store(() => {
-    add_full_tube(splitting_count)
-    check_all_or_nothing("correct s F 49 900", reads: sample_reads)
-  })
-}
-
-test "whatever fails, a load is all or nothing" with scenarios {
-  with_sample_store(() => check_all_or_nothing("load s", input: more, reads: sample_reads))
-}
-
-test "whatever fails, a store's first load is all or nothing" with scenarios {
-  with_sample_store(() => check_all_or_nothing("load t sample.csv", reads: [
-    "pages t", "profile t A",
-  ]))
 }
 
 table Concurrent   | arguments: Str {
@@ -175,113 +147,16 @@ test "two commands at once act as if one ran after the other" (
   second: Concurrent,
 ) with scenarios {
   with_sample_store(() => {
-    write_file("more.csv", more)
+    write_file("more.csv", more_rows)
     write_file("again.csv", survey_of("A,0,2111 A,4,900 B,1,missing"))
     check_concurrent(first.arguments, second.arguments, reads: sample_reads)
   })
 }
 
-test "a new page whose sync failed is saved by the next run" with scenarios {
-  with_sample_store(() => {
-    add_full_tube(splitting_count)
-    faults = "error(Disk.sync_yielding, 4, failed(other)), late_power_loss(after_failed_sync, 1)"
-    check_all_or_nothing("correct s F 49 900", reads: sample_reads, replay: faults)
-  })
-}
+pub fn bytes_of(path: Str) -> List<u8> { read_file_bytes(path) else panic("{path} is missing") }
 
-fn bytes_of(path: Str) -> List<u8> { read_file_bytes(path) else panic("{path} is missing") }
-
-test "a catalog from before a load is reported, and the load's readings are kept" with scenarios {
-  with_empty_machine(() => {
-    _ = output_of("load s", wall_survey("A", 0, 3000))
-    older = bytes_of("s/catalog")
-    _ = output_of("load s", wall_survey("B", 0, 3000))
-    (newer, pages) = (bytes_of("s/catalog"), bytes_of("s/pages"))
-
-    write_file("s/catalog", older)
-    for command in ["correct s A 0 2101", "load s", "tubes s", "pages s", "profile s A"] {
-      expect run_command(command, input: wall_survey("C", 0, 1))
-        == failure(3, "the store has pages that its catalog doesn't list")
-      expect bytes_of("s/pages") == pages and read_file_bytes("s/journal") is none
-    }
-
-    write_file("s/catalog", newer)
-    expect output_of("profile s B") == wall_survey("B", 0, 3000)
-  })
-}
-
-const mixed_files = "the store's files aren't all from the same copy of it"
-const unstamped_pages = "the store's pages file is missing, or doesn't end with a stamp"
-
-test "a pages file from before a correction isn't shown as readings" with scenarios {
-  with_sample_store(() => {
-    older = bytes_of("s/pages")
-    _ = output_of("correct s A 0 900")
-    write_file("s/pages", older)
-    expect run_command("profile s A") == failure(3, mixed_files)
-  })
-}
-
-test "another store's catalog doesn't give one tube's readings to another" with scenarios {
-  with_empty_machine(() => {
-    _ = output_of("load s", survey_of("A,0,900 B,0,2110"))
-    _ = output_of("load t", survey_of("B,0,2110 A,0,900"))
-    write_file("s/catalog", bytes_of("t/catalog"))
-    expect run_command("profile s A") == failure(3, mixed_files)
-  })
-}
-
-test "nothing is loaded over a catalog from before a short load" with scenarios {
-  with_sample_store(() => {
-    older = bytes_of("s/catalog")
-    _ = output_of("load s", wall_survey("A", 4, 5))
-    (newer, profile) = (bytes_of("s/catalog"), output_of("profile s A"))
-
-    write_file("s/catalog", older)
-    expect run_command("load s", input: wall_survey("C", 0, 1)) == failure(3, mixed_files)
-    expect run_command("tubes s") == failure(3, mixed_files)
-
-    write_file("s/catalog", newer)
-    expect output_of("profile s A") == profile
-  })
-}
-
-test "nothing is loaded while the pages file is missing" with scenarios {
-  with_sample_store(() => {
-    remove_file("s/pages")
-    expect run_command("load s", input: wall_survey("C", 0, 1)) == failure(3, unstamped_pages)
-    expect read_file_bytes("s/pages") is none
-  })
-}
-
-// Runs a test on the files that a version from before stamps wrote for `wall_survey("A", 0, 4)`.
-fn with_unstamped_store(scene: fn()) {
-  with_empty_machine(() => {
-    write_file(
-      "s/catalog",
-      from_hex("746869636b6e65737320310a691c8802819c45624141a102766bd8f40004"),
-    )
-    write_file(
-      "s/pages",
-      from_hex("18adef9c04003408000000000000020000e4") + List.filled(494, u8(0)),
-    )
-    expect output_of("profile s A") == wall_survey("A", 0, 4)
-    scene()
-  })
-}
-
-test "a store from before stamps gets one from its next change" with scenarios {
-  with_unstamped_store(() => {
-    older = bytes_of("s/pages")
-    _ = output_of("correct s A 0 900")
-    write_file("s/pages", older)
-    expect run_command("profile s A") == failure(3, unstamped_pages)
-  })
-}
-
-test "whatever fails, the change that first stamps a store is all or nothing" with scenarios {
-  with_unstamped_store(() => check_all_or_nothing("correct s A 0 900", reads: ["profile s A"]))
-}
+pub const mixed_files = "the store's files aren't all from the same copy of it"
+pub const unstamped_pages = "the store's pages file is missing, or doesn't end with a stamp"
 
 test "a profile is trimmed to its range, on either side of a page's end" with scenarios {
   with_empty_machine(() => {
@@ -376,28 +251,6 @@ test "wherever a survey is cut off, a load stores nothing or its first rows exac
   })
 }
 
-test "a stored tube with a no-break space in its name can be read and corrected" with scenarios {
-  with_empty_machine(() => {
-    // A version that accepted such names wrote these files.
-    stamp =
-      from_hex("746869636b6e65737320310a6706fb8b82aecbeef81fc4dcb9e4f5c3bbd31f486049ed16732dd7")
-    write_file(
-      "s/catalog",
-      from_hex("746869636b6e65737320310a29ebd2fe819c45624341c2a0a102766bd8f40001"),
-    )
-    write_file("s/pages", from_hex("d26c6ccd01008403") + List.filled(504, u8(0)) + stamp)
-    write_file("s/stamp", stamp)
-
-    tube = "A\u{a0}"
-    expect output_of("load s", wall_survey("A", 0, 2)) == "loaded 2 readings into 1 tube\n"
-    expect output_of("tubes s").lines()[1..] == ["{tube}    1         1", "A     2         1"]
-    expect output_of("pages s '{tube}'").lines()[1].starts_with("{tube}    0-0        0     900 ")
-    expect output_of("correct s '{tube}' 0 901").starts_with("{tube} at 0: 900 -> 901,")
-    expect output_of("profile s '{tube}'") == survey_of("{tube},0,901")
-    expect output_of("profile s A") == wall_survey("A", 0, 2)
-  })
-}
-
 test "a character that can't be seen doesn't make a second tube" with scenarios {
   (rows, line, code) = each(
     ("A,2,2111\nA\u{a0},0,900\n", 3, "U+00A0"),
@@ -412,7 +265,7 @@ test "a character that can't be seen doesn't make a second tube" with scenarios 
   })
 }
 
-const rescan_header = "tube  same  changed  filled  lost  added  mended"
+pub const rescan_header = "tube  same  changed  filled  lost  added  mended"
 
 test "a rescan replaces and adds readings, and counts each row once" with scenarios {
   first =
@@ -454,7 +307,7 @@ test "a rescan replaces and adds readings, and counts each row once" with scenar
   })
 }
 
-fn store_files(folder: Str = "s") -> List<List<u8>?> {
+pub fn store_files(folder: Str = "s") -> List<List<u8>?> {
   ["pages", "catalog", "stamp", "journal"].map(name => read_file_bytes("{folder}/{name}"))
 }
 
@@ -477,74 +330,13 @@ test "a rescan that's refused changes and creates nothing" with scenarios {
   })
 }
 
-fn damage_page(number: Size) {
+pub fn damage_page(number: Size) {
   var pages = bytes_of("s/pages")
   pages[512 * number + 17] ^= 1
   write_file("s/pages", pages)
 }
 
-fn unmended(tube: Str, positions: Str) -> CommandResult {
-  advice = "to mend it, give a row for each, and no missing one with --keep-measured"
-  failure(3, "tube {tube} has a damaged page at positions {positions}: {advice}")
-}
-
-test "a rescan of all of a damaged page mends it, and other damage doesn't stop it" with scenarios {
-  with_sample_store(() => {
-    damage_page(0)
-    damage_page(1)
-    expect output_of("rescan s", survey_of("B,0,5 B,1, B,2,7")).lines()[1..]
-      == ["B     0     0        0       0     1      2", "rescanned 3 readings in 1 tube"]
-    expect output_of("profile s B") == survey_of("B,0,5 B,1,missing B,2,7")
-    expect run_command("profile s A") == damaged(0, "A", "0-3")
-  })
-}
-
-test "a rescan that needs a damaged page says what to scan, and stores nothing" with scenarios {
-  (option, rows, positions) = each(
-    ("", wall_survey("C", 0, 2367), "1184-2367"),
-    ("", wall_survey("C", 1185, 2368), "1184-2367"),
-    ("--keep-measured", wall_survey("C", 1184, 2367) + "C,2367,\n", "1184-2367"),
-    ("", wall_survey("C", 3000, 3001), "2368-2999"),
-  )
-  with_sample_store(() => {
-    _ = output_of("load s", wall_survey("C", 0, 3000))
-    damage_page(3)
-    damage_page(4)
-    before = store_files()
-    for command in ["rescan s {option}", "rescan s {option} --dry-run"] {
-      expect run_command(command, input: "{rows}A,0,1\n") == unmended("C", positions)
-      expect run_command(command, input: "{rows}D,0,1\n") == failure(1, "there's no tube D")
-    }
-
-    expect store_files() == before
-  })
-}
-
-test "whatever fails, a rescan in place is in all of its tubes or none" with scenarios {
-  with_sample_store(
-    () => check_all_or_nothing("rescan s", input: survey_of("A,1,5 B,0,"), reads: sample_reads)
-  )
-}
-
-test "whatever fails, a rescan that lengthens, mends and splits is all or nothing" with scenarios {
-  with_sample_store(() => {
-    add_full_tube(splitting_count)
-    damage_page(1)
-    check_all_or_nothing(
-      "rescan s",
-      input: survey_of("A,4,5 B,0,1 B,1,2 F,49,900"),
-      reads: sample_reads,
-    )
-  })
-}
-
-test "whatever fails, a rescan of a store from before stamps is all or nothing" with scenarios {
-  with_unstamped_store(() => {
-    check_all_or_nothing("rescan s", input: survey_of("A,0,900 A,4,5"), reads: ["profile s A"])
-  })
-}
-
-const thinnest_header = "tube  thinnest  position"
+pub const thinnest_header = "tube  thinnest  position"
 
 test "the thinnest tubes come first, as their readings are now" with scenarios {
   rows = [
@@ -622,25 +414,6 @@ test "a missing reading is never thin, and a tube with no other comes last" with
       """
     expect run_command("thinnest s --below 9223372036854775807")
       == list_with_warnings("B     2110      0\n", ["D", "A"])
-  })
-}
-
-test "a damaged page stops the list of thinnest tubes, whatever the limit" with scenarios {
-  with_sample_store(() => {
-    _ = output_of("load s", wall_survey("C", 0, 3000))
-    damage_page(4)
-    for command in ["thinnest s", "thinnest s --below 1"] {
-      expect run_command(command) == damaged(4, "C", "2368-2999")
-    }
-  })
-}
-
-test "the thinnest tubes of a store from before stamps are listed, and it gets none"
-    with scenarios {
-  with_unstamped_store(() => {
-    before = store_files()
-    expect output_of("thinnest s") == "{thinnest_header}\nA     2100      0\n"
-    expect store_files() == before
   })
 }
 
@@ -763,26 +536,8 @@ const first_after_opening = 10
 const last_operation = 90
 
 // Overwrites the first page of the store s, as a restore that's cut off would.
-fn put_back_first_page(pages: [u8]) {
+pub fn put_back_first_page(pages: [u8]) {
   write_file("s/pages", pages[..512] + bytes_of("s/pages")[512..])
-}
-
-test "a page from an older copy or another store is damaged, and can be mended" with scenarios {
-  with_empty_machine(() => {
-    _ = output_of("load s", survey_of("A,0,2110 B,0,2110"))
-    _ = output_of("load t", survey_of("Z,0,77"))
-    foreign = bytes_of(each("s/pages", "t/pages"))
-    _ = output_of("correct s A 0 940")
-    put_back_first_page(foreign)
-    for command in ["profile s A", "thinnest s --below 1500", "pages s", "correct s A 0 1"] {
-      expect run_command(command) == damaged(0, "A", "0-0")
-    }
-
-    expect output_of("profile s B") == survey_of("B,0,2110")
-    expect output_of("rescan s", survey_of("A,0,940")).lines()[1]
-      == "A     0     0        0       0     0      1"
-    expect output_of("profile s A") == survey_of("A,0,940")
-  })
 }
 
 test "an older pages file that's copied in during a rescan is never shown" with scenarios {
@@ -808,26 +563,6 @@ test "an older pages file that's copied in during a rescan is never shown" with 
     } else {
       expect shown == failure(3, mixed_files) or shown.stdout == survey_of("A,0,940")
     }
-  })
-}
-
-test "a store from before stamps has every page protected by its next change" with scenarios {
-  with_unstamped_store(() => {
-    _ = output_of("load t", survey_of("Z,0,77 Z,1,77 Z,2,77 Z,3,77"))
-    _ = output_of("load s", survey_of("B,0,2110"))
-    put_back_first_page(bytes_of("t/pages"))
-    expect run_command("profile s A") == damaged(0, "A", "0-3")
-  })
-}
-
-test "a store from before digests gets them even from a correction that changes nothing"
-    with scenarios {
-  with_unstamped_store(() => {
-    _ = output_of("load t", survey_of("Z,0,77 Z,1,77 Z,2,77 Z,3,77"))
-    _ = output_of("correct s A 0 2100")
-    expect output_of("profile s A") == wall_survey("A", 0, 4)
-    put_back_first_page(bytes_of("t/pages"))
-    expect run_command("profile s A") == damaged(0, "A", "0-3")
   })
 }
 
@@ -946,57 +681,6 @@ test "a tube that's neither listed nor named has been measured, and is thick eno
   })
 }
 
-fn damaged(page: Int, tube: Str, positions: Str) -> CommandResult {
+pub fn damaged(page: Int, tube: Str, positions: Str) -> CommandResult {
   failure(3, "page {page} of the store is damaged: tube {tube}, positions {positions}")
-}
-
-test "a damaged page is reported with its tube and all of its positions" with scenarios {
-  with_sample_store(() => {
-    _ = output_of("load s", wall_survey("C", 0, 3000))
-    damage_page(3)
-    damage_page(4)
-    (middle, last) = (damaged(3, "C", "1184-2367"), damaged(4, "C", "2368-2999"))
-    for command in ["profile s C", "profile s C --from 1500 --to 1500", "correct s C 1500 1"] {
-      expect run_command(command) == middle
-    }
-
-    expect run_command("load s", input: wall_survey("C", 3000, 3001)) == last
-    for command in ["pages s", "pages s C", "thinnest s", "thinnest s --below 1500"] {
-      expect run_command(command) == CommandResult { ..middle, stderr: middle.stderr + last.stderr }
-    }
-  })
-}
-
-test "whichever pages are damaged, pages and thinnest name them all, in the order of the list" (
-  is_damaged: [Bool; 6],
-) with scenarios {
-  with_sample_store(() => {
-    // The split puts page 5 ahead of pages 3 and 4.
-    add_full_tube(splitting_count)
-    _ = output_of("load s", survey_of("U,0, V,0,5"))
-    _ = output_of("correct s F 49 900")
-
-    var all = "", in_f = ""
-    for row in output_of("pages s").lines()[1..] {
-      [tube, positions, cell, ..] = row.words().list() else panic("a row is too short")
-      number = cell.to_int() else panic("{cell} isn't a page's number")
-      if not is_damaged[number] { continue }
-      damage_page(number)
-      all.add(damaged(number, tube, positions).stderr)
-      if tube == "F" { in_f.add(damaged(number, tube, positions).stderr) }
-    }
-
-    for (command, stderr) in [
-      ("pages s", all),
-      ("thinnest s --below 1", all),
-      ("pages s F", in_f),
-    ] {
-      ended = run_command(command)
-      if stderr.is_empty() {
-        expect ended.exit_code == 0
-      } else {
-        expect ended == CommandResult { exit_code: 3, stderr }
-      }
-    }
-  })
 }
