@@ -1,15 +1,15 @@
 // Compares rescans of drawn stores, which may be damaged, with a plain model that goes row by row.
 import io
 import system { FakeDisk }
-import ./catalog { Span, TubeName }
-import ./journal { Damaged }
-import ./merge { Outcome }
-import ./page
-import ./paging
-import ./reading { Reading }
-import ./samples { Stretch, s }
-import ./scan { Scan }
-import ./store { Refusal, Run }
+import ../../catalog { Span, TubeName }
+import ../../journal { Damaged }
+import ../../merge { Outcome }
+import ../../page
+import ../../paging
+import ../../reading { Reading }
+import ../../samples { Stretch, s }
+import ../../scan { Scan }
+import ../../store { Refusal, Run }
 
 with Fs, Disk, FileInfo, FileControl = FakeDisk.new()
 
