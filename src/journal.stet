@@ -11,7 +11,8 @@
 import bytes { Bytes }
 import crc
 import io
-import ./catalog { Catalog, Extent, Span, TubeName }
+import ./catalog { Catalog, Extent }
+import ./damage { Damaged }
 import ./home { Home }
 import ./page { Image, page_bytes }
 import ./stamp { Stamp, Stamps }
@@ -47,47 +48,6 @@ pub spec fn Change.follows(self, listed: Catalog) -> Bool {
 pub fn Change.is_empty(self) -> Bool { @images.is_empty() and @catalog is none }
 
 fn Change.pages_after(self) -> Size { @catalog?.page_count() else @pages_before }
-
-pub type Damaged =
-  | in_journal
-  | in_catalog
-  | in_stamp
-  | no_catalog
-  | unstamped_pages
-  | unlisted_pages
-  | old_journal
-  | mixed_files
-  | replaced
-  | in_pages(List<DamagedPage>)
-  | unmended(TubeName, Span)
-
-pub Damaged is Shown {
-  fn text(self) -> Text {
-    match self {
-      :in_journal => "the store's journal is damaged"
-      :in_catalog => "the store's catalog is damaged"
-      :in_stamp => "the store's stamp is damaged"
-      :no_catalog => "the store's catalog is missing"
-      :unstamped_pages => "the store's pages file is missing, or doesn't end with a stamp"
-      :unlisted_pages => "the store has pages that its catalog doesn't list"
-      :old_journal => "the store's journal is older than its catalog"
-      :mixed_files => "the store's files aren't all from the same copy of it"
-      :replaced =>
-        "the store's files were replaced while it was being changed, so nothing is stored"
-      :in_pages(pages) => pages.map(each => "{each}").join("\n")
-      :unmended(tube, span) => "tube {tube} has a damaged page at positions {span.positions()}: to mend it, give a row for each, and no missing one with --keep-measured"
-    }
-  }
-}
-
-pub data DamagedPage { tube: TubeName, span: Span }
-
-pub DamagedPage is Shown {
-  fn text(self) -> Text {
-    place = "tube {@tube}, positions {@span.positions()}"
-    "page {@span.extent.number} of the store is damaged: {place}"
-  }
-}
 
 // The disk failed after the change was committed.
 pub data Unfinished { cause: io.Error }

@@ -2,6 +2,7 @@
 import cli
 import io
 import ./catalog { TubeName }
+import ./damage { Damaged, DamagedPages }
 import ./home { Home }
 import ./journal
 import ./reading { Reading }
@@ -139,13 +140,17 @@ fn rescan(folder: Path, file: Path?, options: Rescan) {
 fn main() -> u8 {
   command = cli.read<Command>("thickness") catch e { return cli.report(e) }
   run(command) catch failure {
-    exit_code: u8 = match failure {
-      store.Refusal(_) | survey.Invalid(_) => 1
-      io.Error(_) | journal.Damaged(_) | journal.Unfinished(_) | survey_file.Changed(_) => 3
+    if failure is DamagedPages(found) {
+      for each in found.pages { report.print_problem("{each}") }
+    } else {
+      report.print_problem("{failure}")
     }
 
-    for line in "{failure}".lines() { report.print_problem(line) }
-    return exit_code
+    return match failure {
+      store.Refusal(_) | survey.Invalid(_) => 1
+      Damaged(_) | DamagedPages(_) | store.Unmended(_) => 3
+      io.Error(_) | journal.Unfinished(_) | survey_file.Changed(_) => 3
+    }
   }
 
   0

@@ -2,9 +2,10 @@
 // for as long as it runs, and no longer, so a caller can wait on a pipe without holding others up.
 import io
 import ./catalog { Catalog, Extent, Span, TubeName }
+import ./damage { Damaged, DamagedPage, DamagedPages }
 import ./draft { Draft, all_fit }
 import ./home { Home }
-import ./journal { Change, Damaged, DamagedPage, View }
+import ./journal { Change, View }
 import ./merge { Tally }
 import ./page { Image, Page }
 import ./paging
@@ -344,8 +345,8 @@ pub fn fetch_all(home: Home, only: TubeName? = none) -> Map<TubeName, List<Store
   needed: List<TubeName> = if only is some(tube) { [tube] } else { view.catalog.tubes.keys() }
   var found = Map<TubeName, List<Stored>>()
   for tube in needed {
-    found[tube] = read_spans(view, tube, spans_of(view, tube)) catch Damaged(:in_pages(met)) {
-      fail all_damage(view, needed, met)
+    found[tube] = read_spans(view, tube, spans_of(view, tube)) catch DamagedPages(met) {
+      fail all_damage(view, needed, met.pages)
     }
   }
 
@@ -353,7 +354,7 @@ pub fn fetch_all(home: Home, only: TubeName? = none) -> Map<TubeName, List<Store
 }
 
 // Names every damaged page of these tubes, in order. One that's been `met` isn't read again.
-fn all_damage(view: View, needed: [TubeName], met: [DamagedPage]) -> Damaged {
+fn all_damage(view: View, needed: [TubeName], met: [DamagedPage]) -> DamagedPages {
   var pages = List<DamagedPage>()
   for tube in needed {
     for span in spans_of(view, tube) {
@@ -362,7 +363,7 @@ fn all_damage(view: View, needed: [TubeName], met: [DamagedPage]) -> Damaged {
     }
   }
 
-  :in_pages(pages)
+  DamagedPages { pages }
 }
 
 fn existing_view(home: Home, to_change: Bool = false) -> View {
@@ -404,7 +405,7 @@ fn read_spans(view: View, tube: TubeName, spans: [Span]) -> List<Stored> {
 }
 
 fn read_page(view: View, tube: TubeName, span: Span) -> Page {
-  sound_page(view, span.extent) else fail Damaged.in_pages([DamagedPage { tube, span }])
+  sound_page(view, span.extent) else fail DamagedPages { pages: [DamagedPage { tube, span }] }
 }
 
 // Returns none if the page is damaged.

@@ -25,8 +25,8 @@ pub fn profile(tube: TubeName) -> List<Reading> {
   fetch(s(), tube).flat_map(stored => stored.page.readings())
 }
 
-pub fn expect_damaged<E>(number: Size, request: fn() fails Damaged | E) {
-  request() catch Damaged(:in_pages(pages)) {
+pub fn expect_damaged<E>(number: Size, request: fn() fails DamagedPages | E) {
+  request() catch DamagedPages { pages } {
     expect pages.map(each => each.span.extent.number) == [number]
     return
   }

@@ -1,6 +1,16 @@
 // Enters a rescan of any number of tubes as one change.
 part of store
 
+// The rescan needs a damaged page, and its rows don't replace all of it.
+pub data Unmended { tube: TubeName, span: Span }
+
+pub Unmended is Shown {
+  fn text(self) -> Text {
+    advice = "to mend it, give a row for each, and no missing one with --keep-measured"
+    "tube {@tube} has a damaged page at positions {@span.positions()}: {advice}"
+  }
+}
+
 // Replaces the readings that the scans have rows for, all or nothing. Returns what became of each
 // tube's rows, in the catalog's order.
 pub fn rescan(
@@ -364,7 +374,7 @@ fn rescan_page(
 
   original = read_unless_damaged(view, span.extent)
   stored = List.filled_by(span.extent.slots, slot => original?.get(slot))
-  merged = merge.all(stored, rows, keep_measured) else fail Damaged.unmended(tube, span)
+  merged = merge.all(stored, rows, keep_measured) else fail Unmended { tube, span }
   tally.add_page(stored, rows, merged)
   if original is some(sound) and sound.readings() == merged { return [sound] }
 

@@ -19,8 +19,8 @@ pub fn thinnest(home: Home, below: Int? = none) -> Ranking {
 
   _lock = home.folder.lock(shared: true)
   view = existing_view(home)
-  list_thinnest(view, below) catch Damaged(:in_pages(met)) {
-    fail all_damage(view, view.catalog.tubes.keys(), met)
+  list_thinnest(view, below) catch DamagedPages(met) {
+    fail all_damage(view, view.catalog.tubes.keys(), met.pages)
   }
 }
 

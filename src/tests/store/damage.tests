@@ -2,7 +2,8 @@
 import io
 import system { FakeDisk }
 import /src/catalog { TubeName }
-import /src/journal { Damaged, DamagedPage }
+import /src/damage { Damaged, DamagedPage, DamagedPages }
+import /src/journal
 import /src/page
 import /src/samples { s, wall }
 import /src/store {
@@ -89,11 +90,14 @@ test "a rescan mends a page with the wrong count, if the stamp vouches for the c
 fn expect_damaged_until_mended(mixed: Map<Text, List<u8>>, tube: TubeName, own: Stored) {
   restore(mixed)
   (first, readings) = (own.span.first, own.page.readings())
-  expect fetch(s(), tube, first) fails Damaged.in_pages([DamagedPage { tube, span: own.span }])
-  expect thinnest(s()) fails Damaged
-  expect correct(s(), tube, first, :missing) fails Damaged
+  expect fetch(s(), tube, first) fails DamagedPages {
+    pages: [DamagedPage { tube, span: own.span }],
+  }
+
+  expect thinnest(s()) fails DamagedPages
+  expect correct(s(), tube, first, :missing) fails DamagedPages
   if readings.size > 1 {
-    expect rescan_one(tube, first, readings[..1]) fails Damaged.unmended(_, _)
+    expect rescan_one(tube, first, readings[..1]) fails store.Unmended
   }
 
   expect files() == mixed
@@ -125,7 +129,7 @@ test "any page that's older or another store's is damaged, until a rescan mends 
         for name in ["catalog", "stamp"] {
           mixed[name] = backup[name]
           restore(mixed)
-          expect fetch(s(), tube, own.span.first) fails Damaged
+          expect fetch(s(), tube, own.span.first) fails Damaged(_) | DamagedPages(_)
         }
       }
     }

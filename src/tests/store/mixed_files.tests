@@ -1,7 +1,8 @@
 // A store that has lost a whole file, or has one from an older copy or another store.
 import io
 import system { FakeDisk }
-import /src/journal { Damaged }
+import /src/damage { Damaged }
+import /src/journal
 import /src/reading { Reading }
 import /src/samples { s, wall }
 import /src/store {

@@ -1,15 +1,14 @@
 // Compares rescans of drawn stores, which may be damaged, with a plain model that goes row by row.
 import io
 import system { FakeDisk }
-import ../../catalog { Span, TubeName }
-import ../../journal { Damaged }
-import ../../merge { Outcome }
-import ../../page
-import ../../paging
-import ../../reading { Reading }
-import ../../samples { Stretch, s }
-import ../../scan { Scan }
-import ../../store { Refusal, Run }
+import /src/catalog { Span, TubeName }
+import /src/merge { Outcome }
+import /src/page
+import /src/paging
+import /src/reading { Reading }
+import /src/samples { Stretch, s }
+import /src/scan { Scan }
+import /src/store { Refusal, Run, Unmended }
 
 with Fs, Disk, FileInfo, FileControl = FakeDisk.new()
 
@@ -149,7 +148,7 @@ fn expect_as_modeled(drawn: [Drawn; 2], keep_measured: Bool) {
 
   for tube in tubes {
     if tube.needed_damage() is some(span) and not tube.can_mend(span, keep_measured) {
-      expect store.rescan(s(), scans, keep_measured) fails Damaged.unmended(tube.name, span)
+      expect store.rescan(s(), scans, keep_measured) fails Unmended { tube: tube.name, span }
       expect Fs.files == before
       return
     }

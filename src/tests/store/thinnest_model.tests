@@ -1,11 +1,11 @@
 // Compares the list of thinnest tubes with a plain model, as a store changes.
 import system { FakeDisk }
-import ../../catalog { TubeName }
-import ../../paging
-import ../../reading { Reading }
-import ../../samples { Stretch, s }
-import ../../scan { Scan }
-import ../../store { Ranking, Run, Thinnest }
+import /src/catalog { TubeName }
+import /src/paging
+import /src/reading { Reading }
+import /src/samples { Stretch, s }
+import /src/scan { Scan }
+import /src/store { Ranking, Run, Thinnest }
 
 with Fs, Disk, FileInfo, FileControl = FakeDisk.new()
 
