@@ -1,6 +1,6 @@
 // Puts a change to a store together in memory: which pages to write, and the catalog after it.
 import ./catalog { Catalog, Extent, TubeName }
-import ./journal { Change }
+import ./change { Change }
 import ./page { Image, Page }
 import ./paging
 import ./reading { Reading }

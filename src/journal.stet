@@ -8,46 +8,18 @@
 // Saving the journal, which is atomic, commits a change. The journal holds whole images, so
 // applying it mends a torn page, and applying it twice does no harm. The caller has to hold the
 // store's lock.
-import bytes { Bytes }
-import crc
+import bytes
 import io
 import ./catalog { Catalog, Extent }
+import ./change { Change }
 import ./damage { Damaged }
 import ./home { Home }
 import ./page { Image, page_bytes }
-import ./stamp { Stamp, Stamps }
-
-pub data Change {
-  pages_before: Size = 0,  // Every page from this number on is new, and is among the images.
-  images: Map<Size, Image> = Map(),  // by page number
-  catalog: Catalog? = none,  // none if it doesn't change
-  readings_before: Size? = none,  // in all the tubes, or none if an earlier version wrote this
-  stamps: Stamps? = none,  // none if an earlier version wrote this
+import ./sealed_file {
+  journal_name, read_catalog, read_journal, read_stamp, save_catalog, save_journal, save_stamp,
+  stamp_at_end,
 }
-
-Change is Bytes { is_saved = true }
-
-// The change leaves a store with this catalog whole: every page listed once, and none unwritten.
-// Each page that it writes gets that image's digest, and every other keeps its own.
-pub spec fn Change.follows(self, listed: Catalog) -> Bool {
-  next = @catalog else listed
-  next.is_sound()
-    and @pages_before == listed.listed()
-    and @pages_before <= next.listed()
-    and every number in @pages_before..next.listed() { @images.has(number) }
-    and every number, _ in @images { number < next.listed() }
-    and next.has_digests()
-    and every number, image in @images { next.digests.get(number) == catalog.digest(image) }
-    and every number, kept in listed.digests {
-      @images.has(number) or next.digests.get(number) == kept
-    }
-    // `listed` may have digests that aren't saved yet.
-    and (@images.is_empty() or @catalog is not none)
-}
-
-pub fn Change.is_empty(self) -> Bool { @images.is_empty() and @catalog is none }
-
-fn Change.pages_after(self) -> Size { @catalog?.page_count() else @pages_before }
+import ./stamp { Stamp }
 
 // The disk failed after the change was committed.
 pub data Unfinished { cause: io.Error }
@@ -103,27 +75,6 @@ pub fn recover(home: Home) {
   apply(home, change)
 }
 
-const journal_name = "journal"
-
-fn save_journal(home: Home, change: Change) {
-  claim if succeeds { is_saved(home, journal_name, bytes.encode(change)) }
-
-  home.folder.save(journal_name, seal(bytes.encode(change)))
-}
-
-fn save_catalog(home: Home, new: Catalog) {
-  claim if succeeds { is_saved(home, home.catalog, bytes.encode(new)) }
-
-  home.folder.save(home.catalog, seal(bytes.encode(new)))
-}
-
-// The file has been saved durably, with bytes that read back as `body`.
-spec fn is_saved(home: Home, file: Str, body: [u8]) -> Bool {
-  any io.Folder.save(folder, name, sealed, _, durable) returned _ {
-    identical(folder, home.folder) and name == file and durable and unseal(sealed) == body
-  }
-}
-
 fn apply(home: Home, change: Change) {
   // It never stops short of removing the journal, which is all that it removes.
   claim if succeeds { io.Folder.remove returned _ }
@@ -147,7 +98,7 @@ fn apply(home: Home, change: Change) {
   // By then, both copies of the stamp are the new one.
   claim before io.Folder.remove(_, _, _) {
     if change.stamps is some(stamps) {
-      is_saved(home, home.stamp, bytes.encode(stamps.after))
+      sealed_file.is_saved(home, home.stamp, bytes.encode(stamps.after))
         and any io.File.write_at(_, at, written) returned _ { is_stamp(change, at, written) }
     }
   }
@@ -165,32 +116,35 @@ fn apply(home: Home, change: Change) {
   }
 
   pages = home.folder.open_to_write(home.pages)
-
-  // If a sync failed after the file grew, the disk may lose that space even if it's written again.
-  // So give back whatever an earlier try added, along with the old stamp.
-  found = pages.size()
-  if found > change.pages_before * page_bytes {
-    for number in change.pages_before..found / page_bytes {
-      if not change.images.has(number) { fail Damaged.unlisted_pages }
-    }
-
-    pages.resize(change.pages_before * page_bytes)
+  cut_back(pages, change)
+  for number, image in change.images { pages.write_at(number * page_bytes, image) }
+  if change.stamps is some(stamps) {
+    pages.write_at(change.pages_after() * page_bytes, sealed_file.encode_stamp(stamps.after))
   }
 
-  for number, image in change.images { pages.write_at(number * page_bytes, image) }
-  new_stamp = change.stamps.map(stamps => seal(bytes.encode(stamps.after)))
-  if new_stamp is some(sealed) { pages.write_at(change.pages_after() * page_bytes, sealed) }
   pages.sync()
   if change.catalog is some(new) { save_catalog(home, new) }
-  if new_stamp is some(sealed) { home.folder.save(home.stamp, sealed) }
+  if change.stamps is some(stamps) { save_stamp(home, stamps.after) }
   home.folder.remove(journal_name)
+}
+
+// If a sync failed after the file grew, the disk may lose that space even if it's written again.
+// So this gives back whatever an earlier try added, along with the old stamp.
+fn cut_back(pages: io.File, change: Change) {
+  found = pages.size()
+  if found <= change.pages_before * page_bytes { return }
+  for number in change.pages_before..found / page_bytes {
+    if not change.images.has(number) { fail Damaged.unlisted_pages }
+  }
+
+  pages.resize(change.pages_before * page_bytes)
 }
 
 // These bytes are the change's new stamp, and go just past its last page.
 spec fn is_stamp(change: Change, at: Int, written: [u8]) -> Bool {
   change.stamps is some(stamps)
     and at == (change.catalog?.listed() else change.pages_before) * 512
-    and unseal(written) == bytes.encode(stamps.after)
+    and sealed_file.unseal(written) == bytes.encode(stamps.after)
 }
 
 // The store as of its last commit. It reads through the journal and doesn't apply it, so a store
@@ -300,14 +254,6 @@ fn catalog_after(home: Home, change: Change) -> Catalog? {
   change.catalog else saved
 }
 
-// A store only grows. So if its catalog has more than the change began with, and isn't the change's
-// own, a later change has been made, which applying this one would undo.
-fn Change.is_older_than(self, saved: Catalog) -> Bool {
-  has_grown = saved.page_count() > @pages_before
-    or (@readings_before is some(count) and saved.reading_count() > count)
-  has_grown and @catalog != saved
-}
-
 // Returns none if the page is cut off the file, or isn't the one that was last written there.
 pub fn View.image(self, number: Size) -> Image? {
   claim if succeeds and result is some(image) and not @catalog.digests.is_empty() {
@@ -348,52 +294,4 @@ fn View.unchecked_image(self, number: Size) -> Image? {
   if @journaled.get(number) is some(image) { return image }
   some(pages) = @pages else return none
   Image(try pages.read_exact(number * page_bytes, page_bytes))
-}
-
-fn read_journal(home: Home) -> Change? {
-  // A journal that's damaged or can't be read never passes for no journal.
-  claim before io.Folder.read(folder, name, _) {
-    identical(folder, home.folder) and name == journal_name
-  }
-
-  claim if succeeds and result is none { io.Folder.read failed io.Error { reason: :missing, .. } }
-
-  sealed = home.folder.read(journal_name) catch io.Error { reason: :missing, .. } { return none }
-  body = unseal(sealed) else fail Damaged.in_journal
-  bytes.try_decode<Change>(body) else fail Damaged.in_journal
-}
-
-fn read_catalog(home: Home) -> Catalog? {
-  sealed = home.folder.read(home.catalog) catch io.Error { reason: :missing, .. } { return none }
-  body = unseal(sealed) else fail Damaged.in_catalog
-  bytes.try_decode<Catalog>(body) else fail Damaged.in_catalog
-}
-
-fn read_stamp(home: Home) -> Stamp? {
-  sealed = home.folder.read(home.stamp) catch io.Error { reason: :missing, .. } { return none }
-  decode_stamp(sealed) else fail Damaged.in_stamp
-}
-
-// Returns none if what follows the last whole page isn't a stamp.
-fn stamp_at_end(pages: io.File) -> Stamp? {
-  size = pages.size()
-  rest = size % page_bytes
-  decode_stamp(try pages.read_exact(size - rest, rest))
-}
-
-fn decode_stamp(sealed: [u8]) -> Stamp? { bytes.try_decode<Stamp>(try unseal(sealed)) }
-
-// The number is the version of the pages' format.
-const signature = "thickness 1\n"
-
-fn seal(body: [u8]) -> List<u8> {
-  claim unseal(result) == body
-
-  concat([signature, crc.crc32c(0, body).le_bytes(), body])
-}
-
-fn unseal(sealed: [u8]) -> [u8]? {
-  rest = try sealed.strip_prefix(signature)
-  checksum = try rest.le32(0)
-  if checksum == crc.crc32c(0, rest[4..]) { rest[4..] } else { none }
 }

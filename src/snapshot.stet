@@ -1,6 +1,6 @@
 // What a store's files mean. Only claims use this.
 import ./catalog { Catalog, Extent, TubeName }
-import ./journal { Change }
+import ./change { Change }
 import ./page { Image, Page }
 import ./reading { Reading }
 

@@ -2,10 +2,11 @@
 // for as long as it runs, and no longer, so a caller can wait on a pipe without holding others up.
 import io
 import ./catalog { Catalog, Extent, Span, TubeName }
+import ./change { Change }
 import ./damage { Damaged, DamagedPage, DamagedPages }
 import ./draft { Draft, all_fit }
 import ./home { Home }
-import ./journal { Change, View }
+import ./journal { View }
 import ./merge { Tally }
 import ./page { Image, Page }
 import ./paging
