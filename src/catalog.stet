@@ -45,9 +45,11 @@ pub fn digest(image: Image) -> u64 { crc.crc64(0, image) }
 
 pub spec fn Catalog.has_digests(self) -> Bool { @digests.size == @listed() }
 
+pub fn Catalog.predates_digests(self) -> Bool { @digests.is_empty() }
+
 // With no digests, there's nothing to go by.
 pub fn Catalog.owns(self, number: Size, image: Image) -> Bool {
-  @digests.is_empty() or @digests.get(number) == digest(image)
+  @predates_digests() or @digests.get(number) == digest(image)
 }
 
 // An extent, and the position along its tube of its first reading.

@@ -1,6 +1,8 @@
 import system { FakeDisk }
-import ./catalog { Extent, TubeName }
+import ./catalog { Catalog, Extent, TubeName }
+import ./page { Image }
 import ./samples { s }
+import ./view { View }
 
 with Fs, Disk, FileInfo, FileControl = FakeDisk.new()
 
@@ -15,7 +17,7 @@ fn rewrite(count: u8) -> Change {
 }
 
 fn shows(change: Change) -> Bool {
-  seen = view(s())
+  seen = View.open(s())
   seen.catalog == change.catalog
     and change.images.all((number, image) => seen.image(number) == image)
 }
@@ -54,9 +56,9 @@ test "a flipped bit in the catalog or the journal is noticed" {
   for at in 0..Fs.files[path].size {
     Fs.files[path][at] ^= 1
     if is_journal {
-      expect view(s()) fails Damaged.in_journal
+      expect View.open(s()) fails Damaged.in_journal
     } else {
-      expect view(s()) fails Damaged.in_catalog
+      expect View.open(s()) fails Damaged.in_catalog
     }
 
     Fs.files[path][at] ^= 1
@@ -66,7 +68,7 @@ test "a flipped bit in the catalog or the journal is noticed" {
 test "pages with no catalog aren't an empty store" {
   start()
   io.remove("s/catalog")
-  expect view(s()) fails Damaged.no_catalog
+  expect View.open(s()) fails Damaged.no_catalog
 }
 
 test "a journal mends a damaged catalog, if it has a new one" {
@@ -89,8 +91,8 @@ test "a change never cuts off a page that it doesn't write" {
 
 test "a catalog that gives one page to two tubes is damage" {
   start()
-  var shared = view(s()).catalog
+  var shared = View.open(s()).catalog
   shared.tubes["T2"] = [Extent { number: 1, slots: 1 }]
   save_catalog(s(), shared)
-  expect view(s()) fails Damaged.in_catalog
+  expect View.open(s()) fails Damaged.in_catalog
 }

@@ -10,6 +10,7 @@ import ./report
 import ./store
 import ./survey
 import ./survey_file
+import ./view { View }
 
 // Keeps wall thickness readings tightly packed, in the folder STORE.
 type Command =
@@ -54,7 +55,7 @@ claim never uses files except [
 claim before Home.new(_, _) { Home.new never called }
 
 // A command locks the store before it looks at it, and does so exclusively before it changes it.
-claim before journal.view(at) {
+claim before View.open(at) {
   any io.Folder.lock(locked, _, _) returned _ { identical(locked, at.folder) }
 }
 
@@ -63,18 +64,18 @@ claim before journal.recover(at) {
 }
 
 // It makes one change at most, from one look at that store, after any earlier change is finished.
-claim before journal.recover(_) { journal.view never called }
+claim before journal.recover(_) { View.open never called }
 
 claim before journal.commit(at, _) {
   any journal.recover(recovered) returned _ { identical(recovered, at) }
-    and any journal.view(viewed) returned _ { identical(viewed, at) }
-    and journal.view.calls.size == 1
+    and any View.open(viewed) returned _ { identical(viewed, at) }
+    and View.open.calls.size == 1
     and journal.commit never called
 }
 
 // No change leaves the catalog and the pages out of step.
 claim before journal.commit(_, change) {
-  any journal.view returned view { change.follows(view.catalog) }
+  any View.open returned view { change.follows(view.catalog) }
 }
 
 // No tube is loaded under a name with a character that can't be seen.

@@ -3,16 +3,17 @@
 import io
 import ./catalog { Catalog, Extent, Span, TubeName }
 import ./change { Change }
-import ./damage { Damaged, DamagedPage, DamagedPages }
+import ./damage { DamagedPage, DamagedPages }
 import ./draft { Draft, all_fit }
 import ./home { Home }
-import ./journal { View }
+import ./journal
 import ./merge { Tally }
 import ./page { Image, Page }
 import ./paging
 import ./reading { Reading }
 import ./scan { Scan }
 import ./snapshot { Snapshot, all_known }
+import ./view { View }
 
 part store_rescan, store_thinnest, proofs/store, proofs/store_rescan, proofs/store_thinnest
 
@@ -52,7 +53,7 @@ pub spec fn Run.readings(self) -> [Reading] { @pages.flat_map(each => each.readi
 // Adds each run to the end of its tube, all or nothing. It creates the store and any new tubes.
 pub fn load(home: Home, take runs: Map<TubeName, Run>) {
   claim before journal.commit(_, change) {
-    any journal.view returned view {
+    any View.open returned view {
       change.follows(view.catalog) and is_load(change, view.catalog, old runs)
     }
   }
@@ -61,7 +62,7 @@ pub fn load(home: Home, take runs: Map<TubeName, Run>) {
 
   _lock = home.folder.lock(shared: false)
   journal.recover(home)
-  journal.commit(home, plan_load(journal.view(home, to_change: true), runs))
+  journal.commit(home, plan_load(View.open(home, with_digests: true), runs))
 }
 
 // Whatever the pages file holds, the change adds each run to its tube, and nothing else.
@@ -181,7 +182,7 @@ pub data Corrected { was: Reading, action: paging.Action, numbers: List<Size> }
 
 pub fn correct(home: Home, tube: TubeName, position: Size, new: Reading) -> Corrected {
   claim before journal.commit(_, change) {
-    any journal.view returned view {
+    any View.open returned view {
       change.follows(view.catalog) and is_correction(change, view.catalog, tube, position, new)
     }
   }
@@ -190,7 +191,8 @@ pub fn correct(home: Home, tube: TubeName, position: Size, new: Reading) -> Corr
 
   _lock = home.folder.lock(shared: false)
   journal.recover(home)
-  (change, corrected) = plan_correction(existing_view(home, to_change: true), tube, position, new)
+  (change, corrected) =
+    plan_correction(existing_view(home, with_digests: true), tube, position, new)
   journal.commit(home, change)
   corrected
 }
@@ -290,7 +292,7 @@ spec fn Stored.is_part_of(self, readings: [Reading]) -> Bool {
 pub fn fetch(home: Home, tube: TubeName, first: Size = 0, last: Size? = none) -> List<Stored> {
   require first <= (last else first)
   claim if succeeds {
-    any journal.view returned view { is_range(result, view.catalog, tube, first, last) }
+    any View.open returned view { is_range(result, view.catalog, tube, first, last) }
   }
 
   _lock = home.folder.lock(shared: true)
@@ -367,8 +369,8 @@ fn all_damage(view: View, needed: [TubeName], met: [DamagedPage]) -> DamagedPage
   DamagedPages { pages }
 }
 
-fn existing_view(home: Home, to_change: Bool = false) -> View {
-  view = journal.view(home, to_change)
+fn existing_view(home: Home, with_digests: Bool = false) -> View {
+  view = View.open(home, with_digests)
   if view.catalog.tubes.is_empty() { fail Refusal.no_store }
   view
 }

@@ -1,6 +1,7 @@
 // These tests call the engine on a fake disk. So do those in tests/store/, which has a file for
 // each further subject, and shares these helpers.
 import system { FakeDisk }
+import ./damage { Damaged }
 import ./samples { Stretch, from_hex, s, wall }
 
 with Fs, Disk, FileInfo, FileControl = FakeDisk.new()
@@ -191,7 +192,7 @@ test "a change isn't committed over another store's files, if they were put in i
   restore(Map())
   load_one("A", 0, wall(8))
 
-  (change, _) = plan_correction(journal.view(s(), to_change: true), "A", 0, :missing)
+  (change, _) = plan_correction(View.open(s(), with_digests: true), "A", 0, :missing)
   restore(other)
   expect journal.commit(s(), change) fails Damaged.replaced
   expect files() == other

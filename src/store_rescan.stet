@@ -19,21 +19,22 @@ pub fn rescan(
   keep_measured: Bool,
 ) -> Map<TubeName, Tally> {
   claim before journal.commit(_, change) {
-    any journal.view returned view {
+    any View.open returned view {
       change.follows(view.catalog) and is_rescan(change, view.catalog, old scans, keep_measured)
     }
   }
 
   // It succeeds without a commit only if the store already has the rescan.
   claim if succeeds {
-    journal.commit returned _ or any journal.view returned view {
-      is_rescan(Change {}, view.catalog, old scans, keep_measured)
-    }
+    journal.commit returned _
+      or any View.open returned view {
+        is_rescan(Change {}, view.catalog, old scans, keep_measured)
+      }
   }
 
   _lock = home.folder.lock(shared: false)
   journal.recover(home)
-  (change, tallies) = plan_rescan(existing_view(home, to_change: true), scans, keep_measured)
+  (change, tallies) = plan_rescan(existing_view(home, with_digests: true), scans, keep_measured)
   if not change.is_empty() { journal.commit(home, change) }
   tallies
 }
@@ -45,7 +46,7 @@ pub fn preview_rescan(
   keep_measured: Bool,
 ) -> Map<TubeName, Tally> {
   _lock = home.folder.lock(shared: true)
-  (_, tallies) = plan_rescan(existing_view(home, to_change: true), scans, keep_measured)
+  (_, tallies) = plan_rescan(existing_view(home, with_digests: true), scans, keep_measured)
   tallies
 }
 
@@ -407,8 +408,6 @@ fn read_unless_damaged(view: View, extent: Extent) -> Page? {
   }
 
   if sound_page(view, extent) is some(found) { return found }
-
-  // With no stamp to vouch for the catalog, it may be an older one, and the page may be right.
-  if not view.is_stamped and view.is_miscounted(extent) { fail Damaged.mixed_files }
+  view.check_mendable(extent)
   none
 }

@@ -10,7 +10,7 @@ pub data Ranking { lines: List<Thinnest>, unmeasured: List<TubeName> }
 // Lists the tubes from the thinnest on, or just those with a reading that's less than `below`.
 pub fn thinnest(home: Home, below: Int? = none) -> Ranking {
   claim if succeeds {
-    any journal.view returned view {
+    any View.open returned view {
       is_thinnest_list(result, view.catalog, below) and is_ranked(result.lines, view.catalog)
     }
   }
