@@ -7,18 +7,21 @@ import ./stamp { Stamps }
 pub data Change {
   pages_before: Size = 0,  // Every page from this number on is new, and is among the images.
   images: Map<Size, Image> = Map(),  // by page number
-  catalog: Catalog? = none,  // none if it doesn't change
-  readings_before: Size? = none,  // in all the tubes, or none if an earlier version wrote this
-  stamps: Stamps? = none,  // none if an earlier version wrote this
+
+  // Each of these is none only in an earlier version's journal (see view_older_stores.stet).
+  catalog: Catalog? = none,       // as the change leaves it
+  readings_before: Size? = none,  // in all the tubes
+  stamps: Stamps? = none,
 }
 
 pub Change is Bytes { is_saved = true }
 
 // The change leaves a store with this catalog whole: every page listed once, and none unwritten.
-// Each page that it writes gets that image's digest, and every other keeps its own.
+// Each page that it writes gets that image's digest, and every other keeps its own. If it
+// writes none, it changes nothing.
 pub spec fn Change.follows(self, listed: Catalog) -> Bool {
-  next = @catalog else listed
-  next.is_sound()
+  @catalog is some(next)
+    and next.is_sound()
     and @pages_before == listed.listed()
     and @pages_before <= next.listed()
     and every number in @pages_before..next.listed() { @images.has(number) }
@@ -28,11 +31,10 @@ pub spec fn Change.follows(self, listed: Catalog) -> Bool {
     and every number, kept in listed.digests {
       @images.has(number) or next.digests.get(number) == kept
     }
-    // `listed` may have digests that aren't saved yet.
-    and (@images.is_empty() or @catalog is not none)
+    and (not @is_empty() or identical(next.tubes, listed.tubes))
 }
 
-pub fn Change.is_empty(self) -> Bool { @images.is_empty() and @catalog is none }
+pub fn Change.is_empty(self) -> Bool { @images.is_empty() }
 
 pub fn Change.pages_after(self) -> Size { @catalog?.page_count() else @pages_before }
 

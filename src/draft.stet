@@ -10,21 +10,26 @@ import ./stamp { Stamp, Stamps }
 part proofs/draft
 
 pub type Draft {
-  pub readonly catalog: Catalog,  // with no digests, which `into_change` adds
-  pub readonly pages_before: Size,
-  page_count: Size,
+  pub readonly catalog: Catalog,
   pub readonly images: Map<Size, Image> = Map(),
+  pub readonly before: ProofOnly<Catalog>,  // the catalog that it began with
 }
-  claim @catalog.is_sound() and @pages_before <= @page_count == @catalog.listed()
-  // Every new page is written, and none is written that the catalog doesn't count.
-  claim every number in @pages_before..@page_count { @images.has(number) }
-  claim every number, _ in @images { number < @page_count }
+  claim @catalog.is_sound() and @catalog.has_digests()
+  claim @before.digests.size <= @catalog.digests.size
+  claim if @images.is_empty() { identical(@catalog.tubes, @before.tubes) }
+
+  // Every new page is written. A page that's written has that image's digest, and any other has its
+  // own.
+  claim every number in @before.digests.size..@catalog.digests.size { @images.has(number) }
+  claim every number, image in @images { @catalog.digests.get(number) == catalog.digest(image) }
+  claim every number, kept in @before.digests {
+    @images.has(number) or @catalog.digests.get(number) == kept
+  }
 
 pub fn Draft.new(before: Catalog) -> Draft {
-  proved require before.is_sound()
+  proved require before.is_sound(), before.has_digests()
 
-  count = before.page_count()
-  Draft { catalog: Catalog { tubes: before.tubes }, pages_before: count, page_count: count }
+  Draft { catalog: before, before: proof_only(before) }
 }
 
 // The store as it would be if this draft were committed.
@@ -70,7 +75,7 @@ pub spec fn Draft.splices_known(
 
 // Every other tube has the pages that it had, and none of them has been written since.
 pub spec fn Draft.changes_only(self, earlier: Draft, tube: TubeName) -> Bool {
-  @pages_before == earlier.pages_before and every other: TubeName {
+  identical(@before, earlier.before) and every other: TubeName {
     if other != tube {
       @catalog.extents(other) == earlier.catalog.extents(other)
         and every extent in @catalog.extents(other) {
@@ -191,8 +196,10 @@ fn Draft.overwrite(edit self, tube: TubeName, index: Size, new: Page) {
   claim @splices(old self, tube, index, index + 1, [new])
   claim @splices_known(old self, tube, index, index + 1, [new])
 
-  extent = write(edit @images, @catalog.tubes[tube][index].number, new)
+  number = @catalog.tubes[tube][index].number
+  extent = write(edit @images, number, new)
   @catalog.tubes[tube][index] = extent
+  @catalog.digests[number] = catalog.digest(@images[number])
 }
 
 fn Draft.insert(edit self, tube: TubeName, index: Size, new: Page) {
@@ -202,9 +209,10 @@ fn Draft.insert(edit self, tube: TubeName, index: Size, new: Page) {
   claim @splices(old self, tube, index, index, [new])
   claim @splices_known(old self, tube, index, index, [new])
 
-  extent = write(edit @images, @page_count, new)
-  @page_count += 1
+  number = @catalog.digests.size
+  extent = write(edit @images, number, new)
   @catalog.tubes.get_or_insert(tube, []).insert(index, extent)
+  @catalog.digests.push(catalog.digest(@images[number]))
 }
 
 fn write(edit images: Map<Size, Image>, number: Size, contents: Page) -> Extent {
@@ -225,31 +233,18 @@ fn write(edit images: Map<Size, Image>, number: Size, contents: Page) -> Extent 
 
 // `before` is the catalog that the draft began with, and `stamp` is the store's from then.
 pub fn Draft.into_change(take self, before: Catalog, stamp: Stamp) -> Change {
-  proved require @pages_before == before.listed(), before.is_sound()
-  proved require before.has_digests()
+  proved require identical(@before, before), before.has_digests()
   claim result.follows(before)
   claim result.images == old @images
   claim every tube: TubeName {
     (result.catalog else before).extents(tube) == (old @catalog).extents(tube)
   }
 
-  prove if @catalog.tubes == before.tubes { @catalog.listed() == before.listed() } by {
-    permutation_of_equal_maps(@catalog.tubes, before.tubes)
-  }
-
-  digests = List.filled_by(@page_count, number => {
-    if @images.get(number) is some(image) { catalog.digest(image) } else { before.digests[number] }
-  })
-
-  next = Catalog { tubes: take @catalog.tubes, digests }
-  stamps = Stamps { before: stamp, after: stamp.next(@images, next) }
-
-  // `before` may have digests that aren't saved yet, so any write saves the catalog.
   Change {
-    pages_before: @pages_before,
-    catalog: if @images.is_empty() and next == before { none } else { next },
+    pages_before: before.page_count(),
     readings_before: before.reading_count(),
-    stamps,
+    stamps: Stamps { before: stamp, after: stamp.next(@images, @catalog) },
+    catalog: take @catalog,
     images: take @images,
   }
 }

@@ -102,7 +102,7 @@ fn plan_load(view: View, take runs: Map<TubeName, Run>) -> Change {
   spec all = runs
   pending = runs.into_list()
   for index, (tube, run) in take pending {
-    invariant draft.pages_before == view.catalog.listed()
+    invariant identical(draft.before, view.catalog)
     invariant every later: TubeName {
       if (all.position(later) else -1) >= index {
         draft.catalog.extents(later) == view.catalog.extents(later)

@@ -125,7 +125,7 @@ fn plan_rescan(
   spec all = scans
   pending = scans.into_list()
   for index, (tube, scan) in take pending {
-    invariant draft.pages_before == view.catalog.listed()
+    invariant identical(draft.before, view.catalog)
     invariant every later: TubeName {
       if (all.position(later) else -1) >= index { is_untouched(view, draft, later) }
     }
