@@ -15,7 +15,12 @@ import ./scan { Scan }
 import ./snapshot { Snapshot, all_known }
 import ./view { View }
 
-part store_rescan, store_thinnest, proofs/store, proofs/store_rescan, proofs/store_thinnest
+part store_pages
+part store_rescan
+part store_thinnest
+part proofs/store
+part proofs/store_rescan
+part proofs/store_thinnest
 
 pub type Refusal =
   | no_store
@@ -346,27 +351,15 @@ pub fn fetch_all(home: Home, only: TubeName? = none) -> Map<TubeName, List<Store
   _lock = home.folder.lock(shared: true)
   view = existing_view(home)
   needed: List<TubeName> = if only is some(tube) { [tube] } else { view.catalog.tubes.keys() }
-  var found = Map<TubeName, List<Stored>>()
+  var found = Map<TubeName, List<Stored>>(), damaged = List<DamagedPage>()
   for tube in needed {
-    found[tube] = read_spans(view, tube, spans_of(view, tube)) catch DamagedPages(met) {
-      fail all_damage(view, needed, met.pages)
-    }
+    found[tube] = spans_of(view, tube).filter_map(span => {
+      some(Stored { span, page: try read_page_or_note_damage(view, tube, span, edit damaged) })
+    })
   }
 
+  if not damaged.is_empty() { fail DamagedPages { pages: damaged } }
   found
-}
-
-// Names every damaged page of these tubes, in order. One that's been `met` isn't read again.
-fn all_damage(view: View, needed: [TubeName], met: [DamagedPage]) -> DamagedPages {
-  var pages = List<DamagedPage>()
-  for tube in needed {
-    for span in spans_of(view, tube) {
-      each = DamagedPage { tube, span }
-      if met.has(each) or sound_page(view, span.extent) is none { pages.push(each) }
-    }
-  }
-
-  DamagedPages { pages }
 }
 
 fn existing_view(home: Home, with_digests: Bool = false) -> View {
@@ -405,31 +398,4 @@ fn read_spans(view: View, tube: TubeName, spans: [Span]) -> List<Stored> {
   }
 
   spans.map(span => Stored { span, page: read_page(view, tube, span) })
-}
-
-fn read_page(view: View, tube: TubeName, span: Span) -> Page {
-  sound_page(view, span.extent) else fail DamagedPages { pages: [DamagedPage { tube, span }] }
-}
-
-// Returns none if the page is damaged.
-fn sound_page(view: View, extent: Extent) -> Page? {
-  claim if succeeds and result is some(found) { found.fits() and found.slots() == extent.slots }
-  claim if succeeds and result is some(found) {
-    any View.image(_, number) returned some(image) {
-      number == extent.number and snapshot.readings_in(image, number) == found.readings()
-    }
-  }
-
-  // A page that has its readings is never called damaged.
-  claim if fails { View.image(_, extent.number) failed _ }
-  claim if succeeds and result is none {
-    View.image(_, extent.number) returned none
-      or any View.image(_, number) returned some(image) {
-        number == extent.number
-          and (extent.slots == 0 or snapshot.readings_in(image, number).size != extent.slots)
-      }
-  }
-
-  found = try page.decode(try view.image(extent.number), extent.number)
-  if found.slots() == extent.slots { found } else { none }
 }

@@ -373,7 +373,8 @@ fn rescan_page(
     }
   }
 
-  original = read_unless_damaged(view, span.extent)
+  original = read_page_or_none(view, span.extent)
+  if original is none { view.check_mendable(span.extent) }
   stored = List.filled_by(span.extent.slots, slot => original?.get(slot))
   merged = merge.all(stored, rows, keep_measured) else fail Unmended { tube, span }
   tally.add_page(stored, rows, merged)
@@ -387,27 +388,4 @@ fn rescan_page(
 spec fn is_merged(was: [Reading?], rows: [Reading?], now: [Reading], keep_measured: Bool) -> Bool {
   was.size == rows.size == now.size
     and every slot, each in now { obeys(was[slot], rows[slot], each, keep_measured) }
-}
-
-// Returns none for a damaged page, which a rescan may replace.
-fn read_unless_damaged(view: View, extent: Extent) -> Page? {
-  claim if succeeds and result is some(sound) { sound.slots() == extent.slots }
-  claim every file: List<Image> {
-    if succeeds and was_read(file) and result is some(sound) {
-      snapshot.before(view.catalog, file).page(extent.number) == sound.readings()
-    }
-  }
-
-  // A page that has its readings is never taken for damaged.
-  claim if succeeds and result is none {
-    View.image(_, extent.number) returned none
-      or any View.image(_, number) returned some(image) {
-        number == extent.number
-          and (extent.slots == 0 or snapshot.readings_in(image, number).size != extent.slots)
-      }
-  }
-
-  if sound_page(view, extent) is some(found) { return found }
-  view.check_mendable(extent)
-  none
 }

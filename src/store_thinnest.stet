@@ -18,10 +18,7 @@ pub fn thinnest(home: Home, below: Int? = none) -> Ranking {
   claim never uses files except [files.read, io.Folder.lock]
 
   _lock = home.folder.lock(shared: true)
-  view = existing_view(home)
-  list_thinnest(view, below) catch DamagedPages(met) {
-    fail all_damage(view, view.catalog.tubes.keys(), met.pages)
-  }
+  list_thinnest(existing_view(home), below)
 }
 
 spec fn is_thinnest_list(ranking: Ranking, listed: Catalog, below: Int?) -> Bool {
@@ -86,16 +83,23 @@ spec fn Thinnest.comes_before(self, other: Thinnest, listed: Catalog) -> Bool {
 fn list_thinnest(view: View, below: Int?) -> Ranking {
   claim if succeeds { is_thinnest_list(result, view.catalog, below) }
   claim if succeeds { is_ranked(result.lines, view.catalog) }
-  claim succeeds or read_page failed _
+  claim succeeds or read_page_or_none failed _ or read_page_or_none returned none
 
-  var lines = List<Thinnest>()
+  var lines = List<Thinnest>(), damaged = List<DamagedPage>()
   for index, tube in view.catalog.tubes.keys() {
     invariant lines.size == index
     invariant every at, line in lines { view.catalog.tubes.position(line.tube) == at }
+    invariant damaged.is_empty() or read_page_or_none returned none
+    invariant every file: List<Image> {
+      if was_read(file) and damaged.is_empty() {
+        every line in lines { line.is_true_of(snapshot.before(view.catalog, file)) }
+      }
+    }
 
-    lines.push(read_thinnest(view, tube))
+    lines.push(read_thinnest(view, tube, edit damaged))
   }
 
+  if not damaged.is_empty() { fail DamagedPages { pages: damaged } }
   ranked = rank(lines, below)
   unmeasured = if below is none { List<TubeName>() } else { unmeasured_tubes(lines) }
   prove every file: List<Image> {
@@ -124,24 +128,28 @@ spec fn has_each_tube(lines: [Thinnest], listed: Catalog) -> Bool {
     and every index, line in lines { listed.tubes.position(line.tube) == index }
 }
 
-fn read_thinnest(view: View, tube: TubeName) -> Thinnest {
+// Adds the tube's damaged pages to `damaged`. The result means nothing unless that stays empty.
+fn read_thinnest(view: View, tube: TubeName, edit damaged: List<DamagedPage>) -> Thinnest {
   claim if succeeds { result.tube == tube }
   claim every file: List<Image> {
-    if succeeds and was_read(file) { result.is_true_of(snapshot.before(view.catalog, file)) }
+    if succeeds and was_read(file) and damaged.is_empty() {
+      result.is_true_of(snapshot.before(view.catalog, file))
+    }
   }
 
-  claim if view.catalog.tubes.has(tube) { succeeds or read_page failed _ }
+  claim if view.catalog.tubes.has(tube) { succeeds or read_page_or_none failed _ }
+  claim damaged.is_empty() == ((old damaged).is_empty() and not read_page_or_none returned none)
 
   var found = Thinnest { tube, reading: :missing, position: 0 }
   for index, span in spans_of(view, tube) {
     invariant found.tube == tube
     invariant every file: List<Image> {
-      if was_read(file) {
+      if was_read(file) and damaged.is_empty() {
         found.is_true_so_far(snapshot.before(view.catalog, file), index)
       }
     }
 
-    stored = read_page(view, tube, span)
+    stored = read_page_or_note_damage(view, tube, span, edit damaged) else continue
     slot = stored.thinnest_slot()
     spec earlier = found
     if stored.get(slot).is_thinner_than(found.reading) {
@@ -150,7 +158,7 @@ fn read_thinnest(view: View, tube: TubeName) -> Thinnest {
     }
 
     prove every file: List<Image> {
-      if was_read(file) {
+      if was_read(file) and damaged.is_empty() {
         found.is_true_so_far(snapshot.before(view.catalog, file), index + 1)
       }
     } by {

@@ -68,6 +68,8 @@ pub fn View.image(self, number: Size) -> Image? {
     }
   }
 
+  claim if fails { View.unchecked_image(_, number) failed _ }
+
   image = try @unchecked_image(number)
   if @catalog.owns(number, image) { image } else { none }
 }
@@ -85,6 +87,13 @@ fn View.unchecked_image(self, number: Size) -> Image? {
   } else if succeeds and result is some(image) {
     any io.File.read_exact(_, at, _) returned found { at == number * 512 and found == image }
   }
+
+  // Only the pages file can keep it from giving one.
+  claim if succeeds and result is none {
+    @pages is none or io.File.read_exact(_, number * 512, 512) returned none
+  }
+
+  claim if fails { io.File.read_exact(_, number * 512, 512) failed _ }
 
   if @journaled.get(number) is some(image) { return image }
   some(pages) = @pages else return none
