@@ -110,7 +110,7 @@ fn open_to_edit(folder: Path) -> Home { home.open_to_edit(folder) else fail stor
 fn load(folder: Path, file: Path?) {
   // A survey that's refused makes no folder.
   opened = if io.exists(folder) { some(home.open_or_create(folder)) } else { none }
-  runs = survey_file.read(file, source => survey.read(source))
+  runs = survey_file.read(file, source => survey.read_runs(source))
   summary = report.loaded(runs)
   store.load(opened else home.open_or_create(folder), runs)
   Console.print(summary)

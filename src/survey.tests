@@ -2,7 +2,7 @@ import ./samples { Stretch }
 
 fn read_survey(text: [u8], batch_rows: Int = 1000) -> Map<TubeName, Run> {
   var at: Size = 0
-  read(() => streams.next_from(text, edit at), batch_rows)
+  read_runs(() => streams.next_from(text, edit at), batch_rows)
 }
 
 fn readings_of(run: Run) -> List<Reading> { run.pages.flat_map(each => each.readings()) }
@@ -49,7 +49,7 @@ test "a mistake before the cut is reported first" {
 
 test "a survey that arrives a byte at a time isn't cut off" {
   var rest = "\u{feff}{header}\r\nÖ,0,2110\r\n".bytes.reversed()
-  runs = read(() => rest.pop().map(byte => List.filled(1, byte)))
+  runs = read_runs(() => rest.pop().map(byte => List.filled(1, byte)))
   expect readings_of(runs["Ö"]) == [:measured(2110)]
 }
 
