@@ -96,7 +96,7 @@ fn apply(home: Home, change: Change) {
   // By then, both copies of the stamp are the new one.
   claim before io.Folder.remove(_, _, _) {
     if change.stamps is some(stamps) {
-      sealed_file.is_saved(home, home.stamp, bytes.encode(stamps.after))
+      sealed_file.is_saved(home, home.stamp_name, bytes.encode(stamps.after))
         and any io.File.write_at(_, at, written) returned _ { is_stamp(change, at, written) }
     }
   }
@@ -113,7 +113,7 @@ fn apply(home: Home, change: Change) {
       and every number in kept / 512..size / 512 { change.images.has(number) }
   }
 
-  pages = home.folder.open_to_write(home.pages)
+  pages = home.folder.open_to_write(home.pages_name)
   cut_back(pages, change)
   for number, image in change.images { pages.write_at(number * page_bytes, image) }
   if change.stamps is some(stamps) {

@@ -44,8 +44,8 @@ Limit is cli.Cli { below as "--below LIMIT" }
 // No command changes a file except through the journal.
 claim never uses files except [
   files.read,
-  home.open_to_edit,
-  home.open_or_create,
+  io.Folder.open_to_edit,
+  io.Folder.open_or_create,
   io.Folder.lock,
   journal.commit,
   journal.recover,
@@ -87,52 +87,55 @@ fn run(command: Command) {
   match command {
     :load(folder, file) => load(folder.path(), file?.path())
     :correct(folder, tube, position, new) => {
-      corrected = store.correct(open_to_edit(folder.path()), tube, position, new)
+      corrected = store.correct(home.open(folder.path(), :changing), tube, position, new)
       Console.print("{tube} at {position}: {report.corrected(corrected, new)}")
     }
     :rescan(folder, file, options) => rescan(folder.path(), file?.path(), options)
     :profile(folder, tube, range) => {
-      pages = store.fetch(open_to_read(folder.path()), tube, range.from, range.to)
+      pages = store.fetch(home.open(folder.path(), :reading), tube, range.from, range.to)
       report.print_profile(tube, pages, range.from, range.to)
     }
-    :pages(folder, tube) => report.print_packing(store.fetch_all(open_to_read(folder.path()), tube))
-    :tubes(folder) => report.print_tubes(store.tubes(open_to_read(folder.path())))
+    :pages(folder, tube) =>
+      report.print_packing(store.fetch_all(home.open(folder.path(), :reading), tube))
+    :tubes(folder) => report.print_tubes(store.tubes(home.open(folder.path(), :reading)))
     :thinnest(folder, limit) =>
-      report.print_thinnest(store.thinnest(open_to_read(folder.path()), limit.below))
+      report.print_thinnest(store.thinnest(home.open(folder.path(), :reading), limit.below))
   }
 }
 
-fn open_to_read(folder: Path) -> Home { home.open_to_read(folder) else fail store.Refusal.no_store }
-fn open_to_edit(folder: Path) -> Home { home.open_to_edit(folder) else fail store.Refusal.no_store }
-
-// A store is opened before its survey is read, since another may take its place in that time. It's
-// locked only afterward, since the survey may be piped from that same store.
+// The store is locked only once the survey is read, since that may be piped from the same store.
 fn load(folder: Path, file: Path?) {
-  // A survey that's refused makes no folder.
-  opened = if io.exists(folder) { some(home.open_or_create(folder)) } else { none }
-  runs = survey_file.read(file, source => survey.read_runs(source))
+  (opened, runs) = home.open_with_input(folder, :creating, () => {
+    survey_file.read(file, source => survey.read_runs(source))
+  })
+
   summary = report.loaded(runs)
-  store.load(opened else home.open_or_create(folder), runs)
+  store.load(opened, runs)
   Console.print(summary)
 }
 
 fn rescan(folder: Path, file: Path?, options: Rescan) {
-  // Only the journal changes a file here, and never in a dry run.
+  // Only the journal changes a file here, and never in a dry run. No folder is made.
   claim never uses files except [
     files.read,
-    home.open_to_edit,
+    io.Folder.open_to_edit,
+    io.Folder.open_or_create,
     io.Folder.lock,
     journal.commit,
     journal.recover,
   ]
+  claim io.Folder.open_or_create never called
   claim if options.dry_run { journal.commit never called and journal.recover never called }
 
-  opened = if options.dry_run { home.open_to_read(folder) } else { home.open_to_edit(folder) }
-  scans = survey_file.read(file, source => survey.read_scans(source))
+  purpose: home.Purpose = if options.dry_run { :reading } else { :changing }
+  (opened, scans) = home.open_with_input(folder, purpose, () => {
+    survey_file.read(file, source => survey.read_scans(source))
+  })
+
   tallies = if options.dry_run {
-    store.preview_rescan(opened else open_to_read(folder), scans, options.keep_measured)
+    store.preview_rescan(opened, scans, options.keep_measured)
   } else {
-    store.rescan(opened else open_to_edit(folder), scans, options.keep_measured)
+    store.rescan(opened, scans, options.keep_measured)
   }
 
   report.print_rescan(tallies, options.dry_run)
@@ -148,7 +151,7 @@ fn main() -> u8 {
     }
 
     return match failure {
-      store.Refusal(_) | survey.Invalid(_) => 1
+      home.NoStore(_) | store.Refusal(_) | survey.Invalid(_) => 1
       Damaged(_) | DamagedPages(_) | store.Unmended(_) => 3
       io.Error(_) | journal.Unfinished(_) | survey_file.Changed(_) => 3
     }

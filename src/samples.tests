@@ -5,7 +5,7 @@ import ./reading { Reading }
 import ./survey
 
 // The store in the folder s.
-pub fn s() -> Home { home.open_or_create("s") }
+pub fn s() -> Home { home.open("s", :creating) }
 
 // A healthy wall, whose readings take 3 bits.
 pub fn wall(count: Size) -> List<Reading> { List.filled_by(count, i => :measured(2100 + i % 8)) }

@@ -26,13 +26,16 @@ pub fn read_journal(home: Home) -> Change? {
 }
 
 pub fn read_catalog(home: Home) -> Catalog? {
-  sealed = home.folder.read(home.catalog) catch io.Error { reason: :missing, .. } { return none }
+  sealed = home.folder.read(home.catalog_name) catch io.Error { reason: :missing, .. } {
+    return none
+  }
+
   body = unseal(sealed) else fail Damaged.in_catalog
   bytes.try_decode<Catalog>(body) else fail Damaged.in_catalog
 }
 
 pub fn read_stamp(home: Home) -> Stamp? {
-  sealed = home.folder.read(home.stamp) catch io.Error { reason: :missing, .. } { return none }
+  sealed = home.folder.read(home.stamp_name) catch io.Error { reason: :missing, .. } { return none }
   decode_stamp(sealed) else fail Damaged.in_stamp
 }
 
@@ -50,12 +53,12 @@ pub fn save_journal(home: Home, change: Change) {
 }
 
 pub fn save_catalog(home: Home, new: Catalog) {
-  claim if succeeds { is_saved(home, home.catalog, bytes.encode(new)) }
+  claim if succeeds { is_saved(home, home.catalog_name, bytes.encode(new)) }
 
-  home.folder.save(home.catalog, seal(bytes.encode(new)))
+  home.folder.save(home.catalog_name, seal(bytes.encode(new)))
 }
 
-pub fn save_stamp(home: Home, new: Stamp) { home.folder.save(home.stamp, encode_stamp(new)) }
+pub fn save_stamp(home: Home, new: Stamp) { home.folder.save(home.stamp_name, encode_stamp(new)) }
 
 // The file has been saved durably, with bytes that read back as `body`.
 pub spec fn is_saved(home: Home, file: Str, body: [u8]) -> Bool {

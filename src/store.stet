@@ -5,7 +5,7 @@ import ./catalog { Catalog, Extent, Span, TubeName }
 import ./change { Change }
 import ./damage { DamagedPage, DamagedPages }
 import ./draft { Draft, all_fit }
-import ./home { Home }
+import ./home { Home, NoStore }
 import ./journal
 import ./merge { Tally }
 import ./page { Image, Page }
@@ -23,7 +23,6 @@ part proofs/store_rescan
 part proofs/store_thinnest
 
 pub type Refusal =
-  | no_store
   | no_tube(TubeName)
   | no_position(tube: TubeName, position: Int, count: Size)
   | not_next(tube: TubeName, position: Int, next: Int)
@@ -32,7 +31,6 @@ pub type Refusal =
 pub Refusal is Shown {
   fn text(self) -> Text {
     match self {
-      :no_store => "there's no store in that folder"
       :no_tube(tube) => "there's no tube {tube}"
       :no_position(tube, position, count) =>
         "tube {tube} has positions 0 to {count - 1}, and no {position}"
@@ -364,7 +362,7 @@ pub fn fetch_all(home: Home, only: TubeName? = none) -> Map<TubeName, List<Store
 
 fn existing_view(home: Home, with_digests: Bool = false) -> View {
   view = View.open(home, with_digests)
-  if view.catalog.tubes.is_empty() { fail Refusal.no_store }
+  if view.catalog.tubes.is_empty() { fail NoStore {} }
   view
 }
 

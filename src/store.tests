@@ -122,9 +122,9 @@ test "a fetch reads just the pages that it needs" {
 }
 
 test "what isn't there is refused" {
-  expect home.open_to_read("s") is none
-  expect tubes(s()) fails Refusal.no_store
-  expect thinnest(s()) fails Refusal.no_store
+  expect home.open("s", :reading) fails NoStore
+  expect tubes(s()) fails NoStore
+  expect thinnest(s()) fails NoStore
 
   load_one("A", 0, wall(8))
   expect fetch(s(), "B") fails Refusal.no_tube(_)

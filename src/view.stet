@@ -38,7 +38,10 @@ pub fn View.open(home: Home, with_digests: Bool = false) -> View {
 
 // Fails unless the files belong together. `pending` is the change in the journal, if there is one.
 fn View.through(home: Home, pending: Change?) -> View {
-  pages: io.File? = home.folder.open(home.pages) catch io.Error { reason: :missing, .. } { none }
+  pages: io.File? = home.folder.open(home.pages_name) catch io.Error { reason: :missing, .. } {
+    none
+  }
+
   catalog = checked_catalog(home, pages, pending)
   agreed = agreed_stamp(home, pages, pending)
   current = agreed else stamp.first(catalog)
