@@ -111,17 +111,24 @@ pub fn Draft.append(edit self, tube: TubeName, last: Page?, pages: [Page]) {
   if last is some(partial) and paging.join(partial, pages[0]) is some(joined) {
     @overwrite(tube, count - 1, joined)
     @insert_pages(tube, count, pages[1..])
+    spec written = [joined] + pages[1..]
+    spec added = pages.flat_map(each => each.readings())
+    prove @splices(old self, tube, count - 1, count, written)
+    prove pages == [pages[0]] + pages[1..]
+    prove written.flat_map(each => each.readings()) == partial.readings() + added
+    prove all_known(partial.readings() + added) == all_known(partial.readings()) + all_known(added)
     prove every file: List<Image> {
       was = (old self).over(file)
       if was.pages(tube).last() == partial.readings() {
         @over(file).readings(tube) == was.readings(tube) + pages.flat_map(each => each.readings())
       }
     } by {
+      inserting_appends([], written.map(each => each.readings()), written)
       joining_appends(
         (old self).over(file).pages(tube),
         @over(file).pages(tube),
-        joined.readings(),
-        pages,
+        written.map(each => each.readings()),
+        added,
       )
     }
 
@@ -132,12 +139,12 @@ pub fn Draft.append(edit self, tube: TubeName, last: Page?, pages: [Page]) {
           == was.known(tube) + all_known(pages.flat_map(each => each.readings()))
       }
     } by {
-      joining_appends_known(
+      snapshot.known_after([], written)
+      joining_appends(
         (old self).over(file).known_by_page(tube),
         @over(file).known_by_page(tube),
-        partial.readings(),
-        joined.readings(),
-        pages,
+        written.map(each => all_known(each.readings())),
+        all_known(added),
       )
     }
   } else {

@@ -12,6 +12,25 @@ const load_bytes = page_bytes - 40
 // This many readings always fit, even at 64 bits each.
 const fewest_slots = 32
 
+// Doubles a count of the first readings for as long as they pack into `room` bytes. The result may
+// be more than there are. More readings never pack smaller, so a page with that room holds fewer
+// than twice the result, and no trial is longer than that.
+fn doubled_count(readings: [Reading], room: Int) -> Int {
+  require 1 <= readings.size <= max_slots, room >= load_bytes
+  claim fewest_slots <= result < 2 * max_slots
+  claim pack(readings.first_items(result)).used_bytes() <= room
+
+  var count = fewest_slots
+  proof page.few_readings_are_small(readings.first_items(count))
+  while count < readings.size and pack(readings.first_items(2 * count)).used_bytes() <= room {
+    invariant pack(readings.first_items(count)).used_bytes() <= room
+
+    count *= 2
+  }
+
+  count
+}
+
 // Returns a page that's filled from the start of the readings. It may not hold them all.
 fn first_page(readings: [Reading]) -> Page {
   require readings.size > 0
@@ -19,17 +38,9 @@ fn first_page(readings: [Reading]) -> Page {
   claim is_smallest(result, result.readings())
   claim result.slots() <= readings.size and result.readings() == readings[..result.slots()]
 
-  // More readings never pack smaller. So double the count while it fits, and then search between
-  // that and the next, to within a 32nd. No trial is more than twice as long as the page.
+  // Search between the doubled count and twice that, to within a 32nd.
   offered = readings.first_items(max_slots)
-  var count = fewest_slots
-  proof page.few_readings_are_small(offered.first_items(count))
-  while count < offered.size and has_spare_room(pack(offered.first_items(2 * count))) {
-    invariant has_spare_room(pack(offered.first_items(count)))
-
-    count *= 2
-  }
-
+  count = doubled_count(offered, load_bytes)
   if count >= offered.size { return pack(offered) }
 
   step = count / 32
@@ -196,14 +207,7 @@ fn fullest_page(readings: [Reading]) -> Page {
   claim is_smallest(result, result.readings())
   claim result.slots() <= readings.size and result.readings() == readings[..result.slots()]
 
-  var count = fewest_slots
-  proof page.few_readings_are_small(readings.first_items(count))
-  while count < readings.size and pack(readings.first_items(2 * count)).fits() {
-    invariant pack(readings.first_items(count)).fits()
-
-    count *= 2
-  }
-
+  count = doubled_count(readings, page_bytes)
   if count >= readings.size { return pack(readings) }
 
   untried = min(count, readings.size - count) - 1

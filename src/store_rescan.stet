@@ -117,6 +117,9 @@ fn plan_rescan(
   proved require view.catalog.has_digests()
   claim if succeeds { result.0.follows(view.catalog) }
   claim if succeeds { is_rescan(result.0, view.catalog, old scans, keep_measured) }
+  claim if succeeds and result.0.is_empty() {
+    is_rescan(Change {}, view.catalog, old scans, keep_measured)
+  }
 
   check_scans(view.catalog, scans)
 
@@ -164,6 +167,14 @@ fn plan_rescan(
     was = snapshot.before(view.catalog, file)
     now = snapshot.after(view.catalog, file, change)
     same_scans(was, end.over(file), now, all, keep_measured, was_read(file))
+  }
+
+  prove every file: List<Image> {
+    was = snapshot.before(view.catalog, file)
+    if change.is_empty() { has_scans(was, was, all, keep_measured, was_read(file)) }
+  } by {
+    was = snapshot.before(view.catalog, file)
+    same_scans(was, end.over(file), was, all, keep_measured, was_read(file))
   }
 
   (change, in_listed_order(tallies, view.catalog))
@@ -223,7 +234,7 @@ fn rescan_tube(
     }
   } by {
     was = snapshot.before(view.catalog, file)
-    snapshot.known_size(was.known_by_page(tube), view.catalog.extents(tube))
+    snapshot.sizes_add_up(was.known_by_page(tube), view.catalog.extents(tube))
     prove is_entered(was.known(tube), merged.over(file).known(tube), scan, keep_measured)
     prove draft.over(file).known(tube) == merged.over(file).known(tube) + all_known(added)
     adding_finishes(

@@ -14,7 +14,7 @@ pub proof fn page_at(store: Snapshot, tube: TubeName, index: Int) {
       + pages[index + 1..].flat_map(each => each)
 }
 
-pub proof fn sizes_add_up(pages: [List<Reading>], extents: [Extent]) {
+pub proof fn sizes_add_up<T>(pages: [List<T>], extents: [Extent]) {
   require pages.size == extents.size,
     every index, extent in extents { pages[index].size == extent.slots }
   claim pages.flat_map(each => each).size == catalog.slot_count(extents)
@@ -44,14 +44,4 @@ pub proof fn known_after(front: [List<Reading?>], pages: [Page]) {
 pub proof fn same_known(a: Snapshot, b: Snapshot, tube: TubeName) {
   require a.has_same(b, tube)
   claim a.known_by_page(tube) == b.known_by_page(tube)
-}
-
-pub proof fn known_size(pages: [List<Reading?>], extents: [Extent]) {
-  require pages.size == extents.size,
-    every index, extent in extents { pages[index].size == extent.slots }
-  claim pages.flat_map(each => each).size == catalog.slot_count(extents)
-
-  if pages.size > 0 {
-    known_size(pages[..pages.size - 1], extents[..pages.size - 1])
-  }
 }

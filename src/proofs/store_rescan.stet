@@ -67,7 +67,7 @@ proof fn skipping_advances(
   require every row in rows { row is none }
   claim job.is_partway(draft, file, index + 1, place + 1)
 
-  snapshot.known_size(job.before(file)[..index], job.listed.extents(job.tube)[..index])
+  snapshot.sizes_add_up(job.before(file)[..index], job.listed.extents(job.tube)[..index])
   skipping_a_page(
     job.before(file),
     job.drafted(draft, file),
@@ -103,7 +103,7 @@ proof fn replacing_advances(
 
   claim job.is_partway(draft, file, index + 1, place + pages.size)
 
-  snapshot.known_size(job.before(file)[..index], job.listed.extents(job.tube)[..index])
+  snapshot.sizes_add_up(job.before(file)[..index], job.listed.extents(job.tube)[..index])
   replacing_a_page(
     job.before(file),
     had,
