@@ -23,8 +23,6 @@ fn doubled_count(readings: [Reading], room: Int) -> Int {
   var count = fewest_slots
   proof page.few_readings_are_small(readings.first_items(count))
   while count < readings.size and pack(readings.first_items(2 * count)).used_bytes() <= room {
-    invariant pack(readings.first_items(count)).used_bytes() <= room
-
     count *= 2
   }
 

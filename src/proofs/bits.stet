@@ -35,8 +35,10 @@ proof fn same_bytes(a: [u64], b: [u64]) {
 
   prove every word in 0..a.size { a[word] == b[word] } by {
     prove every k in 0..64 { has_bit(a[word], k) == has_bit(b[word], k) } by {
-      // On both sides, the bit is in the same byte.
+      // The bit is in one of a's bytes.
       bit_in_byte(a, 64 * word + k)
+
+      // It's in the same one of b's.
       bit_in_byte(b, 64 * word + k)
     }
 

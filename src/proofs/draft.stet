@@ -6,8 +6,6 @@ proof fn joining_appends<T: Equal>(was: [List<T>], now: [List<T>], written: [Lis
   require was.size > 0, now == was[..was.size - 1] + written
   require written.flat_map(each => each) == was[was.size - 1] + added
   claim now.flat_map(each => each) == was.flat_map(each => each) + added
-
-  prove was == was[..was.size - 1] + [was[was.size - 1]]
 }
 
 proof fn inserting_appends(was: [List<Reading>], now: [List<Reading>], pages: [Page]) {

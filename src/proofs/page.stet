@@ -42,11 +42,6 @@ proof fn one_more_run(before: [Bool], after: [Bool], first: Int, end: Int) {
   runs_split(before, first)
   no_runs(after[first..][..end - first])
   one_run(after[first..][..end - first])
-  some_run(before[first..][..end - first])
-}
-
-proof fn some_run(flags: [Bool]) {
-  claim if any flag in flags { flag } { run_count(flags) >= 1 }
 }
 
 // A page takes at least the bytes that its readings need in its layout.

@@ -8,9 +8,13 @@ proof fn halves_fit(chosen: Layout, readings: [Reading], middle: Size) {
   require middle == readings.size - 1 or not is_left_smaller(readings, middle)
   claim pack(readings[..middle]).fits() and pack(readings[middle..]).fits()
 
-  // A half with one reading fits, and otherwise the halves add up to little more than the whole.
+  // The left half fits if it has just one reading.
   page.few_readings_are_small(readings[..middle])
+
+  // So does the right.
   page.few_readings_are_small(readings[middle..])
+
+  // Otherwise the halves add up to little more than the whole.
   page.cut_adds_little(chosen, readings, middle)
   if middle > 1 {
     page.cut_adds_little(chosen, readings, middle - 1)
