@@ -44,8 +44,7 @@ Limit is cli.Cli { below as "--below LIMIT" }
 // No command changes a file except through the journal.
 claim never uses files except [
   files.read,
-  io.Folder.open_to_edit,
-  io.Folder.open_or_create,
+  home.open,
   io.Folder.lock,
   journal.commit,
   journal.recover,
@@ -118,8 +117,7 @@ fn rescan(folder: Path, file: Path?, options: Rescan) {
   // Only the journal changes a file here, and never in a dry run. No folder is made.
   claim never uses files except [
     files.read,
-    io.Folder.open_to_edit,
-    io.Folder.open_or_create,
+    home.open,
     io.Folder.lock,
     journal.commit,
     journal.recover,

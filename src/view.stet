@@ -18,7 +18,7 @@ pub type View {
   journaled: Map<Size, Image>,
   pages: io.File?,
 }
-  claim @catalog.is_sound() and (@catalog.has_digests() or @catalog.predates_digests())
+  claim @catalog.is_sound() and (@catalog.has_digests() or @catalog.digests.is_empty())
 
 // The catalog is empty if nothing has been committed in this folder. A view `with_digests` has a
 // digest of every page, as a draft needs, even if the store has none yet.
@@ -54,13 +54,13 @@ spec fn View.shows(self, change: Change) -> Bool {
   identical(@journaled, change.images)
     and if change.catalog is some(new) {
       identical(@catalog.tubes, new.tubes)
-        and (new.predates_digests() or @catalog.digests == new.digests)
+        and (new.digests.is_empty() or @catalog.digests == new.digests)
     }
 }
 
 // Returns none if the page is cut off the file, or isn't the one that was last written there.
 pub fn View.image(self, number: Size) -> Image? {
-  claim if succeeds and result is some(image) and not @catalog.predates_digests() {
+  claim if succeeds and result is some(image) and not @catalog.digests.is_empty() {
     @catalog.digests.get(number) == catalog.digest(image)
   }
 
