@@ -60,7 +60,7 @@ pub fn read_runs(
     every tube, _ in result { is_visible(tube) }
   }
 
-  into_runs(read<PartialRun>(source, batch_rows))
+  read<PartialRun>(source, batch_rows)
 }
 
 // Reads a survey for a rescan.
@@ -75,7 +75,7 @@ pub fn read_scans(
 fn read<T: TubeRows>(
   source: fn() -> List<u8>? fails io.Error,
   batch_rows: Int,
-) -> Map<TubeName, T> {
+) -> Map<TubeName, T.Finished> {
   require batch_rows > 0
   claim if succeeds {
     every tube, _ in result { is_visible(tube) }
@@ -88,7 +88,7 @@ fn read<T: TubeRows>(
     if count % batch_rows == 0 { reader.pack() }
   })
 
-  take reader.tubes
+  reader.finish()
 }
 
 // Passes each row's tube, position and reading to `add`, and fails at the first mistake. `source`

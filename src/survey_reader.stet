@@ -3,7 +3,10 @@ part of survey
 
 // One tube's rows so far, whether or not they're packed yet.
 trait TubeRows: Owned {
+  type Finished: Owned  // what the store takes
+
   spec reading_at(self, position: Int) -> Reading?
+  spec has_same_rows(self, finished: Self.Finished) -> Bool
 
   with_first_row(position: Size, new: Reading) -> Self
     claim result.reading_at(position) == new
@@ -20,9 +23,13 @@ trait TubeRows: Owned {
 
   pack_rows(edit self)
     claim every position: Int { @reading_at(position) == (old self).reading_at(position) }
+
+  finish(take self) -> Self.Finished
+    claim (old self).has_same_rows(result)
 }
 
-type Reader<T: TubeRows> { tubes: Map<TubeName, T> = Map() }
+// The keys are plain text, since looking up a TubeName would check the name again for each row.
+type Reader<T: TubeRows> { tubes: Map<Text, T> = Map() }
   claim every tube, _ in @tubes { is_visible(tube) }
 
 spec fn Reader.reading_at(self, tube: Text, position: Int) -> Reading? {
@@ -59,9 +66,37 @@ fn Reader.pack(edit self) {
   for _, edit rows in @tubes { rows.pack_rows() }
 }
 
+fn Reader.finish(take self) -> Map<TubeName, T.Finished> {
+  claim every tube: TubeName {
+    if (old @tubes).get(tube) is some(rows) {
+      result.get(tube) is some(finished) and rows.has_same_rows(finished)
+    } else {
+      not result.has(tube)
+    }
+  }
+
+  var named = Map<TubeName, T.Finished>()
+  spec all = @tubes
+  pending = (take @tubes).into_list()
+  for index, (tube, rows) in take pending {
+    invariant every done: TubeName {
+      if all.position(done) is some(at) and at < index {
+        named.get(done) is some(finished) and all[done].has_same_rows(finished)
+      } else {
+        not named.has(done)
+      }
+    }
+
+    named[tube] = rows.finish()
+  }
+
+  named
+}
+
 // In a rescan, a tube's positions go up, but may skip.
 Scan is TubeRows {
   spec fn reading_at(self, position: Int) -> Reading? { @row(position) }
+  spec fn has_same_rows(self, finished: Scan) -> Bool { identical(self, finished) }
 
   fn with_first_row(position: Size, new: Reading) -> Scan {
     var scan = Scan()
@@ -75,6 +110,7 @@ Scan is TubeRows {
   }
 
   fn pack_rows(edit self) { @pack() }
+  fn finish(take self) -> Scan { self }
 }
 
 // In a load, they go up by one, from `first`.
@@ -88,6 +124,10 @@ spec fn PartialRun.readings(self) -> [Reading] {
 
 PartialRun is TubeRows {
   spec fn reading_at(self, position: Int) -> Reading? { @readings().get(position - @first) }
+
+  spec fn has_same_rows(self, finished: Run) -> Bool {
+    finished.first == @first and finished.readings() == @readings()
+  }
 
   fn with_first_row(position: Size, new: Reading) -> PartialRun {
     PartialRun { first: position, next: position + 1, unpacked: [new] }
@@ -113,36 +153,9 @@ PartialRun is TubeRows {
     readings.append(replace(edit @unpacked, []))
     @pages.append(paging.paginate(readings))
   }
-}
 
-fn into_runs(take partials: Map<TubeName, PartialRun>) -> Map<TubeName, Run> {
-  claim every tube: TubeName {
-    if (old partials).get(tube) is some(partial) {
-      result.get(tube) is some(run)
-        and run.first == partial.first
-        and run.readings() == partial.readings()
-    } else {
-      not result.has(tube)
-    }
+  fn finish(take self) -> Run {
+    @pack_rows()
+    Run(@first, take @pages)
   }
-
-  for _, edit partial in partials { partial.pack_rows() }
-  var runs = Map<TubeName, Run>()
-  spec packed = partials
-  tubes = partials.into_list()
-  for index, (tube, partial) in take tubes {
-    invariant every done: TubeName {
-      if packed.position(done) is some(at) and at < index {
-        runs.get(done) is some(run)
-          and run.first == packed[done].first
-          and run.readings() == packed[done].readings()
-      } else {
-        not runs.has(done)
-      }
-    }
-
-    runs[tube] = Run(partial.first, partial.pages)
-  }
-
-  runs
 }
