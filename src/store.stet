@@ -351,9 +351,15 @@ pub fn fetch_all(home: Home, only: TubeName? = none) -> Map<TubeName, List<Store
   needed: List<TubeName> = if only is some(tube) { [tube] } else { view.catalog.tubes.keys() }
   var found = Map<TubeName, List<Stored>>(), damaged = List<DamagedPage>()
   for tube in needed {
-    found[tube] = spans_of(view, tube).filter_map(span => {
-      some(Stored { span, page: try read_page_or_note_damage(view, tube, span, edit damaged) })
-    })
+    spans = spans_of(view, tube)
+    var pages = List<Stored>()
+    pages.reserve(spans.size)
+    for span in spans {
+      sound = read_page_or_note_damage(view, tube, span, edit damaged) else continue
+      pages.push(Stored { span, page: sound })
+    }
+
+    found[tube] = pages
   }
 
   if not damaged.is_empty() { fail DamagedPages { pages: damaged } }
