@@ -23,8 +23,8 @@
 ## Other rules
 
 ### Surveys
-- A load refuses a position that's skipped or repeated, so a lost row can't shift a tube.
-- In a survey, an empty cell is a missing reading too. Rows of different tubes may be mixed.
+- A load takes an empty cell for a missing reading, as a rescan does.
+- Rows of different tubes may be mixed.
 - Any signed 64-bit whole number is a reading, even a negative one. Any other number is refused.
 - A tube's name is case-sensitive. It can't be empty, begin or end with a space, or have a comma, a
   double quote or a control character.
@@ -77,7 +77,7 @@
 
 ### Older stores
 - A store from before stamps or digests gets them from its next change. A rescan that changes nothing
-  isn't such a change. Older versions refuse a store that has digests.
+  isn't such a change. Older versions refuse the store after that.
 - Until it has digests, a load, a correction, a rescan or a dry run reads every page, so any page
   that the disk fails to read stops it.
 - Until it has a stamp, a wrong file is noticed only if a count of pages or readings disagrees. In a

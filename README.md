@@ -1,72 +1,125 @@
 # thickness
 
-A storage engine for wall thickness readings along heat exchanger tubes, and a command that drives
-it. Each tube is an array of whole numbers, any of which may be missing, kept in 512-byte pages. A
-page has a base, a difference of 0 to 64 bits for each reading, and a list of exceptions: outliers,
-and gaps of missing readings.
+Refinery specialists measure the wall thickness at thousands of points along each tube of a heat
+exchanger. `thickness` is a command that stores those readings, finds the tubes that have worn thin,
+and lets you correct a reading or scan a tube again. Most readings are nearly alike, so it packs each
+into a few bits. It still gives back the exact whole number that you entered, and a missing reading
+never becomes zero.
 
-## Running it
+## A first example
 
-`stet build -o tmp/thickness` builds it. With that on your PATH:
+Build the program from the top of this project, and go to the folder that it's in.
+
+```sh
+stet build -o tmp/thickness
+cd tmp
+```
+
+Readings arrive in a *survey*, which is a CSV file with a row for each one. A *position* counts the
+points along a tube from 0, and a reading is a whole number or the word `missing`. Load this survey
+into a new *store*, which is a folder, here called e101.
 
 ```console
-$ printf 'tube,position,reading\nT1,0,2110\nT1,1,2113\nT1,2,missing\nT1,3,2111\n' > survey.csv
-$ thickness load e101 survey.csv
-loaded 4 readings into 1 tube
-$ thickness correct e101 T1 1 2112
-T1 at 1: 2113 -> 2112, overwrote bits (page 0)
-$ thickness correct e101 T1 3 940
-T1 at 3: 2111 -> 940, added an exception (page 0)
-$ thickness profile e101 T1 --from 1
+$ cat > survey.csv <<END
 tube,position,reading
-T1,1,2112
+T1,0,2110
+T1,1,2113
 T1,2,missing
-T1,3,940
-$ thickness pages e101
-tube  positions  page  base  width  outliers  gaps  missing  bytes
-T1    0-3        0     2110  2      1         1     1        32/512
-$ printf 'tube,position,reading\nT1,0,2110\nT1,2,2109\nT1,4,2111\n' | thickness rescan e101
-tube  same  changed  filled  lost  added  mended
-T1    1     0        1       0     1      0
-rescanned 3 readings in 1 tube
-$ thickness thinnest e101 --below 1500
-tube  thinnest  position
-T1    940       3
+T1,3,211
+T2,0,2108
+T2,1,1480
+T3,0,2112
+END
+$ ./thickness load e101 survey.csv
+loaded 7 readings into 3 tubes
 ```
+
+Find the tubes that have a reading under 1500.
+
+```console
+$ ./thickness thinnest e101 --below 1500
+tube  thinnest  position
+T1    211       3
+T2    1480      1
+```
+
+Suppose that T1's 211 was a slip for 2111. Once you correct it, only T2 is thin.
+
+```console
+$ ./thickness correct e101 T1 3 2111
+T1 at 3: 211 -> 2111, overwrote bits (page 0)
+$ ./thickness thinnest e101 --below 1500
+tube  thinnest  position
+T2    1480      1
+$ ./thickness profile e101 T1
+tube,position,reading
+T1,0,2110
+T1,1,2113
+T1,2,missing
+T1,3,2111
+```
+
+## The commands
 
 | Command | What it does |
 |-|-|
-| `load STORE [FILE]` | Adds the readings in a CSV file, or in standard input, to the folder STORE. Each tube's positions go up by one, from 0 or from where the stored tube ends. |
+| `load STORE [FILE]` | Adds a survey's readings to the store. |
+| `thinnest STORE [--below LIMIT]` | Lists each tube's lowest reading. |
 | `correct STORE TUBE POSITION READING` | Changes one reading to a whole number, or to `missing`. |
-| `rescan STORE [FILE] [--keep-measured] [--dry-run]` | Replaces readings with a survey's, as one change. Each tube's positions go up, but may start anywhere and skip. |
-| `profile STORE TUBE [--from N] [--to N]` | Prints a tube's readings, as CSV that `load` reads. Both ends are included. |
-| `pages STORE [TUBE]` | Shows each page's packing. With no tube, it reads and checks every page. |
+| `rescan STORE [FILE] [--keep-measured] [--dry-run]` | Replaces readings with a survey's, as one change. |
+| `profile STORE TUBE [--from N] [--to N]` | Prints a tube's readings as a survey. Both ends are included. |
 | `tubes STORE` | Lists the tubes. |
-| `thinnest STORE [--below LIMIT]` | Lists each tube's lowest reading and the first position that has it, thinnest tube first. Tubes that tie are in the order of `tubes`. |
+| `pages STORE [TUBE]` | Shows how each page is packed. With no tube, it checks every page. |
+
+With no FILE, a load or a rescan reads standard input.
+
+### Loading
+
+In a load, each tube's positions go up by one, from 0 or from where the stored tube ends.
 
 A survey has to end with a line break, LF or CR LF. Otherwise it may be cut off, so it's refused and
-nothing is stored. A survey that's cut exactly between two rows loads as a shorter one, so check the
-count that's printed.
-
-If a survey's file changes while it's read, a load, a rescan or a dry run exits with 3 and stores
-nothing. It notices that the file's size or modification time differs from when it began reading. So
-it misses a change that keeps both, as one may within a tick of the disk's clock (a few
-milliseconds, or 2 s on FAT), and one that comes after the reading is done. This goes for
-`< survey.csv` too, unless that was partly read already or is also open for writing (`<>`). A pipe
-isn't checked.
+nothing is stored. If a survey's file changes while it's read, a load, a rescan or a dry run exits
+with 3 and stores nothing.
 
 A load also refuses a tube's name that has an invisible character: U+00A0, U+00AD, U+1680, U+2000 to
-U+200F, U+2028 to U+202F, U+205F to U+206F, U+3000 or U+FEFF. Other look-alikes, such as a Cyrillic А
-and a Latin A, are different tubes. If a store already has a name with one of those characters, that
-tube can still be listed, read and corrected, but a load or a rescan refuses its rows, even from its
-own profile.
+U+200F, U+2028 to U+202F, U+205F to U+206F, U+3000 or U+FEFF. If a store already has a name with one
+of those characters, that tube can still be listed, read and corrected, but a load or a rescan
+refuses its rows, even from its own profile.
+
+### Finding thin tubes
+
+`thinnest` gives each tube's lowest reading and the first position that has it. The thinnest tube
+comes first, and tubes that tie are in the order of `tubes`. With `--below`, it lists only the tubes
+that have a reading less than LIMIT.
+
+It passes over missing readings. A tube that has no others comes last, as `missing` at position 0,
+but `--below` leaves it out and names it on standard error: `thickness: tube B has no measured
+reading`.
+
+### Correcting
+
+A tube's readings are kept in *pages* of 512 bytes. A page has a base value, a difference of 0 to 64
+bits for each reading, and a list of exceptions. Those are outliers, which don't fit that width, and
+gaps of missing readings. `pages` shows all of these.
 
 A correction overwrites the reading's bits if it can, and otherwise adds an exception. If the page
 has no room for that, it's repacked, and if it still doesn't fit, it's split in two.
 
-A rescan may lengthen a stored tube, but can't leave a hole or add a tube. With `--keep-measured`, a
-missing row leaves the stored reading as it is, and `--dry-run` only prints the report. A page that
-changes is repacked, and split if it has to be. The report counts each row once:
+### Rescanning
+
+In a rescan, each tube's positions go up, but may start anywhere and skip. It may lengthen a stored
+tube, but can't leave a hole or add a tube. With `--keep-measured`, a missing row leaves the stored
+reading as it is, and `--dry-run` only prints the report. A page that changes is repacked, and split
+if it has to be.
+
+```console
+$ printf 'tube,position,reading\nT1,0,2110\nT1,2,2109\nT1,4,2111\n' | ./thickness rescan e101
+tube  same  changed  filled  lost  added  mended
+T1    1     0        1       0     1      0
+rescanned 3 readings in 1 tube
+```
+
+The report counts each row once:
 
 | Column | The row |
 |-|-|
@@ -77,56 +130,34 @@ changes is repacked, and split if it has to be. The report counts each row once:
 | `added` | is past the tube's old end |
 | `mended` | is on a damaged page |
 
+## When something goes wrong
+
+The exit code is 1 if a request is refused, 2 for a wrong command line, and 3 if a file is damaged,
+changes meanwhile, or can't be read or written. After a 3 or a kill, the change was made whole or
+not at all, and it's safe to run the command again. The code is 101 if the output can't be written,
+or 141 for a closed pipe, and the change has then still been made.
+
 A page is damaged if it isn't the one that this store last wrote there, so one from an older copy or
 from another store is too. A command that needs it prints no readings, exits with 3 and says what to
 scan again. `pages` and `thinnest` give a line for each one that they need:
 
-```console
+```text
 thickness: page 1 of the store is damaged: tube T0, positions 896-1791
 ```
-
-The catalog has a 64-bit digest of each page for this. **A store from before digests is protected
-only from its next change on,** which takes its pages as it finds them. A wrong page that's there by
-then isn't noticed. Nor is a restore of the catalog and both copies of the stamp along with it, since
-that's just an older store.
 
 To mend a damaged page, rescan all of its positions. A rescan exits with 3 and names those positions
 if it has only some of them, would keep one of their readings, or would lengthen the tube from that
 page without mending it.
 
-With `--below`, `thinnest` lists only the tubes that have a reading less than LIMIT. It passes over
-missing readings. A tube that has no others comes last, as `missing` at position 0, but `--below`
-leaves it out and names it on standard error: `thickness: tube B has no measured reading`. If any
-page is damaged, it prints no list and exits with 3.
-
 If a store's folder is moved while a command runs, the command stays with it, and leaves alone any
-store that takes its place. Don't copy or move single files into a store that's in use: a change
-checks for that just before it commits, but not while it's writing.
+store that takes its place.
 
-The exit code is 1 if a request is refused, 2 for a wrong command line, and 3 if a file is damaged,
-changes meanwhile, or can't be read or written. After a 3 or a kill, the change was made whole or
-not at all, and it's safe to run the command again. It's 101 if the output can't be written, or 141
-for a closed pipe, and the change has then still been made.
+## A store's files
 
-On one core, 50 million readings that vary by 4 bits load in about 20 s, and take 30 MB. A
-correction or a profile in that store takes about 10 ms, plus the disk's syncs.
-
-Of 5,000 tubes with 6,000 readings each, which load in 13 s and 80 MB, one is rescanned in 10 ms, and
-all in 7 s and 115 MB, or in 25 s and 140 MB if every page splits. Readings that a rescan adds are
-unpacked a tube at a time, so adding 30 million to a single tube takes about 430 MB.
-
-A correction saves the whole catalog, so it takes longer the more pages there are. For those 5,000
-tubes it takes about 12 ms if the readings vary by 4 bits, 30 ms by 24 bits, and 75 ms by all 64. The
-change that first gives a store its digests reads every page, which adds 10 ms, or 0.3 s at 64 bits.
-
-`thinnest` reads every page. For those 5,000 tubes that takes about 0.2 s, or 0.7 s if the readings
-vary by all 64 bits, when the system has the file cached.
-
-src/page_image.stet describes a page's bytes, src/journal.stet the files, and src/store.stet is the
-engine's interface. src/draft.stet puts a change together, and src/store_rescan.stet plans a rescan.
-src/home.stet holds a store's folder open, and src/survey_file.stet watches a survey's file.
-The claims about whole tubes are worded with src/snapshot.stet, which says what readings a catalog
-and its pages stand for.
+The file `pages` holds the readings. The `catalog` says which pages belong to each tube, and has a
+64-bit *digest* of each page, by which a wrong one is noticed. The `stamp` marks the store's latest
+change, so that a file from another copy is noticed too. The `journal` holds a change until it has
+reached the other three.
 
 ## Limits
 
@@ -134,12 +165,45 @@ and its pages stand for.
 - Back up the whole folder while it's idle, without hard links. Restore into an empty folder, or a
   leftover journal may be applied.
 - A damaged catalog or journal can stop every command, and then only a backup helps.
-- With the file `stamp` removed, a load may succeed without mentioning a pages file that's cut short.
+- With `stamp` removed, a load may succeed without mentioning a pages file that's cut short.
 - Pages never merge, so a rescanned store can be several times a fresh load's size.
 - A rescan's survey that's cut between rows is taken as whole, and an empty cell erases a reading
-  unless `--keep-measured` is given.
+  unless `--keep-measured` is given. A load takes such a survey as whole too, so check the count
+  that's printed.
+- Don't copy or move single files into a store that's in use. A change checks for that just before it
+  commits, but not while it's writing.
+- A store from before digests is protected only from its next change on, which takes its pages as it
+  finds them. A wrong page that's there by then isn't noticed. Nor is an older page that's restored
+  along with its catalog and both copies of its stamp, since that's just an older store.
+- A change to a survey's file is noticed by its size or modification time. So one that keeps both is
+  missed, as it may be within a tick of the disk's clock (a few milliseconds, or 2 s on FAT), and so
+  is one that comes after the reading is done. `< survey.csv` is checked too, unless it was partly
+  read already or is also open for writing (`<>`). A pipe isn't checked.
+- Names that only look alike, such as a Cyrillic А and a Latin A, are different tubes.
 
-## How sure it is
+## Speed
+
+On one core, 50 million readings that vary by 4 bits load in about 20 s, and take 30 MB on disk. A
+correction or a profile in that store takes about 10 ms, plus the disk's syncs.
+
+The rest of these figures are for 5,000 tubes with 6,000 readings each.
+
+- A load takes 13 s and 80 MB of memory.
+- A rescan of one tube takes 10 ms. One of all the tubes takes 7 s and 115 MB, or 25 s and 140 MB if
+  every page splits. Readings that a rescan adds are unpacked a tube at a time, so adding 30 million
+  to a single tube takes about 430 MB.
+- A correction saves the whole catalog, so it takes longer the more pages there are. It takes about
+  12 ms if the readings vary by 4 bits, 30 ms by 24 bits, and 75 ms by all 64. The change that first
+  gives an older store its digests reads every page, which adds 10 ms, or 0.3 s at 64 bits.
+- `thinnest` reads every page. That takes about 0.2 s, or 0.7 s if the readings vary by all 64 bits,
+  when the system has the file cached.
+
+## What's proved and what's only tested
+
+`stet prove` checks the program's claims for every possible input. `stet test --scripts` runs its
+tests, which try only some inputs. In short, it's proved that packing, loading, correcting and
+rescanning keep each reading exact, and that the list of thin tubes is right. Reading CSV, printing,
+and surviving a kill or a power cut are only tested.
 
 **Proved of pages,** for any readings:
 - Packing readings into pages keeps each one exactly and in order, and a missing one stays missing.
@@ -174,6 +238,9 @@ and its pages stand for.
 - The pages that a profile fetches cover its range, each with the readings of its own positions.
 - A profile or a correction of positions that exist is accepted, and so is a load that starts at its
   tubes' ends, unless a page that it needs is damaged or can't be read.
+- A page is taken for damaged only if the pages file lacks it, its digest is wrong, or it doesn't
+  decode to as many readings as the catalog lists, which has to be at least one. Otherwise reading it
+  fails only if reading the file does.
 - A rescan passes the check of its tubes just when they're all stored and none would have a hole.
   That it then goes through is only tested.
 
@@ -192,7 +259,7 @@ and its pages stand for.
 - No command changes a file's contents except by a commit or a recovery. A command commits at most
   once, after it has taken the exclusive lock, finished any earlier change and read the catalog.
 - A command opens one folder as its store, and locks, reads and commits to that one.
-- A dry run makes no commit, no recovery and no folder.
+- A dry run makes no commit and no recovery, and no rescan makes a folder.
 - Opening a store never passes over a change that a kill left in the journal. It finishes that
   change, reads the store as if it were finished, or fails.
 - The journal is saved before any page is written. It's removed only after all of its pages are
@@ -248,3 +315,26 @@ and its pages stand for.
   fault at each file operation. This assumes that the disk keeps what it has synced, and that a torn
   write harms no bytes outside it.
 - That the lock is held to the end, so that commands which run at once act as if they took turns.
+
+## Finding your way in the source
+
+These files are in src/. The longer proofs are in src/proofs/.
+
+| To see | Read |
+|-|-|
+| the commands, and what they print | main.stet, report.stet |
+| how a survey is read | survey.stet, survey_reader.stet, survey_file.stet |
+| how a store's folder is opened | home.stet |
+| the engine's requests | store.stet, store_rescan.stet, store_thinnest.stet |
+| how a page is read, or found damaged | store_pages.stet, damage.stet |
+| how readings are packed, and a page's bytes | paging.stet, page.stet, layout.stet, page_image.stet |
+| how a change is put together | draft.stet, change.stet |
+| how it's committed or recovered | journal.stet, sealed_file.stet |
+| how the files are read and checked against each other | view.stet, view_checks.stet |
+| what older stores need | view_older_stores.stet |
+| the terms in which claims speak of whole tubes | snapshot.stet |
+
+A module's own tests are beside it. The other tests have a file for each subject. Those in
+src/tests/commands/ run whole commands, with the helpers in src/main.tests, and those in
+src/tests/store/ call the engine, with the helpers in src/store.tests. The scripts in test/ run the
+built program.
